@@ -3,13 +3,21 @@ import cli
 import io
 import system
 import ./passes
+import ./report
+import ./rules
+import ./screening
 import ./sheet { BadLine }
 
 // Calibrates a roll-over axle scale for temperature.
 type Command =
-  | fit(passes: cli.File)  // fit a calibration to a CSV file of test passes
+  | fit(passes: cli.File, FitOptions)  // fit a calibration to a CSV file of test passes
+
+data FitOptions {
+  rules: cli.File,  // the rules for possible motion, one on each line, such as: speed > 0
+}
 
 Command is cli.Cli
+FitOptions is cli.Cli { rules as "--rules FILE" }
 
 type Failure = bad_input(Text) | write_failed(Text)
 
@@ -25,15 +33,16 @@ fn print(text: Str) {
   io.with_stdout(add => add(text)) catch e { fail Failure.write_failed("output was lost: {e}") }
 }
 
-fn fit(passes_file: cli.File) -> u8 {
+fn fit(passes_file: cli.File, options: FitOptions) -> u8 {
   all = read_input(passes_file, text => passes.parse(text))
-  print("Read {all.size.with_noun("pass", "passes")}.\n")
+  motion_rules = read_input(options.rules, text => rules.parse(text))
+  print(report.screening(all.size, motion_rules, screening.exclusions(all, motion_rules)))
   0
 }
 
 fn run(command: Command) -> u8 {
   match command {
-    :fit(passes_file) => fit(passes_file)
+    :fit(passes_file, options) => fit(passes_file, options)
   }
 }
 
@@ -42,7 +51,7 @@ fn complain(exit_code: u8, message: Str) -> u8 {
 }
 
 fn main() -> u8 {
-  command = cli.read<Command>("axlecal") catch e { return cli.report(e) }
+  command = cli.read<Command>("axlecal", reject_repeats: true) catch e { return cli.report(e) }
   run(command) catch failure {
     match failure {
       :bad_input(message) => complain(2, message)
