@@ -1,0 +1,24 @@
+// The lowest and the highest of some values.
+
+pub data Span { low: F64, high: F64 }
+
+pub fn Span.of<T>(items: [T], value: fn(T) -> F64) -> Span {
+  require not items.is_empty()
+
+  var low = value(items[0]), high = low
+  for item in items {
+    low = min(low, value(item))
+    high = max(high, value(item))
+  }
+
+  Span { low, high }
+}
+
+pub fn Span.width(self) -> F64 { @high - @low }
+
+// Halving first keeps these two finite for any finite span.
+pub fn Span.middle(self) -> F64 { @low / 2.0 + @high / 2.0 }
+pub fn Span.radius(self) -> F64 { @high / 2.0 - @low / 2.0 }
+
+expect Span.of([3.0, -1.0, 7.0], x => x) == Span { low: -1.0, high: 7.0 }
+expect Span { low: F64.min_value(), high: F64.max_value() }.radius() == F64.max_value()
