@@ -2,13 +2,19 @@
 
 pub data Span { low: F64, high: F64 }
 
-pub fn Span.of<T>(items: [T], value: fn(T) -> F64) -> Span {
+pub fn Span.of<T>(items: [T], value: pure fn(T) -> F64) -> Span {
   require not items.is_empty()
+
+  claim any item in items { identical(value(item), result.low) }
+  claim any item in items { identical(value(item), result.high) }
 
   var low = value(items[0]), high = low
   for item in items {
-    low = min(low, value(item))
-    high = max(high, value(item))
+    invariant any seen in items { identical(value(seen), low) }
+    invariant any seen in items { identical(value(seen), high) }
+
+    if value(item) < low { low = value(item) }
+    if value(item) > high { high = value(item) }
   }
 
   Span { low, high }

@@ -1,0 +1,30 @@
+// Passes over a made-up scale whose true calibration is known.
+import ./passes { Load, Pass }
+import ./sheet { Finite }
+
+// What the scale reads, if load = -150 + 0.5 reading - 4 temperature + 0.001 reading temperature.
+pub fn true_reading(load: F64, temperature: F64) -> F64 {
+  (load + 150.0 + 4.0 * temperature) / (0.5 + 0.001 * temperature)
+}
+
+// One exact pass at each (load, temperature), on lines 2, 3 and so on.
+pub fn at(places: [(F64, F64)]) -> List<Pass> {
+  List.filled_by(places.size, index => {
+    (load, temperature) = places[index]
+    Pass {
+      line: index + 2,
+      load: Load(load),
+      reading: Finite(true_reading(load, temperature)),
+      temperature: Finite(temperature),
+      speed: 40.0,
+      acceleration: 0.0,
+    }
+  })
+}
+
+// Every load at every temperature. The repeats of each are next to each other.
+pub fn grid(loads: [F64], temperatures: [F64], repeats: Size = 1) -> List<(F64, F64)> {
+  loads.flat_map(
+    load => temperatures.flat_map(temperature => List.filled(repeats, (load, temperature)))
+  )
+}

@@ -1,0 +1,113 @@
+// Decides whether passes can separate the effects of load, temperature and their product.
+//
+// This looks at the known loads and never at the readings. Noise and drift make readings differ
+// even under one load, so a fit to them would be solvable, and meaningless.
+import ./conditions { Condition }
+import ./least_squares { Equations, Point }
+import ./passes { Pass }
+import ./span { Span }
+
+pub const min_passes = 8              // two for each coefficient
+pub const min_load_share = 0.1        // how much of the heaviest load the loads have to span
+pub const min_temperature_span = 5.0  // in °C
+const rounding_slack = 1e-9           // so that 3.2 and 8.2 count as 5 apart
+const max_correlation = 0.98
+
+// How many times the noise of one pass may be magnified at a corner of the calibrated range.
+const max_corner_noise = 5.0
+
+// A pass with more leverage than this drags the fit along, whatever its reading is.
+const max_lone_leverage = 0.9
+
+pub data Corner { load: F64, temperature: F64 }
+
+// Variety that's missing.
+pub type Gap =
+  | too_few(Int)
+  | one_load(Span)
+  | one_temperature(Span)
+  | lockstep(correlation: F64)
+  | open_corners(List<Corner>)
+
+fn design(groups: [Condition]) -> Equations {
+  Equations(groups.map(group => Point { x: group.load, t: group.temperature }))
+}
+
+fn correlation(groups: [Condition]) -> F64 {
+  mean_load = groups.sum(group => group.load) / F64(groups.size)
+  mean_temperature = groups.sum(group => group.temperature) / F64(groups.size)
+  var together = 0.0, loads = 0.0, temperatures = 0.0
+  for group in groups {
+    load = group.load - mean_load
+    temperature = group.temperature - mean_temperature
+    together += load * temperature
+    loads += load * load
+    temperatures += temperature * temperature
+  }
+
+  together / loads.sqrt() / temperatures.sqrt()
+}
+
+// Load and temperature both vary, but do they vary independently?
+fn entanglement(passes: [Pass], loads: Span, temperatures: Span) -> Gap? {
+  groups = conditions.of(passes)
+  together = correlation(groups)
+  if together.abs() > max_correlation { return :lockstep(together) }
+
+  // A fit of this shape is least certain at a corner, so the corners speak for the whole range.
+  equations = design(groups)
+  var open = List<Corner>()
+  for load in [loads.low, loads.high] {
+    for temperature in [temperatures.low, temperatures.high] {
+      is_covered = equations.leverage(load, temperature).sqrt() <= max_corner_noise
+      if not is_covered { open.push(Corner { load, temperature }) }
+    }
+  }
+
+  if open.is_empty() { none } else { :open_corners(open) }
+}
+
+// Returns what the passes lack, which is nothing if they can support a fit.
+pub fn gaps(passes: [Pass]) -> List<Gap> {
+  claim if result.is_empty() { passes.size >= 8 }
+  claim if result.is_empty() {
+    any pass in passes { pass.load != passes[0].load }
+  }
+
+  claim if result.is_empty() {
+    any pass in passes { pass.temperature != passes[0].temperature }
+  }
+
+  var found = List<Gap>()
+  if passes.size < min_passes { found.push(:too_few(passes.size)) }
+  if passes.is_empty() { return found }
+
+  loads = Span.of(passes, pass => pass.load)
+  temperatures = Span.of(passes, pass => pass.temperature)
+  if not spans(loads, min_load_share * loads.high) { found.push(:one_load(loads)) }
+  if not spans(temperatures, min_temperature_span) { found.push(:one_temperature(temperatures)) }
+  if found.is_empty() and entanglement(passes, loads, temperatures) is some(gap) { found.push(gap) }
+  found
+}
+
+fn spans(values: Span, least: F64) -> Bool {
+  values.low < values.high and values.width() >= least * (1.0 - rounding_slack)
+}
+
+// Leaves out each pass that's so far from all the others that none would show it to be wild.
+// Taking one away can strand another, so this goes on until every pass that's left has a check.
+pub fn without_lone_passes(passes: [Pass]) -> List<Pass> {
+  var groups = conditions.of(passes)
+  while not groups.is_empty() {
+    equations = design(groups)
+    count = groups.size
+    groups.retain(group => {
+      group.passes.size > 1
+        or equations.leverage(group.load, group.temperature) <= max_lone_leverage
+    })
+
+    if groups.size == count { break }
+  }
+
+  groups.flat_map(group => group.passes)
+}
