@@ -1,5 +1,6 @@
 // Groups passes that were made under about the same load and temperature. Repeating a pass checks
 // its reading but adds no variety, however much the thermometer jitters.
+import ./least_squares { Equations, Point }
 import ./passes { Pass }
 
 const load_ratio = 1.05       // between one group's loads and the next's
@@ -22,4 +23,9 @@ pub fn of(passes: [Pass]) -> List<Condition> {
   }
 
   groups.values()
+}
+
+// The equations of a fit in which each condition counts once. Only their leverages mean anything.
+pub fn design(groups: [Condition]) -> Equations {
+  Equations(groups.map(group => Point { x: group.load, t: group.temperature }))
 }

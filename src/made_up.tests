@@ -1,4 +1,6 @@
 // Passes over a made-up scale whose true calibration is known.
+import random
+import ./calibration { Coefficients }
 import ./passes { Load, Pass }
 import ./sheet { Finite }
 
@@ -27,4 +29,23 @@ pub fn grid(loads: [F64], temperatures: [F64], repeats: Size = 1) -> List<(F64, 
   loads.flat_map(
     load => temperatures.flat_map(temperature => List.filled(repeats, (load, temperature)))
   )
+}
+
+// Adds normal noise to the readings. Its standard deviation is `noise`, in units of load.
+pub fn with_noise(passes: [Pass], noise: F64, edit rng: random.Rng) -> List<Pass> {
+  passes.map(pass => {
+    Pass {
+      ..pass,
+      reading: Finite(true_reading(pass.load + noise * rng.normal(), pass.temperature)),
+    }
+  })
+}
+
+// The largest error of a calibration at the true loads and temperatures of these passes.
+pub fn worst_error(fit: Coefficients, passes: [Pass]) -> F64 {
+  errors = passes.map(pass => {
+    (fit.load(true_reading(pass.load, pass.temperature), pass.temperature) - pass.load).abs()
+  })
+
+  errors.max() else panic("there are passes")
 }

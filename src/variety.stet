@@ -3,7 +3,6 @@
 // This looks at the known loads and never at the readings. Noise and drift make readings differ
 // even under one load, so a fit to them would be solvable, and meaningless.
 import ./conditions { Condition }
-import ./least_squares { Equations, Point }
 import ./passes { Pass }
 import ./span { Span }
 
@@ -29,10 +28,6 @@ pub type Gap =
   | lockstep(correlation: F64)
   | open_corners(List<Corner>)
 
-fn design(groups: [Condition]) -> Equations {
-  Equations(groups.map(group => Point { x: group.load, t: group.temperature }))
-}
-
 fn correlation(groups: [Condition]) -> F64 {
   mean_load = groups.sum(group => group.load) / F64(groups.size)
   mean_temperature = groups.sum(group => group.temperature) / F64(groups.size)
@@ -55,7 +50,7 @@ fn entanglement(passes: [Pass], loads: Span, temperatures: Span) -> Gap? {
   if together.abs() > max_correlation { return :lockstep(together) }
 
   // A fit of this shape is least certain at a corner, so the corners speak for the whole range.
-  equations = design(groups)
+  equations = conditions.design(groups)
   var open = List<Corner>()
   for load in [loads.low, loads.high] {
     for temperature in [temperatures.low, temperatures.high] {
@@ -99,7 +94,7 @@ fn spans(values: Span, least: F64) -> Bool {
 pub fn without_lone_passes(passes: [Pass]) -> List<Pass> {
   var groups = conditions.of(passes)
   while not groups.is_empty() {
-    equations = design(groups)
+    equations = conditions.design(groups)
     count = groups.size
     groups.retain(group => {
       group.passes.size > 1

@@ -1,0 +1,16 @@
+// The formula that turns a reading into a load.
+
+// Each field but the intercept multiplies the term that it's named for.
+pub data Coefficients { intercept: F64, reading: F64, temperature: F64, product: F64 }
+
+// The load that one more unit of reading stands for, at this temperature.
+pub fn Coefficients.gain(self, temperature: F64) -> F64 { @reading + @product * temperature }
+
+pub fn Coefficients.load(self, reading: F64, temperature: F64) -> F64 {
+  @intercept + @temperature * temperature + @gain(temperature) * reading
+}
+
+expect Coefficients { intercept: 1.0, reading: 2.0, temperature: 3.0, product: 4.0 }.load(
+  10.0,
+  100.0,
+) == 4321.0
