@@ -1,4 +1,5 @@
 // The formula that turns a reading into a load.
+import ./passes { Pass }
 
 // Each field but the intercept multiplies the term that it's named for.
 pub data Coefficients { intercept: F64, reading: F64, temperature: F64, product: F64 }
@@ -8,6 +9,11 @@ pub fn Coefficients.gain(self, temperature: F64) -> F64 { @reading + @product * 
 
 pub fn Coefficients.load(self, reading: F64, temperature: F64) -> F64 {
   @intercept + @temperature * temperature + @gain(temperature) * reading
+}
+
+// Positive if the pass would be weighed as too heavy.
+pub fn Coefficients.error(self, pass: Pass) -> F64 {
+  @load(pass.reading, pass.temperature) - pass.load
 }
 
 expect Coefficients { intercept: 1.0, reading: 2.0, temperature: 3.0, product: 4.0 }.load(

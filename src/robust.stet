@@ -40,7 +40,7 @@ type Candidate { coefficients: Coefficients, cost: F64 }
 // then "the load is always 5000" would be a perfect fit whenever most passes carried 5000. Such a
 // fit has no gain, so here it's infinitely bad, and the small term keeps it so when its error is 0.
 fn misfit(fit: Coefficients, pass: Pass) -> F64 {
-  error = (fit.load(pass.reading, pass.temperature) - pass.load).abs() + 1e-12 * pass.load
+  error = fit.error(pass).abs() + 1e-12 * pass.load
   distance = error / fit.gain(pass.temperature).abs()
   if distance.is_nan() { F64.infinity() } else { distance }
 }

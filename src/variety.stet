@@ -18,6 +18,9 @@ const max_corner_noise = 5.0
 // A pass with more leverage than this drags the fit along, whatever its reading is.
 const max_lone_leverage = 0.9
 
+// The share of the passes that may be given up to narrow the range to one that the rest can cover.
+const max_remote_share = 0.25
+
 pub data Corner { load: F64, temperature: F64 }
 
 // Variety that's missing.
@@ -44,13 +47,15 @@ fn correlation(groups: [Condition]) -> F64 {
 }
 
 // Load and temperature both vary, but do they vary independently?
-fn entanglement(passes: [Pass], loads: Span, temperatures: Span) -> Gap? {
+fn entanglement(passes: [Pass]) -> Gap? {
   groups = conditions.of(passes)
   together = correlation(groups)
   if together.abs() > max_correlation { return :lockstep(together) }
 
   // A fit of this shape is least certain at a corner, so the corners speak for the whole range.
   equations = conditions.design(groups)
+  loads = Span.of(passes, pass => pass.load)
+  temperatures = Span.of(passes, pass => pass.temperature)
   var open = List<Corner>()
   for load in [loads.low, loads.high] {
     for temperature in [temperatures.low, temperatures.high] {
@@ -62,16 +67,16 @@ fn entanglement(passes: [Pass], loads: Span, temperatures: Span) -> Gap? {
   if open.is_empty() { none } else { :open_corners(open) }
 }
 
-// Returns what the passes lack, which is nothing if they can support a fit.
-pub fn gaps(passes: [Pass]) -> List<Gap> {
-  claim if result.is_empty() { passes.size >= 8 }
-  claim if result.is_empty() {
-    any pass in passes { pass.load != passes[0].load }
-  }
+// The least that any calibration needs, whatever the tolerances are.
+pub spec fn has_some_variety(passes: [Pass]) -> Bool {
+  passes.size >= 8
+    and (any pass in passes { pass.load != passes[0].load })
+    and (any pass in passes { pass.temperature != passes[0].temperature })
+}
 
-  claim if result.is_empty() {
-    any pass in passes { pass.temperature != passes[0].temperature }
-  }
+// The gaps that setting passes aside can't close. A stray temperature can cause the others.
+pub fn plain_gaps(passes: [Pass]) -> List<Gap> {
+  claim if result.is_empty() { has_some_variety(passes) }
 
   var found = List<Gap>()
   if passes.size < min_passes { found.push(:too_few(passes.size)) }
@@ -81,7 +86,15 @@ pub fn gaps(passes: [Pass]) -> List<Gap> {
   temperatures = Span.of(passes, pass => pass.temperature)
   if not spans(loads, min_load_share * loads.high) { found.push(:one_load(loads)) }
   if not spans(temperatures, min_temperature_span) { found.push(:one_temperature(temperatures)) }
-  if found.is_empty() and entanglement(passes, loads, temperatures) is some(gap) { found.push(gap) }
+  found
+}
+
+// Returns what the passes lack, which is nothing if they can support a fit.
+pub fn gaps(passes: [Pass]) -> List<Gap> {
+  claim if result.is_empty() { has_some_variety(passes) }
+
+  var found = plain_gaps(passes)
+  if found.is_empty() and entanglement(passes) is some(gap) { found.push(gap) }
   found
 }
 
@@ -105,4 +118,19 @@ pub fn without_lone_passes(passes: [Pass]) -> List<Pass> {
   }
 
   groups.flat_map(group => group.passes)
+}
+
+// A few passes at a far temperature, as from a thermometer's glitch, can stretch the range until
+// its corners are open. If the rest have variety enough without them, this leaves them out.
+pub fn without_remote_passes(passes: [Pass]) -> List<Pass> {
+  if passes.is_empty() or gaps(passes).is_empty() { return copy passes }
+
+  middle = passes.map(pass => F64(pass.temperature)).sorted()[passes.size / 2]
+  var groups = conditions.of(passes).sorted_by(group => (group.temperature - middle).abs())
+  loop {
+    _ = groups.pop()
+    rest = groups.flat_map(group => group.passes)
+    if F64(passes.size - rest.size) > max_remote_share * F64(passes.size) { return copy passes }
+    if gaps(rest).is_empty() { return rest }
+  }
 }

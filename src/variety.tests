@@ -57,3 +57,10 @@ test "a pass is left out only if nothing checks it" {
   expect without_lone_passes(at(nine)) == at(nine)
   expect without_lone_passes(at(nine + strays)) == at(nine)
 }
+
+test "passes at a far temperature are left out only if that closes a gap" {
+  square = grid([2000.0, 9000.0], [5.0, 25.0], 3)
+  expect without_remote_passes(at(square + grid([2000.0], [-127.0], 2))).size == 12
+  expect without_remote_passes(at(square + grid([2000.0, 9000.0], [70.0], 2))).size == 16
+  expect without_remote_passes(at(square[..9])).size == 9
+}

@@ -1,0 +1,100 @@
+// Turns the surviving passes into a fit, or into the reason that there can't be one.
+import ./calibration { Coefficients }
+import ./least_squares { term_count }
+import ./passes { Pass }
+import ./robust { Weighted }
+import ./variety { Gap }
+
+// The share of the loads' variance that a fit may leave unexplained.
+const max_unexplained = 0.2
+
+// Why a surviving pass got no weight: it disagrees with the rest, or is too far from them to check.
+pub type Doubt = wild | isolated
+
+pub data SetAside { pass: Pass, doubt: Doubt }
+
+pub data Fit { coefficients: Coefficients, trusted: List<Weighted>, set_aside: List<SetAside> }
+
+pub type Refusal = lacks_variety(gaps: List<Gap>, without: List<SetAside>) | readings_ignore_load
+
+pub type Outcome = fitted(Fit) | refused(Refusal)
+
+pub fn Fit.trusted_passes(self) -> List<Pass> { @trusted.map(each => each.pass) }
+
+// The passes that are still in the running, and the ones that have dropped out.
+type Field { remaining: List<Pass>, set_aside: List<SetAside> = [] }
+
+fn Field.narrow_to(edit self, take kept: List<Pass>, doubt: Doubt) {
+  kept_lines = Set.of(kept.map(pass => pass.line))
+  for pass in @remaining {
+    if not kept_lines.has(pass.line) { @set_aside.push(SetAside { pass, doubt }) }
+  }
+
+  @set_aside.sort_by(each => each.pass.line)
+  @remaining = kept
+}
+
+fn Field.drop_lone_passes(edit self) {
+  @narrow_to(variety.without_lone_passes(@remaining), :isolated)
+}
+
+// Explains by all the passes if they lack variety too, since that's the simpler account.
+fn Field.refusal(self, passes: [Pass]) -> Refusal {
+  remaining_gaps = variety.gaps(@remaining)
+  if remaining_gaps.is_empty() { return :readings_ignore_load }
+  overall_gaps = variety.gaps(passes)
+  if not overall_gaps.is_empty() { return :lacks_variety(gaps: overall_gaps, without: []) }
+  :lacks_variety(gaps: remaining_gaps, without: @set_aside)
+}
+
+// Do the readings say much more about the load than its mean does?
+fn explains_loads(coefficients: Coefficients, passes: [Pass]) -> Bool {
+  count = F64(passes.size)
+  mean = passes.sum(pass => F64(pass.load)) / count
+  variance = passes.sum(pass => (pass.load - mean).powi(2)) / (count - 1.0)
+  unexplained = passes.sum(pass => coefficients.error(pass).powi(2)) / (count - F64(term_count))
+  unexplained / variance <= max_unexplained
+}
+
+// The passes have to be on different lines.
+pub fn fit(passes: [Pass]) -> Outcome {
+  // Passes that are too few, or share one load or one temperature, are never fitted.
+  claim if result is :fitted(_) { variety.has_some_variety(passes) }
+
+  // Nor can the variety come from passes that got no weight.
+  claim if result is :fitted(found) { variety.gaps(found.trusted_passes()).is_empty() }
+
+  plain_gaps = variety.plain_gaps(passes)
+  if not plain_gaps.is_empty() {
+    return :refused(:lacks_variety(gaps: plain_gaps, without: []))
+  }
+
+  // Sorting keeps the order of the file from affecting the fit.
+  var field = Field {
+    remaining: passes.sorted_by(pass => (pass.load, pass.temperature, pass.reading)),
+  }
+
+  field.drop_lone_passes()
+  while field.remaining.size >= variety.min_passes {
+    consensus = robust.fit(field.remaining) else break
+    trusted = consensus.trusted.map(each => each.pass)
+    field.narrow_to(trusted, :wild)
+    field.narrow_to(variety.without_remote_passes(field.remaining), :isolated)
+    field.drop_lone_passes()
+
+    // Any isolated pass has had a say in this fit, so fit again without it.
+    if field.remaining.size < trusted.size { continue }
+
+    if not variety.gaps(trusted).is_empty() or not explains_loads(consensus.coefficients, trusted) {
+      break
+    }
+
+    return :fitted(Fit {
+      coefficients: consensus.coefficients,
+      trusted: consensus.trusted,
+      set_aside: field.set_aside,
+    })
+  }
+
+  :refused(field.refusal(passes))
+}

@@ -1,0 +1,73 @@
+import random
+import ./made_up { at, grid, with_noise, worst_error }
+import ./sheet { Finite }
+
+fn square(repeats: Size) -> List<Pass> { at(grid([2000.0, 12_000.0], [0.0, 30.0], repeats)) }
+
+fn four_by_three() -> List<Pass> {
+  at(grid([2000.0, 5000.0, 8000.0, 12_000.0], [0.0, 15.0, 30.0], 2))
+}
+
+fn fitted(passes: [Pass]) -> Fit {
+  :fitted(found) = fit(passes) else panic("there should be a fit")
+  found
+}
+
+fn doubts(set_aside: [SetAside]) -> List<(Int, Doubt)> {
+  set_aside.map(each => (each.pass.line, each.doubt))
+}
+
+test "one load is refused, though noise and drift make its readings differ" {
+  var rng = random.new(1)
+  passes = with_noise(at(grid([5000.0], [0.0, 10.0, 20.0, 30.0], 5)), 50.0, edit rng)
+  expect fit(passes) is :refused(:lacks_variety([:one_load(_)], []))
+}
+
+test "lockstep is refused, with or without noise" {
+  var rng = random.new(each(0..5))
+  places = List.filled_by(20, step => (2000.0 + 500.0 * F64(step), 2.0 * F64(step)))
+  passes = with_noise(at(places), each(0.0, 50.0), edit rng)
+  expect fit(passes) is :refused(:lacks_variety([:lockstep(_)], []))
+}
+
+test "variety that comes only from wild readings doesn't count" {
+  var passes = copy square(5)[..17]
+  passes[15].reading = 0.0
+  passes[16].reading = 900_000.0
+  expect fit(passes) is :refused(:lacks_variety([:open_corners(_)], without))
+    and without.map(each => each.pass.line) == [17, 18]
+}
+
+test "a fit never rests on one pass that nothing checks" {
+  expect fit(square(5)[..16]) is :refused(:lacks_variety([:open_corners(_)], without))
+    and doubts(without) == [(17, :isolated)]
+}
+
+test "stray temperatures and mistyped loads don't spoil a fit" {
+  var rng = random.new(each(0..3))
+  clean = with_noise(four_by_three(), 20.0, edit rng)
+  var passes = copy clean
+  passes[0].temperature = -127.0
+  passes[1].temperature = -127.0
+  passes[9].temperature = Finite(each(999.0, F64.max_value()))
+  passes[20].load = 120_000.0
+  found = fitted(passes)
+  expect found.set_aside.map(each => each.pass.line) == [2, 3, 11, 22]
+  expect worst_error(found.coefficients, clean) < 60.0
+}
+
+test "readings that are only noise are refused" {
+  var rng = random.new(each(0..10))
+  passes =
+    four_by_three().map(pass => Pass { ..pass, reading: Finite(9000.0 + 500.0 * rng.normal()) })
+  expect fit(passes) == :refused(:readings_ignore_load)
+}
+
+test "the order of the passes doesn't matter" {
+  var rng = random.new(each(0..3))
+  var passes = with_noise(four_by_three(), 50.0, edit rng)
+  passes[3].reading = 0.0
+  before = fitted(passes)
+  rng.shuffle(edit passes)
+  expect fitted(passes) == before
+}
