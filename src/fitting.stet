@@ -15,7 +15,10 @@ pub data SetAside { pass: Pass, doubt: Doubt }
 
 pub data Fit { coefficients: Coefficients, trusted: List<Weighted>, set_aside: List<SetAside> }
 
-pub type Refusal = lacks_variety(gaps: List<Gap>, without: List<SetAside>) | readings_ignore_load
+pub type Refusal =
+  | lacks_variety(gaps: List<Gap>, without: List<SetAside>)
+  | readings_ignore_load
+  | disputed(List<Pass>)
 
 pub type Outcome = fitted(Fit) | refused(Refusal)
 
@@ -77,6 +80,11 @@ pub fn fit(passes: [Pass]) -> Outcome {
   field.drop_lone_passes()
   while field.remaining.size >= variety.min_passes {
     consensus = robust.fit(field.remaining) else break
+    if not consensus.disputed.is_empty() {
+      if not variety.gaps(field.remaining).is_empty() { break }
+      return :refused(:disputed(consensus.disputed.sorted_by(pass => pass.line)))
+    }
+
     trusted = consensus.trusted.map(each => each.pass)
     field.narrow_to(trusted, :wild)
     field.narrow_to(variety.without_remote_passes(field.remaining), :isolated)

@@ -71,3 +71,29 @@ test "the order of the passes doesn't matter" {
   rng.shuffle(edit passes)
   expect fitted(passes) == before
 }
+
+test "one wild reading is outvoted by the two beside it" {
+  var passes = square(3)
+  passes[each(0..12)].reading = Finite(each(0.0, 65_535.0))
+  expect worst_error(fitted(passes).coefficients, passes) < 1e-6
+}
+
+test "two passes that disagree, where nothing else checks them, are both named" {
+  var passes = square(2)
+  passes[7].reading = 18_000.0
+  expect fit(passes) is :refused(:disputed(named)) and named.map(pass => pass.line) == [8, 9]
+}
+
+test "two dropouts that outvote one good pass don't make the calibration" {
+  var passes = square(3)
+  passes[0].reading = 0.0
+  passes[1].reading = 0.0
+  expect fit(passes) is :refused(:disputed(named)) and named.map(pass => pass.line) == [2, 3, 4]
+}
+
+test "two dropouts at different temperatures are no rival to four good passes" {
+  var passes = at(grid([2000.0, 12_000.0], [0.0, 15.0, 30.0], 2))
+  passes[6].reading = 0.0
+  passes[10].reading = 0.0
+  expect doubts(fitted(passes).set_aside) == [(8, :wild), (12, :wild)]
+}

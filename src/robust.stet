@@ -10,6 +10,7 @@ import ./conditions
 import ./least_squares { Equations, Point, term_count }
 import ./passes { Pass }
 import ./span { Span }
+import ./variety
 
 const guess_count = 1000
 const max_polish_steps = 50
@@ -29,10 +30,16 @@ const min_cutoff_share = 0.02
 // A scale whose gain changes by more than this factor with temperature is broken.
 const max_gain_ratio = 3.0
 
+// A lead in cost, which is about a count of passes, has to be more than `tie` over any other
+// account of which passes are wild, and more than `close_call` over one with far less drift.
+const tie = 0.5
+const close_call = 2.5
+
 pub data Weighted { pass: Pass, weight: F64 }
 
-// A fit, and the passes that have any weight in it.
-pub data Consensus { coefficients: Coefficients, trusted: List<Weighted> }
+// A fit, and the passes that have any weight in it. If a different fit is about as well supported,
+// `disputed` has the passes that just one of the two trusts.
+pub data Consensus { coefficients: Coefficients, trusted: List<Weighted>, disputed: List<Pass> }
 
 type Candidate { coefficients: Coefficients, cost: F64 }
 
@@ -179,6 +186,40 @@ fn candidates(starts: [Coefficients], passes: [Pass], cutoff: F64) -> List<Candi
     .sorted_by(candidate => candidate.cost)
 }
 
+// The most that a degree changes the load for any trusted reading.
+fn drift(fit: Coefficients, passes: [Pass], cutoff: F64) -> F64 {
+  Span.of(
+    trusted(fit, passes, cutoff),
+    each => (fit.temperature + fit.product * each.pass.reading).abs(),
+  ).high
+}
+
+// The passes that `other` trusts, and `judge` finds plainly wild.
+fn disowned(judge: Coefficients, other: Coefficients, passes: [Pass], cutoff: F64) -> List<Pass> {
+  passes.filter(pass => misfit(other, pass) < cutoff and misfit(judge, pass) > 2.0 * cutoff)
+}
+
+fn is_rival(other: Candidate, best: Candidate, passes: [Pass], cutoff: F64) -> Bool {
+  (theirs, ours) = (other.coefficients, best.coefficients)
+  lead = other.cost - best.cost
+  if lead > close_call { return false }
+  only_ours = disowned(theirs, ours, passes, cutoff)
+  if only_ours.is_empty() or disowned(ours, theirs, passes, cutoff).is_empty() { return false }
+  if lead <= tie { return true }
+
+  // Wild readings that agree can outvote the good ones at one temperature, and pass for drift.
+  Span.of(only_ours, pass => pass.temperature).width() < variety.min_temperature_span
+    and drift(ours, passes, cutoff) > 2.0 * drift(theirs, passes, cutoff)
+}
+
+fn disputed(ranked: [Candidate], passes: [Pass], cutoff: F64) -> List<Pass> {
+  best = ranked[0]
+  rival = ranked.first_where(other => is_rival(other, best, passes, cutoff)) else return []
+  passes.filter(pass => {
+    (misfit(best.coefficients, pass) < cutoff) != (misfit(rival.coefficients, pass) < cutoff)
+  })
+}
+
 // Returns none if no believable fit suits most of the passes.
 pub fn fit(passes: [Pass]) -> Consensus? {
   require passes.size > term_count
@@ -187,5 +228,9 @@ pub fn fit(passes: [Pass]) -> Consensus? {
   cutoff = find_cutoff(starts, passes)
   ranked = candidates(starts, passes, cutoff)
   best = try ranked.first()
-  Consensus { coefficients: best.coefficients, trusted: trusted(best.coefficients, passes, cutoff) }
+  Consensus {
+    coefficients: best.coefficients,
+    trusted: trusted(best.coefficients, passes, cutoff),
+    disputed: disputed(ranked, passes, cutoff),
+  }
 }
