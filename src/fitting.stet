@@ -1,8 +1,9 @@
 // Turns the surviving passes into a fit, or into the reason that there can't be one.
+import ./bisquare { Weighted }
 import ./calibration { Coefficients }
 import ./least_squares { term_count }
 import ./passes { Pass }
-import ./robust { Weighted }
+import ./robust
 import ./variety { Gap }
 
 // The share of the loads' variance that a fit may leave unexplained.
@@ -80,12 +81,13 @@ pub fn fit(passes: [Pass]) -> Outcome {
   field.drop_lone_passes()
   while field.remaining.size >= variety.min_passes {
     consensus = robust.fit(field.remaining) else break
+    trusted = consensus.trusted.map(each => each.pass)
+    is_informative = explains_loads(consensus.coefficients, trusted)
     if not consensus.disputed.is_empty() {
-      if not variety.gaps(field.remaining).is_empty() { break }
+      if not is_informative or not variety.gaps(field.remaining).is_empty() { break }
       return :refused(:disputed(consensus.disputed.sorted_by(pass => pass.line)))
     }
 
-    trusted = consensus.trusted.map(each => each.pass)
     field.narrow_to(trusted, :wild)
     field.narrow_to(variety.without_remote_passes(field.remaining), :isolated)
     field.drop_lone_passes()
@@ -93,9 +95,7 @@ pub fn fit(passes: [Pass]) -> Outcome {
     // Any isolated pass has had a say in this fit, so fit again without it.
     if field.remaining.size < trusted.size { continue }
 
-    if not variety.gaps(trusted).is_empty() or not explains_loads(consensus.coefficients, trusted) {
-      break
-    }
+    if not variety.gaps(trusted).is_empty() or not is_informative { break }
 
     return :fitted(Fit {
       coefficients: consensus.coefficients,

@@ -1,5 +1,5 @@
 import random
-import ./made_up { at, grid, with_noise, worst_error }
+import ./made_up { at, grid, true_reading, with_noise, worst_error }
 import ./sheet { Finite }
 
 fn square(repeats: Size) -> List<Pass> { at(grid([2000.0, 12_000.0], [0.0, 30.0], repeats)) }
@@ -96,4 +96,24 @@ test "two dropouts at different temperatures are no rival to four good passes" {
   passes[6].reading = 0.0
   passes[10].reading = 0.0
   expect doubts(fitted(passes).set_aside) == [(8, :wild), (12, :wild)]
+}
+
+test "noise that grows with the load isn't taken for wild readings" {
+  var rng = random.new(each(0..10))
+  temperatures = [0.0, 15.0, 30.0]
+  var passes = at(grid([2000.0], temperatures, 20) + grid([12_000.0], temperatures, 10))
+  for edit pass in passes {
+    pass.reading = Finite(true_reading(pass.load * (1.0 + 0.02 * rng.normal()), pass.temperature))
+  }
+
+  passes[0].reading = Finite(true_reading(2600.0, 0.0))  // This would be ordinary for a heavy load.
+  found = fitted(passes)
+  expect doubts(found.set_aside) == [(2, :wild)]
+  expect worst_error(found.coefficients, passes) < 240.0
+}
+
+test "a display that rounds doesn't make readings wild" {
+  var passes = square(5)
+  for index in [0, 6, 7, 12, 19] { passes[index].reading = Finite(passes[index].reading + 40.0) }
+  expect fitted(passes).set_aside.is_empty()
 }

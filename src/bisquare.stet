@@ -1,0 +1,86 @@
+// Weighs passes by Tukey's bisquare, which gives no weight at all beyond a cutoff.
+import ./calibration { Coefficients }
+import ./least_squares { Equations, Point, Surface }
+import ./passes { Pass }
+
+const max_polish_steps = 50
+
+pub data Weighted { pass: Pass, weight: F64 }
+
+// The misfit at which a pass counts as wild. It's `size` times the noise's shape at that load.
+pub data Cutoff { size: F64, shape: Shape }
+
+// How a scale's noise depends on the load. Both shapes are 1 at a typical load.
+pub type Shape = constant | proportional(typical_load: F64)
+
+pub fn Shape.at(self, pass: Pass) -> F64 {
+  match self {
+    :constant => 1.0
+    :proportional(typical_load) => 0.1 + 0.9 * pass.load / typical_load  // An empty scale has some.
+  }
+}
+
+// How far a pass's reading is from the one that the fit expects. If this were an error in load,
+// then "the load is always 5000" would be a perfect fit whenever most passes carried 5000. Such a
+// fit has no gain, so here it's infinitely bad, and the small term keeps it so when its error is 0.
+pub fn Shape.misfit(self, fit: Coefficients, pass: Pass) -> F64 {
+  error = fit.error(pass).abs() + 1e-12 * pass.load
+  distance = error / (fit.gain(pass.temperature).abs() * @at(pass))
+  if distance.is_nan() { F64.infinity() } else { distance }
+}
+
+// A pass's misfit as a multiple of the cutoff.
+pub fn Cutoff.distance(self, fit: Coefficients, pass: Pass) -> F64 {
+  @shape.misfit(fit, pass) / @size
+}
+
+pub fn Cutoff.trusts(self, fit: Coefficients, pass: Pass) -> Bool { @distance(fit, pass) < 1.0 }
+
+// Falls from 1 for a perfect fit to 0 at the cutoff.
+fn Cutoff.closeness(self, fit: Coefficients, pass: Pass) -> F64 {
+  distance = @distance(fit, pass)
+  if distance < 1.0 { 1.0 - distance * distance } else { 0.0 }
+}
+
+// Each pass costs from 0 for a perfect fit up to 1, however wild it is.
+pub fn Cutoff.cost(self, fit: Coefficients, passes: [Pass]) -> F64 {
+  passes.sum(pass => 1.0 - @closeness(fit, pass).powi(3))
+}
+
+pub fn Cutoff.trusted(self, fit: Coefficients, passes: [Pass]) -> List<Weighted> {
+  passes.filter_map(pass => {
+    weight = @closeness(fit, pass).powi(2)
+    if weight > 0.0 { Weighted { pass, weight } } else { none }
+  })
+}
+
+// Weighted least squares of load on reading, temperature and their product.
+pub fn regress(passes: [Weighted], shape: Shape) -> Coefficients {
+  points = passes.map(each => {
+    pass = each.pass
+    Point {
+      x: pass.reading,
+      t: pass.temperature,
+      y: pass.load,
+      weight: each.weight / shape.at(pass).powi(2),
+    }
+  })
+
+  Surface { a, b, c, d } = Equations(points).solve()
+  Coefficients { intercept: a, reading: b, temperature: c, product: d }
+}
+
+// Reweights and refits until the fit stops moving.
+pub fn Cutoff.polish(self, start: Coefficients, passes: [Pass]) -> Coefficients {
+  var fit = start
+  for _ in 0..max_polish_steps {
+    kept = @trusted(fit, passes)
+    if kept.is_empty() { break }
+    last = replace(edit fit, regress(kept, @shape))
+    if kept.all(each => @distance(fit, each.pass).is_near(@distance(last, each.pass), 1e-6)) {
+      break
+    }
+  }
+
+  fit
+}

@@ -1,0 +1,92 @@
+// Measures a scale's ordinary noise, without letting wild readings inflate it.
+import sorted
+import ./bisquare { Cutoff, Shape }
+import ./calibration { Coefficients }
+import ./least_squares { term_count }
+import ./passes { Pass }
+
+const rounds = 8
+
+const bisquare_width = 4.685          // in standard deviations, for 95% efficiency on normal noise
+const deviations_per_median = 1.4826  // for the absolute value of normal noise
+const weighted_deviation = 0.91       // what bisquare weights leave of a standard deviation
+
+// The cutoff starts this narrow, in standard deviations, and widens until it meets a gap in the
+// misfits. One that started wide would take in the nearer wild passes, and widen further for them.
+const first_width = 2.5
+
+// A few passes can agree far better than their noise by luck, so the cutoff is wider for them.
+// In simulations of 8 to 40 passes, less than this made good passes wild, and more let wild ones
+// in.
+const small_sample_widening = 4.0
+
+// No cutoff is below this share of the readings' spread, or exact data would make rounding wild.
+const min_cutoff_share = 0.02
+
+// Noise is taken to be constant unless the other shape has this much more log-likelihood.
+const min_evidence = 2.5
+const wild_surprise = 7.0  // what a wild pass takes off the log-likelihood
+
+// `surprise` is the negative log-likelihood of the passes, give or take a constant.
+type Estimate { cutoff: Cutoff, surprise: F64 }
+
+fn nth_smallest(take values: List<F64>, rank: Int) -> F64 {
+  sorted.select_nth(edit values, rank, (a, b) => a < b)
+  values[rank]
+}
+
+fn median(take values: List<F64>) -> F64 { nth_smallest(values, values.size / 2) }
+
+fn min_cutoff(passes: [Pass]) -> F64 {
+  middle = median(passes.map(pass => F64(pass.reading)))
+  spread = median(passes.map(pass => (pass.reading - middle).abs()))
+  max(min_cutoff_share * spread, 1e-9 * middle.abs())
+}
+
+fn cutoff_size(deviation: F64, pass_count: Int) -> F64 {
+  bisquare_width * deviation * (1.0 + small_sample_widening / F64(pass_count - term_count))
+}
+
+// Starts from the guess that comes closest to a majority, and then refits and remeasures in turn.
+fn estimate(guesses: [Coefficients], passes: [Pass], shape: Shape) -> Estimate {
+  // Any four passes fit exactly, so a majority has to be a majority of the rest.
+  majority = (passes.size + term_count + 1) / 2
+  reaches =
+    guesses.map(guess => nth_smallest(passes.map(pass => shape.misfit(guess, pass)), majority - 1))
+  best = reaches.find_min_by(reach => reach) else panic("there are guesses")
+
+  least = min_cutoff(passes)
+  var fit = guesses[best]
+  var cutoff = Cutoff {
+    size: max(least, first_width * deviations_per_median * reaches[best]),
+    shape,
+  }
+
+  for _ in 0..rounds {
+    fit = cutoff.polish(fit, passes)
+    kept = cutoff.trusted(fit, passes)
+    if kept.size < majority { break }
+    squares = kept.sum(each => each.weight * shape.misfit(fit, each.pass).powi(2))
+    freedom = kept.sum(each => each.weight) * F64(kept.size - term_count) / F64(kept.size)
+    cutoff.size =
+      max(least, cutoff_size((squares / freedom).sqrt() / weighted_deviation, kept.size))
+  }
+
+  misfits = cutoff.cost(fit, passes) * wild_surprise
+  Estimate { cutoff, surprise: misfits + passes.sum(pass => (cutoff.size * shape.at(pass)).ln()) }
+}
+
+// Many scales are noisier under heavy loads. One cutoff for all would call those passes wild.
+pub fn find_cutoff(guesses: [Coefficients], passes: [Pass]) -> Cutoff {
+  require passes.size > term_count
+
+  constant = estimate(guesses, passes, :constant)
+  loads = passes.map(pass => F64(pass.load)).filter(load => load > 0.0)
+  if loads.is_empty() { return constant.cutoff }
+  proportional = estimate(guesses, passes, :proportional(median(loads)))
+  if proportional.surprise + min_evidence < constant.surprise {
+    proportional.cutoff
+  } else {
+    constant.cutoff
+  }
+}
