@@ -1,5 +1,6 @@
 import random
 import ./made_up { at, grid, true_reading, with_noise, worst_error }
+import ./passes { Load }
 import ./sheet { Finite }
 
 fn square(repeats: Size) -> List<Pass> { at(grid([2000.0, 12_000.0], [0.0, 30.0], repeats)) }
@@ -116,4 +117,75 @@ test "a display that rounds doesn't make readings wild" {
   var passes = square(5)
   for index in [0, 6, 7, 12, 19] { passes[index].reading = Finite(passes[index].reading + 40.0) }
   expect fitted(passes).set_aside.is_empty()
+}
+
+type Layout = five_by_four | two_loads | scattered
+type Fault = dropout | saturated | doubled | random_jump
+
+fn places_for(layout: Layout, edit rng: random.Rng) -> List<(F64, F64)> {
+  match layout {
+    :five_by_four => grid([2000.0, 4000.0, 6000.0, 9000.0, 12_000.0], [-5.0, 8.0, 21.0, 35.0])
+    :two_loads => grid([2000.0, 12_000.0], [0.0, 10.0, 20.0, 30.0], 4)
+    :scattered => List.filled_by(40, _ => (2000.0 + 10_000.0 * rng.float(), 30.0 * rng.float()))
+  }
+}
+
+fn spoiled(reading: F64, fault: Fault, edit rng: random.Rng) -> F64 {
+  match fault {
+    :dropout => 0.0
+    :saturated => 65_535.0
+    :doubled => 2.0 * reading
+    :random_jump => reading + (3000.0 + 20_000.0 * rng.float()).copysign(rng.normal())
+  }
+}
+
+test "with a fifth of the readings wild, the calibration is still within 4 deviations of the truth" {
+  set_time_limit(120s)
+  var rng = random.new(each(0..8))
+  var passes = with_noise(at(places_for(each(Layout.all), edit rng)), 50.0, edit rng)
+  rng.shuffle(edit passes)
+  fault = each(Fault.all)
+  wild_count = passes.size / 5
+  for edit pass in passes[..wild_count] {
+    pass.reading = Finite(spoiled(pass.reading, fault, edit rng))
+  }
+
+  found = fitted(passes)
+  expect worst_error(found.coefficients, passes) < 200.0
+  expect passes[..wild_count].all(pass => not found.trusted_passes().has(pass))
+}
+
+// Few values are used, so that passes often share one, and the extremes can overflow a product.
+table Value | number: F64 {
+  zero      | 0.0
+  tiny      | 1e-300
+  small     | 10.0
+  middling  | 30.0
+  large     | 9000.0
+  huge      | 1.7e308
+}
+
+test "whatever the numbers are, a fit accounts for each pass once and has finite errors" (
+  rows: [(Value, Value, Value, Bool); 10],
+  has_good_passes: Bool,
+) {
+  set_time_limit(120s)
+  var passes = if has_good_passes { four_by_three() } else { List<Pass>() }
+  for (load, reading, temperature, is_negative) in rows {
+    sign = if is_negative { -1.0 } else { 1.0 }
+    passes.push(Pass {
+      line: passes.size + 2,
+      load: Load(load.number),
+      reading: Finite(sign * reading.number),
+      temperature: Finite(sign * temperature.number),
+      speed: 40.0,
+      acceleration: 0.0,
+    })
+  }
+
+  if fit(passes) is :fitted(found) {
+    accounted = found.trusted_passes() + found.set_aside.map(each => each.pass)
+    expect accounted.sorted_by(pass => pass.line) == passes
+    expect found.trusted.all(each => found.coefficients.error(each.pass).is_finite())
+  }
 }
