@@ -2,10 +2,10 @@
 import cli
 import io
 import system
+import ./analysis
 import ./passes
 import ./report
 import ./rules
-import ./screening
 import ./sheet { BadLine }
 
 // Calibrates a roll-over axle scale for temperature.
@@ -19,7 +19,7 @@ data FitOptions {
 Command is cli.Cli
 FitOptions is cli.Cli { rules as "--rules FILE" }
 
-type Failure = bad_input(Text) | write_failed(Text)
+type Failure = refused | bad_input(Text) | write_failed(Text)
 
 // Reads and parses a file, and names it in any failure.
 fn read_input<T: Owned>(file: cli.File, parse: fn(Str) -> T fails BadLine) -> T {
@@ -33,14 +33,15 @@ fn print(text: Str) {
   io.with_stdout(add => add(text)) catch e { fail Failure.write_failed("output was lost: {e}") }
 }
 
-fn fit(passes_file: cli.File, options: FitOptions) -> u8 {
+fn fit(passes_file: cli.File, options: FitOptions) {
   all = read_input(passes_file, text => passes.parse(text))
   motion_rules = read_input(options.rules, text => rules.parse(text))
-  print(report.screening(all.size, motion_rules, screening.exclusions(all, motion_rules)))
-  0
+  found = analysis.of(all, motion_rules)
+  print(report.of(all.size, motion_rules, found))
+  if found.outcome is :refused(_) { fail Failure.refused }
 }
 
-fn run(command: Command) -> u8 {
+fn run(command: Command) {
   match command {
     :fit(passes_file, options) => fit(passes_file, options)
   }
@@ -53,9 +54,12 @@ fn complain(exit_code: u8, message: Str) -> u8 {
 fn main() -> u8 {
   command = cli.read<Command>("axlecal", reject_repeats: true) catch e { return cli.report(e) }
   run(command) catch failure {
-    match failure {
+    return match failure {
+      :refused => complain(1, "these passes can't support a fit, for the reason in the report")
       :bad_input(message) => complain(2, message)
       :write_failed(message) => complain(3, message)
     }
   }
+
+  0
 }

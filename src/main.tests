@@ -1,5 +1,6 @@
 // These tests run the real main on a simulated machine.
 import server/scenarios { CommandResult, run_command, write_file }
+import ./made_up { at, grid }
 
 const header = "load,reading,temperature,speed,acceleration\n"
 const rules_text = "forward: speed > 0\nspeed <= 130\nabs(acceleration) <= 3\n"
@@ -7,6 +8,10 @@ const fit_command = "fit passes.csv --rules rules.txt"
 
 fn with_tool(scene: fn()) {
   scenarios.run(main, autostart: false, files: [("rules.txt", rules_text)], scene)
+}
+
+fn rows_at(places: [(F64, F64)]) -> Text {
+  at(places).map(pass => "{pass.load},{pass.reading},{pass.temperature},40,0\n").join("")
 }
 
 fn bad_input(message: Str) -> CommandResult {
@@ -43,5 +48,93 @@ test "a missing or damaged file of passes is named" with scenarios {
     write_file("passes.csv", "{header}2000,4100,warm,40,0\n")
     expect run_command(fit_command)
       == bad_input("passes.csv: line 2: temperature has to be a number, but is \"warm\"")
+  })
+}
+
+// Readings are twice the load, and off by 20 either way.
+const square_rows = """
+  2000,4020,0,40,0
+  2000,3980,0,40,0
+  2000,4020,30,40,0
+  2000,3980,30,40,0
+  2000,65535,30,40,0
+  9000,18020,0,40,0
+  9000,17980,0,40,0
+  9000,18020,30,40,0
+  9000,17980,30,40,0
+
+  """
+
+test "a fit reports each pass, the coefficients and the remaining errors" with scenarios {
+  with_tool(() => {
+    write_file("passes.csv", header + square_rows)
+    ended = run_command(fit_command)
+    expect ended.exit_code == 0 and ended.stderr == ""
+    for part in [
+      "   2  2000     4020            0   2010.03     10.03    0.99\n",
+      "   6  2000    65535           30  32767.27  30767.27    0.00  wild\n",
+      "Calibrated for loads of 2000 to 9000, at 0 to 30 °C:\n",
+      "  b = 0.49999",
+      "of the 8 passes with weight:\n  root mean square  10.00\n  mean absolute     10.00\n",
+      "1 pass got no weight:\n  line 6 is wild",
+    ] {
+      expect ended.stdout.contains(part)
+    }
+  })
+}
+
+test "excluded passes change nothing after their own list, even as a majority" with scenarios {
+  with_tool(() => {
+    write_file("passes.csv", header + square_rows)
+    without = run_command(fit_command).stdout
+    write_file("passes.csv", header + square_rows + "5000,12000,15,200,0\n".repeat(30))
+    with_them = run_command(fit_command).stdout
+    expect with_them.starts_with("Checked 39 passes against 3 rules, and excluded 30.")
+    expect with_them.cut_text("\n\n").1 == without.cut_text("\n\n").1
+  })
+}
+
+test "a refusal lists the exclusions, and says what's missing without them" with scenarios {
+  with_tool(() => {
+    rows = rows_at(grid([5000.0], [0.0, 30.0], 4))
+    write_file("passes.csv", "{header}9000,18000,0,-5,0\n{rows}")
+    expect run_command(fit_command) == CommandResult {
+      exit_code: 1,
+      stdout: """
+        Checked 9 passes against 3 rules, and excluded 1.
+          line 2: speed is -5, which breaks "forward: speed > 0"
+
+        Refused to fit.
+          The passes have practically one load (5000), so the effect of load is unknown.
+          Add cold and warm passes with another load. The lightest has to be at least 10% below the heaviest.
+
+        """,
+      stderr: "axlecal: these passes can't support a fit, for the reason in the report\n",
+    }
+  })
+}
+
+test "each kind of refusal says what to do" with scenarios {
+  square = grid([2000.0, 9000.0], [0.0, 30.0], 3)
+  (rows, advice) = each(
+    (rows_at([]), "Add passes, to have at least 8."),
+    (rows_at(grid([2000.0, 9000.0], [20.0], 4)), "at least 5 °C colder or warmer"),
+    (rows_at(square[..3] + square[9..] + square[9..]), "heavy loads when it's cold"),
+    (rows_at(square[3..9] + square[3..9]), "light loads when it's cold"),
+    (rows_at(square[..9]), "two passes near load 9000 at 30 °C."),
+    (
+      rows_at(square[..9]) + "9000,17000,30,40,0\n",
+      "line 11 (load 9000, reading 17000, 30 °C) is isolated",
+    ),
+    (
+      rows_at(square[..10]) + "9000,14000,30,40,0\n",
+      "line 12 (load 9000, reading 14000, 30 °C)\n  Repeat them",
+    ),
+    (square.map(((load, t)) => "{load},777,{t},40,0\n").join(""), "Check the sensor"),
+  )
+  with_tool(() => {
+    write_file("passes.csv", header + rows)
+    ended = run_command(fit_command)
+    expect ended.exit_code == 1 and ended.stdout.contains(advice)
   })
 }
