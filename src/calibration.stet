@@ -1,5 +1,7 @@
-// The formula that turns a reading into a load.
+// The formula that turns a reading into a load, and the file that keeps it.
+import json { Json }
 import ./passes { Pass }
+import ./span { Span }
 
 // Each field but the intercept multiplies the term that it's named for.
 pub data Coefficients { intercept: F64, reading: F64, temperature: F64, product: F64 }
@@ -20,3 +22,33 @@ expect Coefficients { intercept: 1.0, reading: 2.0, temperature: 3.0, product: 4
   10.0,
   100.0,
 ) == 4321.0
+
+// A formula, with the readings and temperatures of the passes that it rests on.
+pub data Calibration { coefficients: Coefficients, readings: Span, temperatures: Span }
+
+Calibration is Json { is_saved = true }
+
+pub fn Calibration.encode(self) -> Text { json.pretty(json.encode(self)) + "\n" }
+
+pub fn decode(text: Str) -> Calibration {
+  json.decode_strict<Calibration>(text, accepts_non_finite: false)
+}
+
+test "a calibration reads back exactly" (saved: Calibration) {
+  Coefficients { intercept, reading, temperature, product } = saved.coefficients
+  numbers = [
+    intercept,
+    reading,
+    temperature,
+    product,
+    saved.readings.low,
+    saved.readings.high,
+    saved.temperatures.low,
+    saved.temperatures.high,
+  ]
+  if numbers.all(number => number.is_finite()) {
+    expect decode(saved.encode()) == saved
+  } else {
+    expect decode(saved.encode()) fails json.Error { .. }
+  }
+}

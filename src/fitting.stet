@@ -1,9 +1,10 @@
 // Turns the surviving passes into a fit, or into the reason that there can't be one.
 import ./bisquare { Weighted }
-import ./calibration { Coefficients }
+import ./calibration { Calibration, Coefficients }
 import ./least_squares { term_count }
 import ./passes { Pass }
 import ./robust
+import ./span { Span }
 import ./variety { Gap }
 
 // The share of the loads' variance that a fit may leave unexplained.
@@ -24,6 +25,14 @@ pub type Refusal =
 pub type Outcome = fitted(Fit) | refused(Refusal)
 
 pub fn Fit.trusted_passes(self) -> List<Pass> { @trusted.map(each => each.pass) }
+
+pub fn Fit.calibration(self) -> Calibration {
+  Calibration {
+    coefficients: @coefficients,
+    readings: Span.of(@trusted, each => each.pass.reading),
+    temperatures: Span.of(@trusted, each => each.pass.temperature),
+  }
+}
 
 // The passes that are still in the running, and the ones that have dropped out.
 type Field { remaining: List<Pass>, set_aside: List<SetAside> = [] }

@@ -8,16 +8,24 @@ import ./report
 import ./rules
 import ./sheet { BadLine }
 
+// A calibration is saved only when the passes were fitted, and in no other way is a file changed.
+claim before io.save(_, _, _) {
+  last analysis.of(_, _) returned found and found.outcome is :fitted(_)
+}
+
+claim never uses files except [files.read, io.save]
+
 // Calibrates a roll-over axle scale for temperature.
 type Command =
   | fit(passes: cli.File, FitOptions)  // fit a calibration to a CSV file of test passes
 
 data FitOptions {
   rules: cli.File,  // the rules for possible motion, one on each line, such as: speed > 0
+  out: cli.File?,   // where to save the calibration
 }
 
 Command is cli.Cli
-FitOptions is cli.Cli { rules as "--rules FILE" }
+FitOptions is cli.Cli { rules as "--rules FILE", out as "-o --out FILE" }
 
 type Failure = refused | bad_input(Text) | write_failed(Text)
 
@@ -33,10 +41,33 @@ fn print(text: Str) {
   io.with_stdout(add => add(text)) catch e { fail Failure.write_failed("output was lost: {e}") }
 }
 
+fn reject_overwriting(out: cli.File, input: cli.File) {
+  is_same = io.is_same_file(out.path(), input.path()) catch e {
+    fail Failure.bad_input(e.unquoted())
+  }
+
+  if is_same {
+    fail Failure.bad_input("--out would overwrite {input.text()}")
+  }
+}
+
 fn fit(passes_file: cli.File, options: FitOptions) {
   all = read_input(passes_file, text => passes.parse(text))
   motion_rules = read_input(options.rules, text => rules.parse(text))
+  if options.out is some(out) {
+    reject_overwriting(out, passes_file)
+    reject_overwriting(out, options.rules)
+  }
+
   found = analysis.of(all, motion_rules)
+
+  // Saving comes first, so that a pager that's closed early can't leave an old calibration there.
+  if found.outcome is :fitted(fitted) and options.out is some(out) {
+    io.save(out.path(), fitted.calibration().encode()) catch e {
+      fail Failure.write_failed("couldn't save the calibration: {e.unquoted()}")
+    }
+  }
+
   print(report.of(all.size, motion_rules, found))
   if found.outcome is :refused(_) { fail Failure.refused }
 }

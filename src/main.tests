@@ -1,6 +1,8 @@
 // These tests run the real main on a simulated machine.
-import server/scenarios { CommandResult, run_command, write_file }
+import server/scenarios { CommandResult, check_all_or_nothing, read_file, run_command, write_file }
+import ./calibration
 import ./made_up { at, grid }
+import ./span { Span }
 
 const header = "load,reading,temperature,speed,acceleration\n"
 const rules_text = "forward: speed > 0\nspeed <= 130\nabs(acceleration) <= 3\n"
@@ -136,5 +138,45 @@ test "each kind of refusal says what to do" with scenarios {
     write_file("passes.csv", header + rows)
     ended = run_command(fit_command)
     expect ended.exit_code == 1 and ended.stdout.contains(advice)
+  })
+}
+
+test "the saved calibration is the fit, and its ranges leave out wild readings" with scenarios {
+  with_tool(() => {
+    write_file("passes.csv", header + square_rows)
+    expect run_command("{fit_command} --out scale.json") == run_command(fit_command)
+    saved = calibration.decode(read_file("scale.json") else panic("it was saved"))
+    expect saved.coefficients.load(10_000.0, 15.0).is_near(5000.0, 0.01)
+    expect saved.readings == Span { low: 3980.0, high: 18_020.0 }
+    expect saved.temperatures == Span { low: 0.0, high: 30.0 }
+  })
+}
+
+test "a refusal leaves the last calibration alone" with scenarios {
+  with_tool(() => {
+    write_file("passes.csv", header + rows_at(grid([5000.0], [0.0, 30.0], 4)))
+    write_file("scale.json", "the last one")
+    expect run_command("{fit_command} --out scale.json").exit_code == 1
+    expect read_file("scale.json") == "the last one"
+  })
+}
+
+test "an input is never overwritten, and a failed save is reported" with scenarios {
+  with_tool(() => {
+    write_file("passes.csv", header + square_rows)
+    expect run_command("{fit_command} -o ./passes.csv")
+      == bad_input("--out would overwrite passes.csv")
+    expect run_command("{fit_command} -o rules.txt") == bad_input("--out would overwrite rules.txt")
+    expect read_file("passes.csv") == header + square_rows and read_file("rules.txt") == rules_text
+    expect run_command("{fit_command} -o nowhere/scale.json").exit_code == 3
+  })
+}
+
+test "whatever fails, the calibration is the old one or the new one" with scenarios {
+  set_time_limit(120s)
+  with_tool(() => {
+    write_file("passes.csv", header + square_rows)
+    write_file("scale.json", "the last one")
+    check_all_or_nothing("{fit_command} --out scale.json")
   })
 }
