@@ -3,10 +3,12 @@ import cli
 import io
 import system
 import ./analysis
+import ./calibration
 import ./passes
 import ./report
 import ./rules
 import ./sheet { BadLine }
+import ./weighing
 
 // A calibration is saved only when the passes were fitted, and in no other way is a file changed.
 claim before io.save(_, _, _) {
@@ -18,6 +20,7 @@ claim never uses files except [files.read, io.save]
 // Calibrates a roll-over axle scale for temperature.
 type Command =
   | fit(passes: cli.File, FitOptions)  // fit a calibration to a CSV file of test passes
+  | apply(calibration: cli.File, readings: cli.File)  // turn a CSV file of readings into loads
 
 data FitOptions {
   rules: cli.File,  // the rules for possible motion, one on each line, such as: speed > 0
@@ -29,9 +32,13 @@ FitOptions is cli.Cli { rules as "--rules FILE", out as "-o --out FILE" }
 
 type Failure = refused | bad_input(Text) | write_failed(Text)
 
+fn read_text(file: cli.File) -> Text {
+  io.read_text(file.path()) catch e { fail Failure.bad_input(e.unquoted()) }
+}
+
 // Reads and parses a file, and names it in any failure.
 fn read_input<T: Owned>(file: cli.File, parse: fn(Str) -> T fails BadLine) -> T {
-  text = io.read_text(file.path()) catch e { fail Failure.bad_input(e.unquoted()) }
+  text = read_text(file)
   parse(text) catch e {
     fail Failure.bad_input("{file.text()}: line {e.line}: {e.problem}")
   }
@@ -72,9 +79,19 @@ fn fit(passes_file: cli.File, options: FitOptions) {
   if found.outcome is :refused(_) { fail Failure.refused }
 }
 
+fn apply(calibration_file: cli.File, readings_file: cli.File) {
+  saved = read_text(calibration_file)
+  scale = calibration.decode(saved) catch e {
+    fail Failure.bad_input("{calibration_file.text()} isn't a saved calibration: {e}")
+  }
+
+  print(read_input(readings_file, text => weighing.apply(scale, text)))
+}
+
 fn run(command: Command) {
   match command {
     :fit(passes_file, options) => fit(passes_file, options)
+    :apply(calibration_file, readings_file) => apply(calibration_file, readings_file)
   }
 }
 

@@ -180,3 +180,45 @@ test "whatever fails, the calibration is the old one or the new one" with scenar
     check_all_or_nothing("{fit_command} --out scale.json")
   })
 }
+
+test "a saved calibration turns new readings into their true loads" with scenarios {
+  with_tool(() => {
+    write_file("passes.csv", header + rows_at(grid([2000.0, 5000.0, 9000.0], [0.0, 15.0, 30.0])))
+    expect run_command("{fit_command} --out scale.json").exit_code == 0
+    write_file("new.csv", "reading,temperature\n10000,20\n10000,-10\n")
+    expect run_command("apply scale.json new.csv") == CommandResult {
+      stdout: """
+        reading,temperature,estimated_load,warning
+        10000,20,4970,
+        10000,-10,4790,temperature outside the calibrated range
+
+        """,
+    }
+  })
+}
+
+test "a damaged calibration gives no loads" with scenarios {
+  ranges = `"readings":{"low":0,"high":9},"temperatures":{"low":0,"high":9}`
+  with_tool(() => {
+    write_file("new.csv", "reading,temperature\n1,2\n")
+    for product in [
+      `,"product":4`,
+      "",
+      `,"product":"NaN"`,
+      `,"product":1e999`,
+      `,"product":4,"e":5`,
+    ] {
+      write_file(
+        "scale.json",
+        `{"coefficients":{"intercept":1,"reading":2,"temperature":3` + "{product}},{ranges}}",
+      )
+      ended = run_command("apply scale.json new.csv")
+      if product == `,"product":4` {
+        expect ended.stdout.ends_with("1,2,17,\n")
+      } else {
+        expect ended.exit_code == 2 and ended.stdout == ""
+        expect ended.stderr.starts_with("axlecal: scale.json isn't a saved calibration: ")
+      }
+    }
+  })
+}

@@ -6,7 +6,8 @@ pub data BadLine { line: Int, problem: Text }
 
 pub type Finite = F64 where it.is_finite()
 
-pub type Sheet { reader: csv.Reader }
+// `header` has the names of the columns as they were written.
+pub type Sheet { reader: csv.Reader, pub readonly header: List<Text> }
 
 fn bad_csv(error: csv.ParseError) -> BadLine {
   BadLine { line: error.line, problem: "{error.kind.message()}" }
@@ -15,14 +16,16 @@ fn bad_csv(error: csv.ParseError) -> BadLine {
 // Reads the header, which has to name each of `columns`, in any order and any case.
 pub fn Sheet.new(text: Str, columns: [Str]) -> Sheet {
   var reader = csv.named_reader(text, ',') catch e { fail bad_csv(e) }
+  header = copy reader.names
   reader.rename_columns(name => name.trim().lower_ascii()) catch e { fail bad_csv(e) }
 
-  missing = columns.filter(column => not reader.names.any(name => name == column))
+  sheet = Sheet { reader, header }
+  missing = columns.filter(column => not sheet.has_column(column))
   if not missing.is_empty() {
-    fail BadLine { line: reader.line, problem: "the header lacks {missing.join(", ")}" }
+    fail BadLine { line: sheet.line(), problem: "the header lacks {missing.join(", ")}" }
   }
 
-  Sheet { reader }
+  sheet
 }
 
 // Moves to the next row, or returns false if there's none.
@@ -31,6 +34,10 @@ pub fn Sheet.next(edit self) -> Bool {
 }
 
 pub fn Sheet.line(self) -> Int { @reader.line }
+
+pub fn Sheet.cells(self) -> [Text] { @reader.row }
+
+pub fn Sheet.has_column(self, column: Str) -> Bool { @reader.names.any(name => name == column) }
 
 pub fn Sheet.number(self, column: Str) -> Finite {
   cell = @reader.get(column) else panic("the column was named when the sheet was opened")

@@ -20,6 +20,7 @@ pub fn Span.of<T>(items: [T], value: pure fn(T) -> F64) -> Span {
   Span { low, high }
 }
 
+pub fn Span.has(self, value: F64) -> Bool { @low <= value <= @high }
 pub fn Span.width(self) -> F64 { @high - @low }
 
 // Halving first keeps these two finite for any finite span.
