@@ -119,6 +119,20 @@ test "a display that rounds doesn't make readings wild" {
   expect fitted(passes).set_aside.is_empty()
 }
 
+test "a majority of empty passes that read exactly 0 doesn't hide the noise" {
+  var rng = random.new(each(0..5))
+  temperatures = [0.0, 15.0, 30.0]
+  var passes = at(grid([0.0], temperatures, 15) + grid([5000.0, 10_000.0], temperatures, 3))
+  for edit pass in passes {
+    pass.reading = Finite(2.0 * pass.load * (1.0 + 0.01 * rng.normal()))
+  }
+
+  passes[50].reading = 0.0
+  found = fitted(passes)
+  expect doubts(found.set_aside) == [(52, :wild)]
+  expect found.coefficients.load(20_000.0, 15.0).is_near(10_000.0, 100.0)
+}
+
 type Layout = five_by_four | two_loads | scattered
 type Fault = dropout | saturated | doubled | random_jump
 

@@ -16,8 +16,7 @@ const weighted_deviation = 0.91       // what bisquare weights leave of a standa
 const first_width = 2.5
 
 // A few passes can agree far better than their noise by luck, so the cutoff is wider for them.
-// In simulations of 8 to 40 passes, less than this made good passes wild, and more let wild ones
-// in.
+// In simulations of 8 to 40 passes, less made good passes wild, and more let wild ones in.
 const small_sample_widening = 4.0
 
 // No cutoff is below this share of the readings' spread, or exact data would make rounding wild.
@@ -76,14 +75,24 @@ fn estimate(guesses: [Coefficients], passes: [Pass], shape: Shape) -> Estimate {
   Estimate { cutoff, surprise: misfits + passes.sum(pass => (cutoff.size * shape.at(pass)).ln()) }
 }
 
+// An empty scale may read exactly 0 every time, and many such passes would hide the noise. Of those
+// with the same reading, this keeps the first and the last, which are enough to anchor a fit.
+fn without_repeats(empty: [Pass]) -> List<Pass> {
+  empty.group_by(pass => pass.reading.bits()).values().flat_map(same => {
+    if same.size <= 2 { same } else { [same[0], same[same.size - 1]] }
+  })
+}
+
 // Many scales are noisier under heavy loads. One cutoff for all would call those passes wild.
 pub fn find_cutoff(guesses: [Coefficients], passes: [Pass]) -> Cutoff {
   require passes.size > term_count
 
-  constant = estimate(guesses, passes, :constant)
-  loads = passes.map(pass => F64(pass.load)).filter(load => load > 0.0)
-  if loads.is_empty() { return constant.cutoff }
-  proportional = estimate(guesses, passes, :proportional(median(loads)))
+  loaded = passes.filter(pass => pass.load > 0.0)
+  if loaded.size <= term_count { return estimate(guesses, passes, :constant).cutoff }
+  sample = without_repeats(passes.filter(pass => pass.load == 0.0)) + loaded
+  constant = estimate(guesses, sample, :constant)
+  proportional =
+    estimate(guesses, sample, :proportional(median(loaded.map(pass => F64(pass.load)))))
   if proportional.surprise + min_evidence < constant.surprise {
     proportional.cutoff
   } else {
