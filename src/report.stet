@@ -14,7 +14,7 @@ fn count_passes(count: Int) -> Text { count.with_noun("pass", "passes") }
 
 fn screening_section(pass_count: Int, rules: [Rule], exclusions: [Exclusion]) -> Text {
   var text = "Checked {count_passes(pass_count)} against {rules.size.with_noun("rule", "rules")}, "
-  text.add("and excluded {exclusions.size}.\n")
+  text.add("and excluded {exclusions.size.with_commas()}.\n")
   for exclusion in exclusions {
     for rule in exclusion.broken {
       value = "{rule.quantity.spelling} is {rule.quantity.of(exclusion.pass)}"
@@ -165,7 +165,8 @@ fn errors_section(fit: Fit, heaviest: F64) -> Text {
   mean_size = errors.sum(error => error.abs()) / F64(errors.size)
   worst = errors.find_max_by(error => error.abs()) else panic("a fit has passes")
 
-  var text = "Remaining errors (fitted minus known load) of the {passes.size} passes with weight:\n"
+  var text =
+    "Remaining errors (fitted minus known load) of the {count_passes(passes.size)} with weight:\n"
   text.add("  root mean square  {format_load(root_mean_square, heaviest)}\n")
   text.add("  mean absolute     {format_load(mean_size, heaviest)}\n")
   text.add(

@@ -18,6 +18,31 @@ expect_text() {
   grep -qF -- "$2" "$1" || { echo "expected '$2' in $1, but got: $(cat "$1")"; exit 1; }
 }
 
+example=$(dirname "$0")/../example
+
+expect_exit 0 "$PROGRAM" fit "$example/passes.csv" --rules "$example/rules.txt" --out scale.json
+expect_text out 'line 5: speed is 212, which breaks "top speed: speed <= 130"'
+expect_text out 'line 9 is wild'
+expect_text out 'root mean square  25.7'
+
+# The example's scale is made up, so this truck's true load is known to be 7605.
+expect_exit 0 "$PROGRAM" apply scale.json "$example/readings.csv"
+awk -F, '$1 == "A17" && $4 > 7575 && $4 < 7635 { found = 1 } END { exit !found }' out
+expect_text out 'temperature outside the calibrated range'
+
+# No pass survives this rule, and the refusal leaves the calibration as it was.
+cp scale.json before.json
+echo 'speed < 0' > backward.txt
+expect_exit 1 "$PROGRAM" fit "$example/passes.csv" --rules backward.txt --out scale.json
+expect_text out 'Refused to fit'
+cmp scale.json before.json
+
+# A link to an input is still that input.
+cp "$example/passes.csv" passes.csv
+ln -s passes.csv link.json
+expect_exit 2 "$PROGRAM" fit passes.csv --rules "$example/rules.txt" --out link.json
+cmp passes.csv "$example/passes.csv"
+
 expect_exit 2 "$PROGRAM" fit missing.csv --rules rules.txt
 expect_text err 'no such file or folder'
 

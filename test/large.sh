@@ -1,0 +1,25 @@
+#!/bin/sh
+# Fits 100,000 passes, of which a tenth are wild, and applies the calibration to the same file.
+set -eu
+
+awk 'BEGIN {
+  srand(1)
+  print "load,reading,temperature,speed,acceleration"
+  for (i = 1; i <= 100000; i++) {
+    load = 2000 + int(10000 * rand())
+    temperature = int(400 * rand()) / 10 - 5
+    reading = (load + 100 * (rand() - 0.5) + 150 + 4 * temperature) / (0.5 + 0.001 * temperature)
+    if (i % 10 == 0) reading = 40000 + 25000 * rand()
+    print load "," reading "," temperature "," (i % 1000 == 1 ? 300 : 50) ",0"
+  }
+}' > passes.csv
+echo 'speed <= 130' > rules.txt
+
+"$PROGRAM" fit passes.csv --rules rules.txt --out scale.json > report
+grep -qF 'Checked 100,000 passes against 1 rule, and excluded 100.' report
+grep -qF '10,000 passes got no weight' report
+
+# The noise is at most 50, so any further error in a good row is the calibration's.
+"$PROGRAM" apply scale.json passes.csv > loads.csv
+awk -F, 'NR > 1 && (NR - 1) % 10 != 0 && ($6 - $1 > 53 || $1 - $6 > 53) { print; bad = 1 }
+  END { exit bad || NR != 100001 }' loads.csv
