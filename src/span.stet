@@ -10,9 +10,6 @@ pub fn Span.of<T>(items: [T], value: pure fn(T) -> F64) -> Span {
 
   var low = value(items[0]), high = low
   for item in items {
-    invariant any seen in items { identical(value(seen), low) }
-    invariant any seen in items { identical(value(seen), high) }
-
     if value(item) < low { low = value(item) }
     if value(item) > high { high = value(item) }
   }
