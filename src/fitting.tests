@@ -169,6 +169,47 @@ test "with a fifth of the readings wild, the calibration is still within 4 devia
   expect passes[..wild_count].all(pass => not found.trusted_passes().has(pass))
 }
 
+type Plan = recommended | two_by_two | anywhere | one_temperature | one_load | lockstep
+
+// Each plan has at least 12 passes, so that three more are at most a fifth of them all.
+fn places_in(plan: Plan, edit rng: random.Rng) -> List<(F64, F64)> {
+  match plan {
+    :recommended => grid([3000.0, 7000.0, 11_000.0], [0.0, 15.0, 30.0], 2)
+    :two_by_two => grid([2000.0, 12_000.0], [10.0, 20.0], 3)
+    :anywhere => places_for(:scattered, edit rng)
+    :one_temperature => grid([3000.0, 7000.0, 11_000.0], [15.0], 4)
+    :one_load => grid([5000.0], [0.0, 15.0, 30.0], 4)
+    :lockstep => List.filled_by(12, step => (2000.0 + 800.0 * F64(step), 2.0 * F64(step)))
+  }
+}
+
+// A pass that's logged further outside the range than the range is wide. Its reading suits that
+// temperature, or the one that it was really made at, or neither.
+fn far_pass(passes: [Pass], line: Int, edit rng: random.Rng) -> Pass {
+  range = Span.of(passes, pass => pass.temperature)
+  distance = range.width() + [0.1, 10.0, 25.0, 100.0, 1e300][rng.below(5)]
+  temperature = if rng.below(2) == 0 { range.low - distance } else { range.high + distance }
+  real = passes[rng.below(passes.size)]
+  reading = [true_reading(real.load, temperature), real.reading, 0.0][rng.below(3)]
+  Pass { ..real, line, temperature: Finite(temperature), reading: Finite(reading) }
+}
+
+test "far passes never change a calibration, widen its range or supply its variety" {
+  set_time_limit(120s)
+  var rng = random.new(each(0..24))
+  var near = with_noise(at(places_in(each(Plan.all), edit rng)), 50.0, edit rng)
+  for _ in 0..rng.below(3) { near[rng.below(near.size)].reading = 0.0 }
+  far = List.filled_by(1 + rng.below(3), index => far_pass(near, 100 + index, edit rng))
+  isolated = far.map(pass => SetAside { pass, doubt: :isolated })
+
+  match fit(near) {
+    :fitted(found) => {
+      expect fit(far + near) == :fitted(Fit { ..found, set_aside: found.set_aside + isolated })
+    }
+    :refused(_) => expect fit(far + near) is :refused(_)
+  }
+}
+
 // Few values are used, so that passes often share one, and the extremes can overflow a product.
 table Value | number: F64 {
   zero      | 0.0
