@@ -17,10 +17,10 @@ pub data SetAside { pass: Pass, doubt: Doubt }
 
 pub data Fit { coefficients: Coefficients, trusted: List<Weighted>, set_aside: List<SetAside> }
 
-pub type Refusal =
-  | lacks_variety(gaps: List<Gap>, without: List<SetAside>)
-  | readings_ignore_load
-  | disputed(List<Pass>)
+pub type Reason = lacks_variety(List<Gap>) | readings_ignore_load | disputed(List<Pass>)
+
+// `without` has the passes that were set aside, if the reason depends on that.
+pub data Refusal { reason: Reason, without: List<SetAside> = [] }
 
 pub type Outcome = fitted(Fit) | refused(Refusal)
 
@@ -54,10 +54,10 @@ fn Field.drop_lone_passes(edit self) {
 // Explains by all the passes if they lack variety too, since that's the simpler account.
 fn Field.refusal(self, passes: [Pass]) -> Refusal {
   remaining_gaps = variety.gaps(@remaining)
-  if remaining_gaps.is_empty() { return :readings_ignore_load }
+  if remaining_gaps.is_empty() { return Refusal { reason: :readings_ignore_load } }
   overall_gaps = variety.gaps(passes)
-  if not overall_gaps.is_empty() { return :lacks_variety(gaps: overall_gaps, without: []) }
-  :lacks_variety(gaps: remaining_gaps, without: @set_aside)
+  if not overall_gaps.is_empty() { return Refusal { reason: :lacks_variety(overall_gaps) } }
+  Refusal { reason: :lacks_variety(remaining_gaps), without: @set_aside }
 }
 
 // Do the readings say much more about the load than its mean does?
@@ -79,7 +79,7 @@ pub fn fit(passes: [Pass]) -> Outcome {
 
   plain_gaps = variety.plain_gaps(passes)
   if not plain_gaps.is_empty() {
-    return :refused(:lacks_variety(gaps: plain_gaps, without: []))
+    return :refused(Refusal { reason: :lacks_variety(plain_gaps) })
   }
 
   // Sorting keeps the order of the file from affecting the fit.
@@ -94,7 +94,9 @@ pub fn fit(passes: [Pass]) -> Outcome {
     is_informative = explains_loads(consensus.coefficients, trusted)
     if not consensus.disputed.is_empty() {
       if not is_informative or not variety.gaps(field.remaining).is_empty() { break }
-      return :refused(:disputed(consensus.disputed.sorted_by(pass => pass.line)))
+      return :refused(Refusal {
+        reason: :disputed(consensus.disputed.sorted_by(pass => pass.line)),
+      })
     }
 
     field.narrow_to(trusted, :wild)

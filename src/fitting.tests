@@ -14,6 +14,11 @@ fn fitted(passes: [Pass]) -> Fit {
   found
 }
 
+fn refused(passes: [Pass]) -> Refusal {
+  :refused(refusal) = fit(passes) else panic("there should be a refusal")
+  refusal
+}
+
 fn doubts(set_aside: [SetAside]) -> List<(Int, Doubt)> {
   set_aside.map(each => (each.pass.line, each.doubt))
 }
@@ -21,26 +26,26 @@ fn doubts(set_aside: [SetAside]) -> List<(Int, Doubt)> {
 test "one load is refused, though noise and drift make its readings differ" {
   var rng = random.new(1)
   passes = with_noise(at(grid([5000.0], [0.0, 10.0, 20.0, 30.0], 5)), 50.0, edit rng)
-  expect fit(passes) is :refused(:lacks_variety([:one_load(_)], []))
+  expect refused(passes) is Refusal { reason: :lacks_variety([:one_load(_)]), without: [] }
 }
 
 test "lockstep is refused, with or without noise" {
   var rng = random.new(each(0..5))
   places = List.filled_by(20, step => (2000.0 + 500.0 * F64(step), 2.0 * F64(step)))
   passes = with_noise(at(places), each(0.0, 50.0), edit rng)
-  expect fit(passes) is :refused(:lacks_variety([:lockstep(_)], []))
+  expect refused(passes) is Refusal { reason: :lacks_variety([:lockstep(_)]), without: [] }
 }
 
 test "variety that comes only from wild readings doesn't count" {
   var passes = copy square(5)[..17]
   passes[15].reading = 0.0
   passes[16].reading = 900_000.0
-  expect fit(passes) is :refused(:lacks_variety([:open_corners(_)], without))
+  expect refused(passes) is Refusal { reason: :lacks_variety([:open_corners(_)]), without }
     and without.map(each => each.pass.line) == [17, 18]
 }
 
 test "a fit never rests on one pass that nothing checks" {
-  expect fit(square(5)[..16]) is :refused(:lacks_variety([:open_corners(_)], without))
+  expect refused(square(5)[..16]) is Refusal { reason: :lacks_variety([:open_corners(_)]), without }
     and doubts(without) == [(17, :isolated)]
 }
 
@@ -61,7 +66,7 @@ test "readings that are only noise are refused" {
   var rng = random.new(each(0..10))
   passes =
     four_by_three().map(pass => Pass { ..pass, reading: Finite(9000.0 + 500.0 * rng.normal()) })
-  expect fit(passes) == :refused(:readings_ignore_load)
+  expect refused(passes) == Refusal { reason: :readings_ignore_load }
 }
 
 test "the order of the passes doesn't matter" {
@@ -82,14 +87,16 @@ test "one wild reading is outvoted by the two beside it" {
 test "two passes that disagree, where nothing else checks them, are both named" {
   var passes = square(2)
   passes[7].reading = 18_000.0
-  expect fit(passes) is :refused(:disputed(named)) and named.map(pass => pass.line) == [8, 9]
+  expect refused(passes) is Refusal { reason: :disputed(named), without: [] }
+    and named.map(pass => pass.line) == [8, 9]
 }
 
 test "two dropouts that outvote one good pass don't make the calibration" {
   var passes = square(3)
   passes[0].reading = 0.0
   passes[1].reading = 0.0
-  expect fit(passes) is :refused(:disputed(named)) and named.map(pass => pass.line) == [2, 3, 4]
+  expect refused(passes) is Refusal { reason: :disputed(named), without: [] }
+    and named.map(pass => pass.line) == [2, 3, 4]
 }
 
 test "two dropouts at different temperatures are no rival to four good passes" {

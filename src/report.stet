@@ -73,19 +73,11 @@ fn describe_pass(pass: Pass) -> Text {
 
 fn refusal_lines(refusal: Refusal) -> List<Text> {
   var lines = List<Text>()
-  match refusal {
-    :lacks_variety(gaps, without) => {
+  match refusal.reason {
+    :lacks_variety(gaps) => {
       for gap in gaps {
         (problem, advice) = explain_gap(gap)
         lines.extend([problem, advice])
-      }
-
-      if not without.is_empty() {
-        lines.push("That's without these passes, which can't be relied on:")
-      }
-
-      for each in without {
-        lines.push("  {describe_pass(each.pass)} is {describe_doubt(each.doubt)}")
       }
     }
     :readings_ignore_load => {
@@ -97,6 +89,14 @@ fn refusal_lines(refusal: Refusal) -> List<Text> {
       for pass in passes { lines.push("  {describe_pass(pass)}") }
       lines.push("Repeat them, or add passes at other loads and temperatures.")
     }
+  }
+
+  if not refusal.without.is_empty() {
+    lines.push("That's without these passes, which can't be relied on:")
+  }
+
+  for each in refusal.without {
+    lines.push("  {describe_pass(each.pass)} is {describe_doubt(each.doubt)}")
   }
 
   lines
