@@ -29,9 +29,22 @@ The exit code is 0 for success, 1 for a refusal to fit, 2 for a mistake in the c
 
 A rule compares `speed`, `acceleration`, `abs(speed)` or `abs(acceleration)` with a number, by `<`, `<=`, `>` or `>=`.
 
+## Far temperatures
+
+A file can't always show whether a far temperature is real or a thermometer's glitch, so one rule decides. Among the passes that break no motion rule, a group is **far** if:
+
+- it has at most three passes, and at most a fifth of them all, and
+- each of its passes lies further outside the others' temperature range than that range is wide. Exactly as far doesn't count.
+
+The group may be at the cold end, the hot end or both. Beside passes at 0 to 30 °C, for example, 85 and -127 are far, and 60 isn't.
+
+Far passes get no weight, however well their readings agree, and are shown as `isolated`. The rest are judged exactly as a file holding only them would be, this rule included, and give the same saved calibration. A refusal that's due to losing the far passes names them. To have a real far temperature count, run at least four passes there.
+
+The rule has a limit: more glitches than that, or nearer ones such as a slip into Fahrenheit, can still pass for real temperatures. So check the range on the report's "Calibrated for" line.
+
 ## Planning the passes
 
-Three or more loads, each run twice at three or more temperatures, is a good plan. The command refuses if, after it has set aside wild passes and those that no others can check:
+Three or more loads, each run twice at three or more temperatures, is a good plan. The command refuses if, after it has set aside far passes, wild ones and those that no others can check:
 
 - fewer than 8 are left
 - the lightest load is within 10% of the heaviest, or the temperatures span less than 5 °C

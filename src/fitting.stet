@@ -34,16 +34,20 @@ pub fn Fit.calibration(self) -> Calibration {
   }
 }
 
+fn left_out(passes: [Pass], kept: [Pass], doubt: Doubt) -> List<SetAside> {
+  kept_lines = Set.of(kept.map(pass => pass.line))
+  passes.filter(pass => not kept_lines.has(pass.line)).map(pass => SetAside { pass, doubt })
+}
+
+fn merged(some_passes: [SetAside], others: [SetAside]) -> List<SetAside> {
+  (some_passes + others).sorted_by(each => each.pass.line)
+}
+
 // The passes that are still in the running, and the ones that have dropped out.
 type Field { remaining: List<Pass>, set_aside: List<SetAside> = [] }
 
 fn Field.narrow_to(edit self, take kept: List<Pass>, doubt: Doubt) {
-  kept_lines = Set.of(kept.map(pass => pass.line))
-  for pass in @remaining {
-    if not kept_lines.has(pass.line) { @set_aside.push(SetAside { pass, doubt }) }
-  }
-
-  @set_aside.sort_by(each => each.pass.line)
+  @set_aside = merged(@set_aside, left_out(@remaining, kept, doubt))
   @remaining = kept
 }
 
@@ -69,12 +73,9 @@ fn explains_loads(coefficients: Coefficients, passes: [Pass]) -> Bool {
   unexplained / variance <= max_unexplained
 }
 
-// The passes have to be on different lines.
-pub fn fit(passes: [Pass]) -> Outcome {
-  // Passes that are too few, or share one load or one temperature, are never fitted.
+// Fits the passes, or refuses them, without looking for a far group.
+fn judge(passes: [Pass]) -> Outcome {
   claim if result is :fitted(_) { variety.has_some_variety(passes) }
-
-  // Nor can the variety come from passes that got no weight.
   claim if result is :fitted(found) { variety.gaps(found.trusted_passes()).is_empty() }
 
   plain_gaps = variety.plain_gaps(passes)
@@ -116,4 +117,31 @@ pub fn fit(passes: [Pass]) -> Outcome {
   }
 
   :refused(field.refusal(passes))
+}
+
+// Is this refusal of the near passes due to losing the far ones from among all the `passes`?
+fn is_due_to_far_passes(refusal: Refusal, passes: [Pass]) -> Bool {
+  match refusal.reason {
+    :lacks_variety(gaps) => not refusal.without.is_empty() or gaps != variety.gaps(passes)
+    :readings_ignore_load | :disputed(_) => judge(passes) is :fitted(_)
+  }
+}
+
+// The passes have to be on different lines.
+pub fn fit(passes: [Pass]) -> Outcome {
+  // Passes that are too few, or share one load or one temperature, are never fitted.
+  claim if result is :fitted(_) { variety.has_some_variety(passes) }
+
+  // Nor can the variety come from passes that got no weight.
+  claim if result is :fitted(found) { variety.gaps(found.trusted_passes()).is_empty() }
+
+  near = variety.without_far_passes(passes)
+  far = left_out(passes, near, :isolated)
+  match judge(near) {
+    :fitted(found) => :fitted(Fit { ..found, set_aside: merged(found.set_aside, far) })
+    :refused(refusal) if not far.is_empty() and is_due_to_far_passes(refusal, passes) => {
+      :refused(Refusal { ..refusal, without: merged(refusal.without, far) })
+    }
+    :refused(refusal) => :refused(refusal)
+  }
 }

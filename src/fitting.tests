@@ -213,7 +213,7 @@ test "far passes never change a calibration, widen its range or supply its varie
     :fitted(found) => {
       expect fit(far + near) == :fitted(Fit { ..found, set_aside: found.set_aside + isolated })
     }
-    :refused(_) => expect fit(far + near) is :refused(_)
+    :refused(refusal) => expect refused(far + near).reason == refusal.reason
   }
 }
 
