@@ -217,6 +217,36 @@ test "far passes never change a calibration, widen its range or supply its varie
   }
 }
 
+test "a refusal that far passes have no part in is the same as without them" {
+  near = each(
+    at(grid([5000.0], [0.0, 30.0], 5)),
+    square(3).map(pass => Pass { ..pass, reading: 777.0 }),
+    square(2).map(pass => if pass.line == 9 { Pass { ..pass, reading: 18_000.0 } } else { pass }),
+  )
+  expect refused(near + [Pass { ..near[0], line: 99, temperature: 85.0 }]) == refused(near)
+}
+
+test "a far pass that leaves too few is named" {
+  passes = at(grid([2000.0, 12_000.0], [0.0, 30.0], 2)[..7] + [(12_000.0, 85.0)])
+  expect refused(passes) is Refusal { reason: :lacks_variety([:too_few(7)]), without }
+    and doubts(without) == [(9, :isolated)]
+}
+
+test "far passes are named along with wild ones, in the order of their lines" {
+  var passes = at([(2000.0, -127.0)] + grid([2000.0, 12_000.0], [0.0, 30.0], 5)[..17])
+  passes[16].reading = 0.0
+  passes[17].reading = 900_000.0
+  expect refused(passes).without.map(each => each.pass.line) == [2, 18, 19]
+}
+
+test "far passes that would have settled a dispute are named" {
+  var passes = at(grid([2000.0, 12_000.0], [0.0, 30.0], 2) + grid([12_000.0], [65.0], 2))
+  passes[7].reading = 18_000.0
+  expect refused(passes) is Refusal { reason: :disputed(named), without }
+    and named.map(pass => pass.line) == [8, 9]
+    and doubts(without) == [(10, :isolated), (11, :isolated)]
+}
+
 // Few values are used, so that passes often share one, and the extremes can overflow a product.
 table Value | number: F64 {
   zero      | 0.0

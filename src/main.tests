@@ -321,3 +321,107 @@ test "far passes can't supply a second temperature, and the refusal names them" 
       """
   })
 }
+
+fn expect_fit(rows: Str, isolated: [Int], formula: Str) {
+  with_tool(() => {
+    write_file("passes.csv", header + rows)
+    ended = run_command(fit_command)
+    expect ended.exit_code == 0 and ended.stdout.contains(formula)
+    expect ended.stdout.count(" is isolated: ") == isolated.size
+    expect isolated.all(line => ended.stdout.contains("  line {line} is isolated: "))
+  })
+}
+
+test "a far group may be at both ends, and an excluded pass doesn't bridge the gap" with scenarios {
+  rows = logged("""
+    3000,6229,0  3000,6231,0  3000,6272,-40
+    3000,6099,15  3000,6162,30  3000,6042,30
+    7000,14454,0  7000,14328,0  7000,14184,85
+    7000,13931,15  7000,13770,30  7000,13679,30
+    11000,22138,0  11000,22332,85  11000,21498,15
+    11000,21691,15  11000,21409,30  11000,21276,30
+    """)
+  expect_fit(rows + "7000,13100,58,212,0\n", isolated: [4, 10, 15], formula: """
+    Calibrated for loads of 3000 to 11000, at 0 to 30 °C:
+    load = a + b * reading + c * temperature + d * reading * temperature
+      a = -157.9123346
+      b = 0.5032224705
+      c = -1.616785743
+      d = 0.0007660955329
+    """)
+}
+
+test "passes exactly as far out as the others' range is wide aren't far" with scenarios {
+  rows = logged("""
+    3000,6258,10  3000,6292,10  3000,6185,20
+    3000,6240,20  7000,14080,10  7000,14080,10
+    7000,14032,20  7000,13914,20  11000,21937,10
+    11000,22020,10  11000,21715,20  11000,21593,20
+    3000,6186,30  7000,13653,30  11000,21226,30
+    """)
+  expect_fit(rows, isolated: [], formula: """
+    Calibrated for loads of 3000 to 11000, at 10 to 30 °C:
+    load = a + b * reading + c * temperature + d * reading * temperature
+      a = -142.711048
+      b = 0.497982821
+      c = -4.384619996
+      d = 0.001080446751
+    """)
+}
+
+test "passes a little further out are far, however well their readings agree" with scenarios {
+  rows = logged("""
+    3000,6258,10  3000,6292,10  3000,6185,20
+    3000,6240,20  7000,14080,10  7000,14080,10
+    7000,14032,20  7000,13914,20  11000,21937,10
+    11000,22020,10  11000,21715,20  11000,21593,20
+    3000,6184,30.5  7000,13644,30.5  11000,21210,30.5
+    """)
+  expect_fit(rows, isolated: [14, 15, 16], formula: """
+    Calibrated for loads of 3000 to 11000, at 10 to 20 °C:
+    load = a + b * reading + c * temperature + d * reading * temperature
+      a = -153.548825
+      b = 0.5009026999
+      c = -3.526190418
+      d = 0.0008548394426
+    """)
+}
+
+test "four passes are too many to be far" with scenarios {
+  rows = logged("""
+    3000,6213,20  3000,6225,20  3000,6198,20
+    3000,6188,28  3000,6204,28  3000,6190,28
+    7000,14009,20  7000,13844,20  7000,13908,20
+    7000,13707,28  7000,13702,28  7000,13742,28
+    11000,21620,20  11000,21640,20  11000,21650,20
+    11000,21562,28  11000,21419,28  11000,21163,28
+    3000,6306,0  3000,6281,0  11000,22243,0
+    11000,22444,0
+    """)
+  expect_fit(rows, isolated: [], formula: """
+    Calibrated for loads of 3000 to 11000, at 0 to 28 °C:
+    load = a + b * reading + c * temperature + d * reading * temperature
+      a = -133.4403629
+      b = 0.4979990494
+      c = -4.748020826
+      d = 0.001071275081
+    """)
+}
+
+test "three passes in fourteen are too large a share to be far" with scenarios {
+  rows = logged("""
+    3000,6270,10  3000,6160,20  3000,6189,20
+    7000,14103,10  7000,14199,10  7000,13904,20
+    7000,13792,20  11000,21975,10  11000,21812,10
+    11000,21726,20  11000,21569,20  3000,6199,35
+    7000,13618,35  11000,20997,35
+    """)
+  expect_fit(rows, isolated: [], formula: """
+    Calibrated for loads of 3000 to 11000, at 10 to 35 °C:
+    load = a + b * reading + c * temperature + d * reading * temperature
+      a = -129.5526243
+      b = 0.4980622212
+      c = -5.224842491
+      d = 0.001131247194
+    """)
+}
