@@ -63,8 +63,9 @@ With a dozen passes or fewer, telling noise from wild readings is uncertain. In 
 - A pass is excluded exactly when it breaks a rule, and is recorded with just the rules that it broke. Every other pass goes to the fit unchanged.
 - Adding an excluded pass, anywhere, changes nothing in the fit or the refusal.
 - Surviving passes that are fewer than 8, or all have the same load or the same temperature, are never fitted.
+- Once the far passes have been found, the rest alone decide whether there's a fit, its coefficients, and which passes have weight and so set its ranges. Finding them is only tested.
 - A file is written only after a successful fit, so a refusal leaves your last calibration alone.
 
 **Checked on every run:** the passes that have weight in a fit meet the first four conditions above.
 
-**Only tested:** that those checks find lockstep and open corners; the regression's accuracy and its resistance to wild readings, against a made-up scale with known coefficients; reading the files and wording the report; that `--out` never overwrites an input, and survives a crash; and that a saved calibration reads back exactly and gives the right loads.
+**Only tested:** that those checks find lockstep and open corners; that the passes found to be far are those that the rule names, against a model in exact arithmetic, and that they're shown as isolated and named in a refusal; the regression's accuracy and its resistance to wild readings, against a made-up scale with known coefficients; reading the files and wording the report; that `--out` never overwrites an input, and survives a crash; and that a saved calibration reads back exactly and gives the right loads.

@@ -135,6 +135,15 @@ pub fn fit(passes: [Pass]) -> Outcome {
   // Nor can the variety come from passes that got no weight.
   claim if result is :fitted(found) { variety.gaps(found.trusted_passes()).is_empty() }
 
+  // Far passes have no say in whether there's a fit, in its formula or in the passes that it
+  // trusts.
+  claim match (result, judge(variety.without_far_passes(passes))) {
+    (:fitted(found), :fitted(alone)) =>
+      identical(found.coefficients, alone.coefficients) and identical(found.trusted, alone.trusted)
+    (:refused(refusal), :refused(alone)) => identical(refusal.reason, alone.reason)
+    else => false
+  }
+
   near = variety.without_far_passes(passes)
   far = left_out(passes, near, :isolated)
   match judge(near) {
