@@ -38,7 +38,7 @@ A file can't always show whether a far temperature is real or a thermometer's gl
 
 The group may be at the cold end, the hot end or both. Beside passes at 0 to 30 °C, for example, 85 and -127 are far, and 60 isn't.
 
-Far passes get no weight, however well their readings agree, and are shown as `isolated`. The rest are judged exactly as a file holding only them would be, this rule included, and give the same saved calibration. A refusal that's due to losing the far passes names them. To have a real far temperature count, run at least four passes there.
+Far passes get no weight, however well their readings agree, and are shown as `isolated`. The rest are judged exactly as a file holding only them would be, this rule included, and give the same saved calibration. A refusal that's due to losing the far passes names them. To have a real far temperature count, run at least four passes there, with light and heavy loads.
 
 The rule has a limit: more glitches than that, or nearer ones such as a slip into Fahrenheit, can still pass for real temperatures. So check the range on the report's "Calibrated for" line.
 
