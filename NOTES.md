@@ -17,6 +17,7 @@ None.
 - A pass is named by its line in the file, counting the header.
 - The order of the rows doesn't affect the fit, and the same files always give the same result.
 - `--rules` is required, so that screening can't be forgotten. An empty file means no rules, and a line that isn't a rule is an error.
+- Lines end with LF or CR LF. A rules file with lines that end in a CR alone is an error, as a file of passes is.
 - A load may be 0, for an empty scale, but not negative.
 - A row with a missing or unreadable number is a damaged file: the command names the line and stops, whatever that row's motion is.
 - When the passes can't show which of them are wild, the refusal names the ones to repeat.

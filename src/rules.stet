@@ -58,6 +58,11 @@ fn parse_rule(wording: Str) -> Rule? {
 pub fn parse(text: Str) -> List<Rule> {
   var rules = List<Rule>()
   for index, line in text.trim_prefix("\u{feff}").lines() {
+    // If lines ended with a CR alone, one comment would hide every rule after it.
+    if line.trim().has('\r') {
+      fail BadLine { line: index + 1, problem: "a CR isn't followed by an LF" }
+    }
+
     wording = line.cut('#').0.trim()
     if wording.is_empty() { continue }
     rules.push(parse_rule(wording) else fail not_a_rule(index + 1))

@@ -31,6 +31,11 @@ test "a line that isn't a rule is never skipped" {
   expect parse("speed > 0\n{line}\n") fails BadLine { line: 2, .. }
 }
 
+test "a comment can't hide the rules in a file whose lines end with a CR alone" {
+  text = each("# Site 12\rspeed > 0\r", "speed > 0 # no reversing\rspeed <= 130\r")
+  expect parse(text) fails BadLine { line: 1, problem: "a CR isn't followed by an LF" }
+}
+
 test "each sign, below, at and above its limit" {
   (sign, expected) = each(
     ("<", [true, false, false]),
