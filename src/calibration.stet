@@ -28,7 +28,11 @@ pub data Calibration { coefficients: Coefficients, readings: Span, temperatures:
 
 Calibration is Json { is_saved = true }
 
-pub fn Calibration.encode(self) -> Text { json.pretty(json.encode(self)) + "\n" }
+pub fn Calibration.encode(self) -> Text {
+  claim json.means(result, self)
+
+  json.pretty(json.encode(self)) + "\n"
+}
 
 pub fn decode(text: Str) -> Calibration {
   json.decode_strict<Calibration>(text, accepts_non_finite: false)

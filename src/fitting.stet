@@ -4,7 +4,7 @@ import ./calibration { Calibration, Coefficients }
 import ./least_squares { term_count }
 import ./passes { Pass }
 import ./robust
-import ./span { Span }
+import ./span { Span, is_span_of }
 import ./variety { Gap }
 
 // The share of the loads' variance that a fit may leave unexplained.
@@ -26,7 +26,16 @@ pub type Outcome = fitted(Fit) | refused(Refusal)
 
 pub fn Fit.trusted_passes(self) -> List<Pass> { @trusted.map(each => each.pass) }
 
+// A fit's calibration has its very coefficients, and the ranges of just the passes with weight.
+pub spec fn is_calibration_of(scale: Calibration, fit: Fit) -> Bool {
+  identical(scale.coefficients, fit.coefficients)
+    and is_span_of(scale.readings, fit.trusted.map(each => F64(each.pass.reading)))
+    and is_span_of(scale.temperatures, fit.trusted.map(each => F64(each.pass.temperature)))
+}
+
 pub fn Fit.calibration(self) -> Calibration {
+  claim is_calibration_of(result, self)
+
   Calibration {
     coefficients: @coefficients,
     readings: Span.of(@trusted, each => each.pass.reading),

@@ -1,9 +1,11 @@
 // The command line and the files. Every other module only computes.
 import cli
 import io
+import json
 import system
 import ./analysis
-import ./calibration
+import ./calibration { Calibration }
+import ./fitting
 import ./passes
 import ./report
 import ./rules
@@ -11,8 +13,13 @@ import ./sheet { BadLine }
 import ./weighing
 
 // A calibration is saved only when the passes were fitted, and in no other way is a file changed.
-claim before io.save(_, _, _) {
-  last analysis.of(_, _) returned found and found.outcome is :fitted(_)
+// What's saved is JSON that stands for that fit's calibration, to the last bit.
+claim before io.save(_, saved, _) {
+  last analysis.of(_, _) returned found
+    and found.outcome is :fitted(fitted)
+    and any scale: Calibration {
+      json.means(saved, scale) and fitting.is_calibration_of(scale, fitted)
+    }
 }
 
 claim never uses files except [files.read, io.save]
@@ -59,6 +66,37 @@ fn reject_overwriting(out: cli.File, input: cli.File) {
 }
 
 fn fit(passes_file: cli.File, options: FitOptions) {
+  // There's one analysis, of the passes and the rules in the two files that were named.
+  claim analysis.of.calls.size <= 1
+  claim before analysis.of(analyzed, applied) {
+    (any io.read_text(path, _) returned text {
+      path == passes_file.path()
+        and passes.parse(text) returns parsed
+        and identical(analyzed, parsed)
+    })
+      and (any io.read_text(path, _) returned text {
+        path == options.rules.path()
+          and rules.parse(text) returns parsed
+          and identical(applied, parsed)
+      })
+  }
+
+  // Only --out is written, and only once it's known to be neither input.
+  claim before io.save(path, _, durable) {
+    options.out is some(out)
+      and path == out.path()
+      and durable
+      and io.is_same_file(path, passes_file.path()) returned false
+      and io.is_same_file(path, options.rules.path()) returned false
+  }
+
+  // Success means that there was a fit, and that it was saved if that was asked for.
+  claim if succeeds {
+    last analysis.of(_, _) returned found and found.outcome is :fitted(_)
+  }
+
+  claim if succeeds and options.out is not none { io.save returned _ }
+
   all = read_input(passes_file, text => passes.parse(text))
   motion_rules = read_input(options.rules, text => rules.parse(text))
   if options.out is some(out) {
@@ -80,6 +118,8 @@ fn fit(passes_file: cli.File, options: FitOptions) {
 }
 
 fn apply(calibration_file: cli.File, readings_file: cli.File) {
+  claim never uses files except [files.read]
+
   saved = read_text(calibration_file)
   scale = calibration.decode(saved) catch e {
     fail Failure.bad_input("{calibration_file.text()} isn't a saved calibration: {e}")

@@ -7,6 +7,7 @@ pub fn Span.of<T>(items: [T], value: pure fn(T) -> F64) -> Span {
 
   claim any item in items { identical(value(item), result.low) }
   claim any item in items { identical(value(item), result.high) }
+  claim every item in items { not (value(item) < result.low or value(item) > result.high) }
 
   var low = value(items[0]), high = low
   for item in items {
@@ -15,6 +16,13 @@ pub fn Span.of<T>(items: [T], value: pure fn(T) -> F64) -> Span {
   }
 
   Span { low, high }
+}
+
+// Is this span just the lowest and the highest of the values?
+pub spec fn is_span_of(span: Span, values: [F64]) -> Bool {
+  (every value in values { span.low <= value <= span.high })
+    and (any value in values { value == span.low })
+    and (any value in values { value == span.high })
 }
 
 pub fn Span.has(self, value: F64) -> Bool { @low <= value <= @high }
