@@ -97,6 +97,15 @@ fn fit(passes_file: cli.File, options: FitOptions) {
 
   claim if succeeds and options.out is not none { io.save returned _ }
 
+  // A fit and a refusal both print the report of that analysis, which begins with its exclusions.
+  claim if succeeds or fails Failure.refused {
+    any analysis.of(analyzed, applied) returned found {
+      io.printed() is some(printed)
+        and report.lists_exclusions(printed, analyzed, applied)
+        and printed == report.of(analyzed, applied, found).bytes
+    }
+  }
+
   all = read_input(passes_file, text => passes.parse(text))
   motion_rules = read_input(options.rules, text => rules.parse(text))
   if options.out is some(out) {
@@ -113,7 +122,7 @@ fn fit(passes_file: cli.File, options: FitOptions) {
     }
   }
 
-  print(report.of(all.size, motion_rules, found))
+  print(report.of(all, motion_rules, found))
   if found.outcome is :refused(_) { fail Failure.refused }
 }
 

@@ -6,24 +6,73 @@ import ./calibration { Coefficients }
 import ./fitting { Doubt, Fit, Refusal, SetAside }
 import ./passes { Pass }
 import ./rules { Rule }
-import ./screening { Exclusion }
+import ./screening { Exclusion, are_exclusions_of, breaks, is_impossible }
 import ./span { Span }
 import ./variety { Corner, Gap }
 
 fn count_passes(count: Int) -> Text { count.with_noun("pass", "passes") }
 
-fn screening_section(pass_count: Int, rules: [Rule], exclusions: [Exclusion]) -> Text {
-  var text = "Checked {count_passes(pass_count)} against {rules.size.with_noun("rule", "rules")}, "
-  text.add("and excluded {exclusions.size.with_commas()}.\n")
-  for exclusion in exclusions {
-    for rule in exclusion.broken {
-      value = "{rule.quantity.spelling} is {rule.quantity.of(exclusion.pass)}"
-      wording = printf.replace_control_chars(rule.wording)
-      text.add("  line {exclusion.pass.line}: {value}, which breaks \"{wording}\"\n")
-    }
+fn describe_screening(pass_count: Int, rule_count: Int, excluded: Int) -> Text {
+  "Checked {count_passes(pass_count)} against {rule_count.with_noun("rule", "rules")}, "
+    + "and excluded {excluded.with_commas()}.\n"
+}
+
+fn describe_breach(pass: Pass, rule: Rule) -> Text {
+  // It's one line, which names the pass and quotes the rule.
+  claim result.starts_with("  line {pass.line}: ")
+  claim result.ends_with("\"{printf.replace_control_chars(rule.wording)}\"\n")
+  claim result.bytes.count_of('\n') == 1
+
+  value = "{rule.quantity.spelling} is {rule.quantity.of(pass)}"
+  wording = printf.replace_control_chars(rule.wording)
+  "  line {pass.line}: {value}, which breaks \"{wording}\"\n"
+}
+
+spec fn breach_lines(pass: Pass, broken: [Rule]) -> [u8] {
+  broken.flat_map(rule => describe_breach(pass, rule).bytes)
+}
+
+// After its first line, does the report have a line for each rule that each pass breaks, in the
+// order of the two files, and no other before the blank line that ends the list?
+pub spec fn lists_exclusions(report: [u8], passes: [Pass], rules: [Rule]) -> Bool {
+  excluded = passes.count(pass => is_impossible(pass, rules))
+  list = passes.flat_map(pass => breach_lines(pass, rules.filter(rule => breaks(pass, rule))))
+  (describe_screening(passes.size, rules.size, excluded).bytes + list + ['\n']).is_prefix_of(report)
+}
+
+fn describe_exclusion(exclusion: Exclusion) -> Text {
+  claim result.bytes == breach_lines(exclusion.pass, exclusion.broken)
+
+  var text = ""
+  for at, rule in exclusion.broken {
+    invariant text.bytes == breach_lines(exclusion.pass, exclusion.broken[..at])
+
+    text.add(describe_breach(exclusion.pass, rule))
   }
 
   text
+}
+
+fn list_exclusions(exclusions: [Exclusion]) -> Text {
+  claim result.bytes == exclusions.flat_map(each => breach_lines(each.pass, each.broken))
+
+  var text = ""
+  for at, exclusion in exclusions {
+    invariant text.bytes == exclusions[..at].flat_map(each => breach_lines(each.pass, each.broken))
+
+    text.add(describe_exclusion(exclusion))
+  }
+
+  text
+}
+
+// Passes that break no rule add nothing to the list.
+proof fn exclusions_list_every_breach(passes: [Pass], rules: [Rule], exclusions: [Exclusion]) {
+  require are_exclusions_of(exclusions, passes, rules)
+
+  claim exclusions.size == passes.count(pass => is_impossible(pass, rules))
+  claim exclusions.flat_map(each => breach_lines(each.pass, each.broken))
+    == passes.flat_map(pass => breach_lines(pass, rules.filter(rule => breaks(pass, rule))))
 }
 
 table describe_doubt(doubt: Doubt) -> Str {
@@ -194,11 +243,17 @@ fn fit_section(fit: Fit) -> Text {
   ].join("\n")
 }
 
-pub fn of(pass_count: Int, rules: [Rule], analysis: Analysis) -> Text {
+pub fn of(passes: [Pass], rules: [Rule], analysis: Analysis) -> Text {
+  proved require are_exclusions_of(analysis.exclusions, passes, rules)
+
+  claim lists_exclusions(result, passes, rules)
+
+  proof exclusions_list_every_breach(passes, rules, analysis.exclusions)
+  heading = describe_screening(passes.size, rules.size, analysis.exclusions.size)
   verdict = match analysis.outcome {
     :fitted(fit) => fit_section(fit)
     :refused(refusal) => refusal_section(refusal)
   }
 
-  "{screening_section(pass_count, rules, analysis.exclusions)}\n{verdict}"
+  "{heading}{list_exclusions(analysis.exclusions)}\n{verdict}"
 }

@@ -48,15 +48,16 @@ fn broken_rules(pass: Pass, rules: [Rule]) -> List<Rule> {
   rules.filter(rule => not rule.allows(pass))
 }
 
+// Each of the other passes is listed, with just the rules that it broke.
+pub spec fn are_exclusions_of(list: [Exclusion], passes: [Pass], rules: [Rule]) -> Bool {
+  identical(list.map(listed => listed.pass), passes.filter(pass => is_impossible(pass, rules)))
+    and every listed in list {
+      identical(listed.broken, rules.filter(rule => breaks(listed.pass, rule)))
+    }
+}
+
 pub fn exclusions(passes: [Pass], rules: [Rule]) -> List<Exclusion> {
-  // Each of the other passes is listed, with just the rules that it broke.
-  claim identical(
-    result.map(listed => listed.pass),
-    passes.filter(pass => is_impossible(pass, rules)),
-  )
-  claim every listed in result {
-    identical(listed.broken, rules.filter(rule => breaks(listed.pass, rule)))
-  }
+  claim are_exclusions_of(result, passes, rules)
 
   passes
     .filter(pass => not is_possible(pass, rules))
