@@ -1,7 +1,8 @@
 // These tests run the real main on a simulated machine.
+import random
 import server/scenarios { CommandResult, check_all_or_nothing, read_file, run_command, write_file }
 import ./calibration
-import ./made_up { at, grid }
+import ./made_up { at, grid, with_noise }
 import ./span { Span }
 
 const header = "load,reading,temperature,speed,acceleration\n"
@@ -93,6 +94,57 @@ test "excluded passes change nothing after their own list, even as a majority" w
     with_them = run_command(fit_command).stdout
     expect with_them.starts_with("Checked 39 passes against 3 rules, and excluded 30.")
     expect with_them.cut_text("\n\n").1 == without.cut_text("\n\n").1
+  })
+}
+
+// Values on both sides of each limit in `rules_text`, and on it.
+const speeds = [-5, 0, 1, 130, 131]
+const accelerations = [-4, -3, 0, 3, 4]
+
+// What the report should say of a pass under `rules_text`.
+fn breaches(line: Int, speed: Int, acceleration: Int) -> Text {
+  [
+    (speed <= 0, "speed is {speed}", "forward: speed > 0"),
+    (speed > 130, "speed is {speed}", "speed <= 130"),
+    (acceleration.abs() > 3, "abs(acceleration) is {acceleration.abs()}", "abs(acceleration) <= 3"),
+  ]
+    .filter(((is_broken, _, _)) => is_broken)
+    .map(((_, value, rule)) => "  line {line}: {value}, which breaks \"{rule}\"\n")
+    .join("")
+}
+
+test "excluded rows anywhere in a file are listed, and change no byte of the saved one"
+    with scenarios {
+  set_time_limit(120s)
+  var rng = random.new(each(0..6))
+  passes = with_noise(at(grid([3000.0, 7000.0, 11_000.0], [0.0, 15.0, 30.0], 2)), 50.0, edit rng)
+  var all: Text = header, possible: Text = header, list = "", line = 1, excluded = 0
+  for pass in passes {
+    // Each pass is tried until it breaks no rule. A failed try reads a little high.
+    loop {
+      line += 1
+      (speed, acceleration) = (speeds[rng.below(5)], accelerations[rng.below(5)])
+      broken = breaches(line, speed, acceleration)
+      reading = if broken.is_empty() { pass.reading } else { pass.reading + 100.0 }
+      row = "{pass.load},{reading},{pass.temperature},{speed},{acceleration}\n"
+      all.add(row)
+      if broken.is_empty() {
+        possible.add(row)
+        break
+      }
+
+      list.add(broken)
+      excluded += 1
+    }
+  }
+
+  with_tool(() => {
+    write_file("passes.csv", all)
+    expect run_command("{fit_command} --out with.json").stdout
+      .starts_with("Checked {line - 1} passes against 3 rules, and excluded {excluded}.\n{list}\n")
+    write_file("passes.csv", possible)
+    expect run_command("{fit_command} --out without.json").exit_code == 0
+    expect read_file("with.json") == read_file("without.json")
   })
 }
 
@@ -193,6 +245,44 @@ test "a saved calibration turns new readings into their true loads" with scenari
         10000,-10,4790,temperature outside the calibrated range
 
         """,
+    }
+  })
+}
+
+fn number(text: Str) -> F64 { text.to_float() else panic("{text} isn't a number") }
+
+test "the report, the saved file and apply agree on every pass" with scenarios {
+  set_time_limit(120s)
+  var rng = random.new(each(0..4))
+  var passes =
+    with_noise(at(grid([3000.0, 7000.0, 11_000.0], [0.0, 15.0, 30.0], 2)), 50.0, edit rng)
+  rng.shuffle(edit passes)
+  passes[5].reading = 65_535.0
+  passes[11].temperature = -127.0
+  rows = passes.map(pass => "{pass.load},{pass.reading},{pass.temperature},40,0\n").join("")
+  with_tool(() => {
+    write_file("passes.csv", header + rows)
+    printed = run_command("{fit_command} --out scale.json").stdout
+    saved = calibration.decode(read_file("scale.json") else panic("it was saved")).coefficients
+    for (name, value) in [
+      ("a", saved.intercept),
+      ("b", saved.reading),
+      ("c", saved.temperature),
+      ("d", saved.product),
+    ] {
+      shown = printed.cut_text("\n  {name} = ").1 else panic("each coefficient is printed")
+      expect number(shown.cut('\n').0).is_near(value, 1e-9 * value.abs())
+    }
+
+    // The table shows loads to a tenth. Just the passes that were set aside are out of range.
+    weighed = run_command("apply scale.json passes.csv").stdout
+    for index in 0..passes.size {
+      shown = printed.lines()[3 + index].words().list()
+      applied = weighed.lines()[1 + index].split(',').list()
+      expect shown[0] == "{index + 2}" and shown[1..4] == applied[..3]
+      expect number(shown[4]).is_near(number(applied[5]), 0.0501)
+      expect number(shown[5]).is_near(number(applied[5]) - passes[index].load, 0.0501)
+      expect applied[6].is_empty() == (index != 5 and index != 11)
     }
   })
 }
