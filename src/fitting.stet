@@ -1,6 +1,7 @@
 // Turns the surviving passes into a fit, or into the reason that there can't be one.
 import ./bisquare { Weighted }
 import ./calibration { Calibration, Coefficients }
+import ./far { without_far_passes }
 import ./least_squares { term_count }
 import ./passes { Pass }
 import ./robust
@@ -146,14 +147,14 @@ pub fn fit(passes: [Pass]) -> Outcome {
 
   // Far passes have no say in whether there's a fit, in its formula or in the passes that it
   // trusts.
-  claim match (result, judge(variety.without_far_passes(passes))) {
+  claim match (result, judge(without_far_passes(passes))) {
     (:fitted(found), :fitted(alone)) =>
       identical(found.coefficients, alone.coefficients) and identical(found.trusted, alone.trusted)
     (:refused(refusal), :refused(alone)) => identical(refusal.reason, alone.reason)
     else => false
   }
 
-  near = variety.without_far_passes(passes)
+  near = without_far_passes(passes)
   far = left_out(passes, near, :isolated)
   match judge(near) {
     :fitted(found) => :fitted(Fit { ..found, set_aside: merged(found.set_aside, far) })
