@@ -1,0 +1,77 @@
+// README.md's rule for far groups, in the words that claims use. It shares nothing with the search
+// in far.stet, not even its limits, so that one slip can't change both.
+part proofs/far_rule
+
+import ./passes { Pass }
+
+pub spec fn temperatures_of(passes: [Pass]) -> [F64] { passes.map(pass => F64(pass.temperature)) }
+
+// Is it further outside the range than the range is wide, by more than one part in a billion?
+pub spec fn lies_far(temperature: F64, low: F64, high: F64) -> Bool {
+  width = high - low
+  (temperature < low and (low - temperature) - width > 1e-9 * width)
+    or (temperature > high and (temperature - high) - width > 1e-9 * width)
+}
+
+// Are the temperatures outside low to high a far group, with that as the range of the others?
+pub spec fn has_far_group(temperatures: [F64], low: F64, high: F64) -> Bool {
+  size = temperatures.count(each => not (low <= each <= high))
+  1 <= size <= 3
+    and 5 * size <= temperatures.size
+    and low <= high
+    and (any each in temperatures { identical(each, low) })
+    and (any each in temperatures { identical(each, high) })
+    and (every each in temperatures { low <= each <= high or lies_far(each, low, high) })
+}
+
+pub spec fn between(passes: [Pass], low: F64, high: F64) -> [Pass] {
+  passes.filter(pass => low <= pass.temperature <= high)
+}
+
+// The range that's left by some far group, if there is one.
+pub spec fn some_near_range(temperatures: [F64]) -> (F64, F64)? {
+  claim if result is some((low, high)) { has_far_group(temperatures, low, high) }
+  claim if result is none {
+    every low: F64 {
+      every high: F64 { not has_far_group(temperatures, low, high) }
+    }
+  }
+
+  low = try temperatures.first_where(each => any other in temperatures {
+    has_far_group(temperatures, each, other)
+  })
+
+  high = try temperatures.first_where(each => has_far_group(temperatures, low, each))
+  (low, high)
+}
+
+// What's left after far groups have been set aside until there's none.
+pub spec fn near(passes: [Pass]) -> [Pass] {
+  decreases passes.size
+
+  (low, high) = some_near_range(temperatures_of(passes)) else return passes
+  near(between(passes, low, high))
+}
+
+// It doesn't matter which far group is set aside first.
+pub proof fn any_far_group_may_go_first(passes: [Pass], low: F64, high: F64) {
+  require has_far_group(temperatures_of(passes), low, high)
+  decreases passes.size
+
+  claim identical(near(between(passes, low, high)), near(passes))
+
+  if some_near_range(temperatures_of(passes)) is some((a, b)) {
+    ranges_nest(temperatures_of(passes), low, high, a, b)
+    if low <= a and b <= high {
+      outer_then_inner(passes, low, high, a, b)
+      if has_far_group(temperatures_of(between(passes, low, high)), a, b) {
+        any_far_group_may_go_first(between(passes, low, high), a, b)
+      }
+    } else {
+      outer_then_inner(passes, a, b, low, high)
+      if has_far_group(temperatures_of(between(passes, a, b)), low, high) {
+        any_far_group_may_go_first(between(passes, a, b), low, high)
+      }
+    }
+  }
+}
