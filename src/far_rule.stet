@@ -49,6 +49,8 @@ pub spec fn some_near_range(temperatures: [F64]) -> (F64, F64)? {
 pub spec fn near(passes: [Pass]) -> [Pass] {
   decreases passes.size
 
+  claim result.size <= passes.size
+
   (low, high) = some_near_range(temperatures_of(passes)) else return passes
   near(between(passes, low, high))
 }

@@ -2,6 +2,7 @@
 import ./bisquare { Weighted }
 import ./calibration { Calibration, Coefficients }
 import ./far { without_far_passes }
+import ./far_rule
 import ./least_squares { term_count }
 import ./passes { Pass }
 import ./robust
@@ -137,6 +138,17 @@ fn is_due_to_far_passes(refusal: Refusal, passes: [Pass]) -> Bool {
   }
 }
 
+// Are both a fit, with one formula and the same weights on the same passes, or both a refusal, for
+// one reason?
+pub spec fn is_same_verdict(one: Outcome, other: Outcome) -> Bool {
+  match (one, other) {
+    (:fitted(a), :fitted(b)) =>
+      identical(a.coefficients, b.coefficients) and identical(a.trusted, b.trusted)
+    (:refused(a), :refused(b)) => identical(a.reason, b.reason)
+    else => false
+  }
+}
+
 // The passes have to be on different lines.
 pub fn fit(passes: [Pass]) -> Outcome {
   // Passes that are too few, or share one load or one temperature, are never fitted.
@@ -145,13 +157,15 @@ pub fn fit(passes: [Pass]) -> Outcome {
   // Nor can the variety come from passes that got no weight.
   claim if result is :fitted(found) { variety.gaps(found.trusted_passes()).is_empty() }
 
-  // Far passes have no say in whether there's a fit, in its formula or in the passes that it
-  // trusts.
-  claim match (result, judge(without_far_passes(passes))) {
-    (:fitted(found), :fitted(alone)) =>
-      identical(found.coefficients, alone.coefficients) and identical(found.trusted, alone.trusted)
-    (:refused(refusal), :refused(alone)) => identical(refusal.reason, alone.reason)
-    else => false
+  // Far passes have no say in the verdict.
+  claim is_same_verdict(result, judge(far_rule.near(passes)))
+
+  // A fit shows each of them as isolated.
+  claim if result is :fitted(found) {
+    every pass in passes {
+      far_rule.near(passes).any(each => each.line == pass.line)
+        or found.set_aside.any(each => identical(each.pass, pass) and each.doubt == :isolated)
+    }
   }
 
   near = without_far_passes(passes)
@@ -163,4 +177,20 @@ pub fn fit(passes: [Pass]) -> Outcome {
     }
     :refused(refusal) => :refused(refusal)
   }
+}
+
+// Deleting any far group changes no bit of the verdict. So far passes can't change a calibration,
+// widen its range or turn a refusal into a fit.
+pub proof fn a_far_group_has_no_influence(with_it: [Pass], without: [Pass], low: F64, high: F64) {
+  require far_rule.has_far_group(far_rule.temperatures_of(with_it), low, high)
+  require identical(without, far_rule.between(with_it, low, high))
+
+  claim if fit(with_it) returns before and fit(without) returns after {
+    is_same_verdict(before, after)
+      and if before is :fitted(a) and after is :fitted(b) {
+        identical(a.calibration(), b.calibration())
+      }
+  }
+
+  far_rule.any_far_group_may_go_first(with_it, low, high)
 }
