@@ -4,7 +4,7 @@ part proofs/far
 import ./far_rule { between, has_far_group, lies_far, temperatures_of }
 import ./passes { Pass }
 import ./span { Span }
-import ./variety { has_some_variety }
+import ./variety_rule { has_some_variety }
 
 // A far group has at most this many passes, and at most one in `passes_per_far` of them all.
 const max_far_passes = 3

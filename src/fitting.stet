@@ -8,6 +8,7 @@ import ./passes { Pass }
 import ./robust
 import ./span { Span, is_span_of }
 import ./variety { Gap }
+import ./variety_rule { has_some_variety, lacks_nothing }
 
 // The share of the loads' variance that a fit may leave unexplained.
 const max_unexplained = 0.2
@@ -86,8 +87,9 @@ fn explains_loads(coefficients: Coefficients, passes: [Pass]) -> Bool {
 
 // Fits the passes, or refuses them, without looking for a far group.
 fn judge(passes: [Pass]) -> Outcome {
-  claim if result is :fitted(_) { variety.has_some_variety(passes) }
-  claim if result is :fitted(found) { variety.gaps(found.trusted_passes()).is_empty() }
+  claim if result is :fitted(_) { has_some_variety(passes) }
+  claim if result is :fitted(found) { lacks_nothing(found.trusted_passes()) }
+  claim if result is :refused(Refusal { reason: :lacks_variety(gaps), .. }) { not gaps.is_empty() }
 
   plain_gaps = variety.plain_gaps(passes)
   if not plain_gaps.is_empty() {
@@ -152,10 +154,13 @@ pub spec fn is_same_verdict(one: Outcome, other: Outcome) -> Bool {
 // The passes have to be on different lines.
 pub fn fit(passes: [Pass]) -> Outcome {
   // Passes that are too few, or share one load or one temperature, are never fitted.
-  claim if result is :fitted(_) { variety.has_some_variety(passes) }
+  claim if result is :fitted(_) { has_some_variety(passes) }
 
   // Nor can the variety come from passes that got no weight.
-  claim if result is :fitted(found) { variety.gaps(found.trusted_passes()).is_empty() }
+  claim if result is :fitted(found) { lacks_nothing(found.trusted_passes()) }
+
+  // A refusal for lack of variety always says what's missing.
+  claim if result is :refused(Refusal { reason: :lacks_variety(gaps), .. }) { not gaps.is_empty() }
 
   // Far passes have no say in the verdict.
   claim is_same_verdict(result, judge(far_rule.near(passes)))

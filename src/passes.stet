@@ -1,5 +1,6 @@
 // Test passes, and the file that lists them.
 import ./sheet { BadLine, Finite, Sheet }
+import ./span { Span, is_span_of }
 
 pub type Load = F64 where it.is_finite() and it >= 0.0
 
@@ -11,6 +12,22 @@ pub data Pass {
   temperature: Finite,
   speed: Finite,
   acceleration: Finite,
+}
+
+pub fn load_span(passes: [Pass]) -> Span {
+  require not passes.is_empty()
+
+  claim is_span_of(result, passes.map(pass => F64(pass.load)))
+
+  Span.of(passes, pass => pass.load)
+}
+
+pub fn temperature_span(passes: [Pass]) -> Span {
+  require not passes.is_empty()
+
+  claim is_span_of(result, passes.map(pass => F64(pass.temperature)))
+
+  Span.of(passes, pass => pass.temperature)
 }
 
 pub fn parse(text: Str) -> List<Pass> {

@@ -3,8 +3,9 @@
 // This looks at the known loads and never at the readings. Noise and drift make readings differ
 // even under one load, so a fit to them would be solvable, and meaningless.
 import ./conditions { Condition }
-import ./passes { Pass }
+import ./passes { Pass, load_span, temperature_span }
 import ./span { Span }
+import ./variety_rule { are_gaps_of, has_some_variety }
 
 pub const min_passes = 8              // two for each coefficient
 pub const min_load_share = 0.1        // how much of the heaviest load the loads have to span
@@ -32,10 +33,27 @@ pub type Gap =
   | open_corners(List<Corner>)
 
 fn correlation(groups: [Condition]) -> F64 {
+  claim identical(result, variety_rule.correlation(groups))
+
   mean_load = groups.sum(group => group.load) / F64(groups.size)
   mean_temperature = groups.sum(group => group.temperature) / F64(groups.size)
   var together = 0.0, loads = 0.0, temperatures = 0.0
-  for group in groups {
+  for at, group in groups {
+    invariant identical(
+      together,
+      groups[..at].sum(each => (each.load - mean_load) * (each.temperature - mean_temperature)),
+    )
+    invariant identical(
+      loads,
+      groups[..at].sum(each => (each.load - mean_load) * (each.load - mean_load)),
+    )
+    invariant identical(
+      temperatures,
+      groups[..at].sum(
+        each => (each.temperature - mean_temperature) * (each.temperature - mean_temperature)
+      ),
+    )
+
     load = group.load - mean_load
     temperature = group.temperature - mean_temperature
     together += load * temperature
@@ -48,14 +66,18 @@ fn correlation(groups: [Condition]) -> F64 {
 
 // Load and temperature both vary, but do they vary independently?
 fn entanglement(passes: [Pass]) -> Gap? {
+  require not passes.is_empty()
+
+  claim variety_rule.is_entanglement_of(result, passes)
+
   groups = conditions.of(passes)
   together = correlation(groups)
   if together.abs() > max_correlation { return :lockstep(together) }
 
   // A fit of this shape is least certain at a corner, so the corners speak for the whole range.
   equations = conditions.design(groups)
-  loads = Span.of(passes, pass => pass.load)
-  temperatures = Span.of(passes, pass => pass.temperature)
+  loads = load_span(passes)
+  temperatures = temperature_span(passes)
   var open = List<Corner>()
   for load in [loads.low, loads.high] {
     for temperature in [temperatures.low, temperatures.high] {
@@ -67,23 +89,17 @@ fn entanglement(passes: [Pass]) -> Gap? {
   if open.is_empty() { none } else { :open_corners(open) }
 }
 
-// The least that any calibration needs, whatever the tolerances are.
-pub spec fn has_some_variety(passes: [Pass]) -> Bool {
-  passes.size >= 8
-    and (any pass in passes { pass.load != passes[0].load })
-    and (any pass in passes { pass.temperature != passes[0].temperature })
-}
-
 // The gaps that setting passes aside can't close. A stray temperature can cause the others.
 pub fn plain_gaps(passes: [Pass]) -> List<Gap> {
   claim if result.is_empty() { has_some_variety(passes) }
+  claim variety_rule.are_plain_gaps_of(result, passes)
 
   var found = List<Gap>()
   if passes.size < min_passes { found.push(:too_few(passes.size)) }
   if passes.is_empty() { return found }
 
-  loads = Span.of(passes, pass => pass.load)
-  temperatures = Span.of(passes, pass => pass.temperature)
+  loads = load_span(passes)
+  temperatures = temperature_span(passes)
   if not spans(loads, min_load_share * loads.high) { found.push(:one_load(loads)) }
   if not spans(temperatures, min_temperature_span) { found.push(:one_temperature(temperatures)) }
   found
@@ -92,6 +108,7 @@ pub fn plain_gaps(passes: [Pass]) -> List<Gap> {
 // Returns what the passes lack, which is nothing if they can support a fit.
 pub fn gaps(passes: [Pass]) -> List<Gap> {
   claim if result.is_empty() { has_some_variety(passes) }
+  claim are_gaps_of(result, passes)
 
   var found = plain_gaps(passes)
   if found.is_empty() and entanglement(passes) is some(gap) { found.push(gap) }

@@ -1,0 +1,81 @@
+// README.md's conditions for a fit, in the words that claims use, and with their own limits.
+//
+// They share some helpers with variety.stet. The spans have their own claims. The grouping into
+// conditions and the leverages are only tested.
+import ./conditions { Condition }
+import ./passes { Pass, load_span, temperature_span }
+import ./span { Span }
+import ./variety { Corner, Gap }
+
+// The least that any calibration needs, whatever the tolerances are.
+pub spec fn has_some_variety(passes: [Pass]) -> Bool {
+  passes.size >= 8
+    and (any pass in passes { pass.load != passes[0].load })
+    and (any pass in passes { pass.temperature != passes[0].temperature })
+}
+
+// A span may fall short by one part in a billion, for rounding.
+spec fn is_narrow(span: Span, least: F64) -> Bool {
+  not (span.low < span.high and span.high - span.low >= least * (1.0 - 1e-9))
+}
+
+// Pearson's correlation of load and temperature, with each condition counted once.
+pub spec fn correlation(groups: [Condition]) -> F64 {
+  load = groups.sum(each => each.load) / F64(groups.size)
+  temperature = groups.sum(each => each.temperature) / F64(groups.size)
+  groups.sum(each => (each.load - load) * (each.temperature - temperature))
+    / groups.sum(each => (each.load - load) * (each.load - load)).sqrt()
+    / groups.sum(each => (each.temperature - temperature) * (each.temperature - temperature)).sqrt()
+}
+
+// The corners of the range at which noise may be magnified more than 5 times.
+pub spec fn open_corners(passes: [Pass]) -> [Corner] {
+  if passes.is_empty() { return [] }
+
+  (loads, temperatures) = (load_span(passes), temperature_span(passes))
+  design = conditions.design(conditions.of(passes))
+  [
+    Corner { load: loads.low, temperature: temperatures.low },
+    Corner { load: loads.low, temperature: temperatures.high },
+    Corner { load: loads.high, temperature: temperatures.low },
+    Corner { load: loads.high, temperature: temperatures.high },
+  ].filter(corner => not (design.leverage(corner.load, corner.temperature).sqrt() <= 5.0))
+}
+
+// Do these gaps name each of too few passes, one load and one temperature that's so, and no more?
+pub spec fn are_plain_gaps_of(gaps: [Gap], passes: [Pass]) -> Bool {
+  if passes.is_empty() { return gaps is [:too_few(0)] }
+
+  (loads, temperatures) = (load_span(passes), temperature_span(passes))
+  is_too_few = passes.size < 8
+  is_one_load = is_narrow(loads, 0.1 * loads.high)
+  is_one_temperature = is_narrow(temperatures, 5.0)
+  gaps.size == Int(is_too_few) + Int(is_one_load) + Int(is_one_temperature)
+    and is_too_few == gaps.any(gap => gap is :too_few(count) and count == passes.size)
+    and is_one_load == gaps.any(gap => gap is :one_load(span) and identical(span, loads))
+    and is_one_temperature
+      == gaps.any(gap => gap is :one_temperature(span) and identical(span, temperatures))
+}
+
+// Is this lockstep if the passes are in lockstep, or else their open corners if they have any?
+pub spec fn is_entanglement_of(gap: Gap?, passes: [Pass]) -> Bool {
+  together = correlation(conditions.of(passes))
+  if together > 0.98 or together < -0.98 {
+    gap is some(:lockstep(named)) and identical(named, together)
+  } else if open_corners(passes).is_empty() {
+    gap is none
+  } else {
+    gap is some(:open_corners(named)) and identical(named, open_corners(passes))
+  }
+}
+
+// Plain gaps come first, since the others mean little beside them.
+pub spec fn are_gaps_of(gaps: [Gap], passes: [Pass]) -> Bool {
+  if are_plain_gaps_of([], passes) {
+    gaps.size <= 1 and is_entanglement_of(gaps.first(), passes)
+  } else {
+    are_plain_gaps_of(gaps, passes)
+  }
+}
+
+pub spec fn lacks_nothing(passes: [Pass]) -> Bool { are_gaps_of([], passes) }
