@@ -22,6 +22,8 @@ None.
 - A row with a missing or unreadable number is a damaged file: the command names the line and stops, whatever that row's motion is.
 - When the passes can't show which of them are wild, the refusal names the ones to repeat.
 - A pass is "exactly as far" if its distance and the range's width agree to one part in a billion. So 30.3 isn't far from 10.1 to 20.2, however the decimals round.
+- The limits on spans, lockstep and corners allow the same for rounding, so a plan that's exactly at one is within it.
+- For lockstep and corners, repeats of about one load and temperature (cells of 5% by 2 °C) count once.
 - A refusal for lack of variety leaves far passes unnamed only if the whole file lacks just the same, as when it all has one load. Any other refusal names them if there would be a fit with them.
 - A pass that's alone and far from the others in load or temperature is "isolated" and gets no weight, since nothing could show it to be wild.
 - Once far passes are out, up to a quarter of the passes, at the farthest temperatures, also count as isolated if the rest can be fitted only without them. The calibrated range is then narrower.

@@ -36,6 +36,42 @@ test "lockstep is refused, with or without noise" {
   expect refused(passes) is Refusal { reason: :lacks_variety([:lockstep(_)]), without: [] }
 }
 
+// Along each of these, some mix of load, temperature and their product never changes. So two
+// different calibrations give the same readings, and no method could tell which is right.
+type Curve = line | cross | hyperbola
+
+fn along(curve: Curve, edit rng: random.Rng) -> List<(F64, F64)> {
+  (is_falling, hub_x, hub_t, bend) = (rng.below(2) == 0, rng.float(), rng.float(), rng.float())
+  repeats = 1 + rng.below(4)
+  List
+    .filled_by(8 + rng.below(8), index => {
+      step = rng.float()
+      (x, t) = match curve {
+        :line => (step, step)
+        :cross => if index % 2 == 0 { (step, hub_t) } else { (hub_x, step) }
+        :hyperbola => (step, step * (1.01 + bend) / (step + 0.01 + bend))
+      }
+
+      (2000.0 + 10_000.0 * x, if is_falling { 35.0 - 40.0 * t } else { 40.0 * t - 5.0 })
+    })
+    .flat_map(place => List.filled(repeats, place))
+}
+
+test "passes that no method could fit are refused, whatever the noise and the thermometer's jitter" {
+  set_time_limit(120s)
+  var rng = random.new(each(0..10))
+  exact = at(along(each(Curve.all), edit rng))
+  var passes = with_noise(exact, each(0.0, 100.0), edit rng)
+  for edit pass in passes {
+    pass.temperature = Finite(pass.temperature + 0.2 * rng.normal())
+  }
+
+  // Losing an isolated pass may leave a plainer gap, such as too few.
+  refusal = refused(passes)
+  expect refusal.reason is :lacks_variety(gaps)
+    and (gaps is [:lockstep(_) | :open_corners(_)] or not refusal.without.is_empty())
+}
+
 test "variety that comes only from wild readings doesn't count" {
   var passes = copy square(5)[..17]
   passes[15].reading = 0.0

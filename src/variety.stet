@@ -64,6 +64,9 @@ fn correlation(groups: [Condition]) -> F64 {
   together / loads.sqrt() / temperatures.sqrt()
 }
 
+// Rounding mustn't put a plan that's exactly at a limit beyond it in one unit, and not in another.
+fn with_slack(limit: F64) -> F64 { limit * (1.0 + rounding_slack) }
+
 // Load and temperature both vary, but do they vary independently?
 fn entanglement(passes: [Pass]) -> Gap? {
   require not passes.is_empty()
@@ -72,7 +75,7 @@ fn entanglement(passes: [Pass]) -> Gap? {
 
   groups = conditions.of(passes)
   together = correlation(groups)
-  if together.abs() > max_correlation { return :lockstep(together) }
+  if together.abs() > with_slack(max_correlation) { return :lockstep(together) }
 
   // A fit of this shape is least certain at a corner, so the corners speak for the whole range.
   equations = conditions.design(groups)
@@ -81,7 +84,7 @@ fn entanglement(passes: [Pass]) -> Gap? {
   var open = List<Corner>()
   for load in [loads.low, loads.high] {
     for temperature in [temperatures.low, temperatures.high] {
-      is_covered = equations.leverage(load, temperature).sqrt() <= max_corner_noise
+      is_covered = equations.leverage(load, temperature).sqrt() <= with_slack(max_corner_noise)
       if not is_covered { open.push(Corner { load, temperature }) }
     }
   }

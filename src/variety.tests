@@ -43,6 +43,18 @@ test "so does a load that's inversely proportional to the temperature" {
   expect gaps_at(places) is [:open_corners(_)]
 }
 
+test "a magnification of exactly 5 and a correlation of exactly 0.98 are within the limits" {
+  (unit, coldest) = (each(1000.0, 0.001, 2204.6, 7.0), each(0.0, -20.0, 7.3))
+  three = [(8.0, 21.0), (10.0, 21.0), (2.0, 15.0)].map(((x, t)) => (unit * x, coldest + t))
+  expect gaps_at(three + three + three)
+    == [:open_corners([Corner { load: unit * 10.0, temperature: coldest + 15.0 }])]
+
+  six = [(1.0, 0.0), (2.0, 6.0), (3.0, 3.0), (9.0, 27.0), (10.0, 24.0), (11.0, 30.0)].map(
+    ((x, t)) => (unit * x, coldest + t)
+  )
+  expect gaps_at(six + six) is [:open_corners(_)]
+}
+
 test "a crowd under one condition takes nothing from the others" {
   expect gaps_at(grid([2000.0], [5.0], 3000) + grid([2000.0, 9000.0], [5.0, 25.0], 2)).is_empty()
 }
@@ -63,4 +75,98 @@ test "passes at a far temperature are left out only if that closes a gap" {
   expect without_remote_passes(at(square + grid([2000.0], [-127.0], 2))).size == 12
   expect without_remote_passes(at(square + grid([2000.0, 9000.0], [70.0], 2))).size == 16
   expect without_remote_passes(at(square[..9])).size == 9
+}
+
+// The rest of this file is a model of lockstep and open corners in exact arithmetic. A place is a
+// load and a temperature, each as a whole number of steps.
+type Place = (Int, Int)
+type Matrix = List<List<Int>>
+
+fn determinant(matrix: Matrix, rows: [Int], columns: [Int]) -> Int {
+  if rows.is_empty() { return 1 }
+  var total = 0
+  for at, column in columns {
+    minor = determinant(matrix, rows[1..], columns.filter(other => other != column))
+    total += (if at % 2 == 0 { 1 } else { -1 }) * matrix[rows[0]][column] * minor
+  }
+
+  total
+}
+
+// How many of the four terms these places can separate, and the product of the nonzero eigenvalues
+// of their normal equations. That's the sum of the largest principal minors that aren't all 0.
+fn rank_and_volume(places: [Place]) -> (Int, Int) {
+  terms = places.map(((x, t)) => [1, x, t, x * t])
+  matrix = List.filled_by(4, i => List.filled_by(4, j => terms.sum(row => row[i] * row[j])))
+  var sums = [0; 5]
+  for mask in 0..16 {
+    chosen = [0, 1, 2, 3].filter(term => (mask & (1 << term)) != 0)
+    sums[chosen.size] += determinant(matrix, chosen, chosen)
+  }
+
+  rank = sums.find_last_where(sum => sum != 0) else panic("the empty minor is 1")
+  (rank, sums[rank])
+}
+
+// A pass at the corner would raise the rank if nothing is known there. Otherwise it would multiply
+// the volume by one more than the square of the magnification.
+fn is_open(corner: Place, places: [Place]) -> Bool {
+  (rank, volume) = rank_and_volume(places)
+  (new_rank, new_volume) = rank_and_volume(places + [corner])
+  new_rank > rank or new_volume > (1 + 5 * 5) * volume
+}
+
+// Returns 1 or -1 for lockstep in that direction, and 0 for none.
+fn lockstep_sign(places: [Place]) -> Int {
+  (n, xs, ts) = (places.size, places.sum(each => each.0), places.sum(each => each.1))
+  together = n * places.sum(((x, t)) => x * t) - xs * ts
+  spreads =
+    (n * places.sum(((x, _)) => x * x) - xs * xs) * (n * places.sum(((_, t)) => t * t) - ts * ts)
+  if 100 * 100 * together * together > 98 * 98 * spreads { together.sign() } else { 0 }
+}
+
+// Distinct places in a band of any width around either diagonal, so that many are near a limit.
+fn band_of_places(edit rng: random.Rng) -> List<Place> {
+  (width, is_falling) = ([1, 2, 3, 4, 6, 13][rng.below(6)], rng.below(2) == 0)
+  drawn = List.filled_by(3 + rng.below(10), _ => {
+    x = rng.below(13)
+    t = (x + rng.below(width) - width / 2).clamp(0, 12)
+    (x, if is_falling { 12 - t } else { t })
+  })
+
+  Set.of(drawn).keys()
+}
+
+test "lockstep and open corners are just those of exact arithmetic, in any unit and with any repeats" {
+  set_time_limit(120s)
+  var rng = random.new(1), seen = Map<Text, Int>()
+  (unit, coldest) = each((1000.0, 0.0), (0.001, -20.0), (2204.6, 7.3))
+  for _ in 0..600 {
+    places = band_of_places(edit rng)
+    (xs, ts) = (places.map(each => each.0).sorted(), places.map(each => each.1).sorted())
+    (lightest, heaviest, cold, warm) = (xs[0], xs[xs.size - 1], ts[0], ts[ts.size - 1])
+    if heaviest - lightest < 2 or warm - cold < 2 { continue }  // Those have plainer gaps.
+
+    var passes = at(places.flat_map(((x, t)) => {
+      List.filled([4, 4, 5, 60][rng.below(4)], (unit * F64(x), coldest + 3.0 * F64(t)))
+    }))
+
+    rng.shuffle(edit passes)
+    sign = lockstep_sign(places)
+    open = [(lightest, cold), (lightest, warm), (heaviest, cold), (heaviest, warm)]
+      .filter(corner => is_open(corner, places))
+      .map(((x, t)) => Corner { load: unit * F64(x), temperature: coldest + 3.0 * F64(t) })
+    if sign != 0 {
+      expect gaps(passes) is [:lockstep(together)] and together * F64(sign) > 0.98
+      seen.increment("lockstep")
+    } else if open.is_empty() {
+      expect gaps(passes).is_empty()
+      seen.increment("enough")
+    } else {
+      expect gaps(passes) == [:open_corners(open)]
+      seen.increment("open")
+    }
+  }
+
+  expect seen.size == 3 and seen.all((_, count) => count >= 100)
 }

@@ -1,4 +1,5 @@
 // README.md's conditions for a fit, in the words that claims use, and with their own limits.
+// Each limit allows one part in a billion for rounding.
 //
 // They share some helpers with variety.stet. The spans have their own claims. The grouping into
 // conditions and the leverages are only tested.
@@ -14,7 +15,6 @@ pub spec fn has_some_variety(passes: [Pass]) -> Bool {
     and (any pass in passes { pass.temperature != passes[0].temperature })
 }
 
-// A span may fall short by one part in a billion, for rounding.
 spec fn is_narrow(span: Span, least: F64) -> Bool {
   not (span.low < span.high and span.high - span.low >= least * (1.0 - 1e-9))
 }
@@ -39,7 +39,9 @@ pub spec fn open_corners(passes: [Pass]) -> [Corner] {
     Corner { load: loads.low, temperature: temperatures.high },
     Corner { load: loads.high, temperature: temperatures.low },
     Corner { load: loads.high, temperature: temperatures.high },
-  ].filter(corner => not (design.leverage(corner.load, corner.temperature).sqrt() <= 5.0))
+  ].filter(
+    corner => not (design.leverage(corner.load, corner.temperature).sqrt() <= 5.0 * (1.0 + 1e-9))
+  )
 }
 
 // Do these gaps name each of too few passes, one load and one temperature that's so, and no more?
@@ -60,7 +62,7 @@ pub spec fn are_plain_gaps_of(gaps: [Gap], passes: [Pass]) -> Bool {
 // Is this lockstep if the passes are in lockstep, or else their open corners if they have any?
 pub spec fn is_entanglement_of(gap: Gap?, passes: [Pass]) -> Bool {
   together = correlation(conditions.of(passes))
-  if together > 0.98 or together < -0.98 {
+  if max(together, -together) > 0.98 * (1.0 + 1e-9) {
     gap is some(:lockstep(named)) and identical(named, together)
   } else if open_corners(passes).is_empty() {
     gap is none
