@@ -85,6 +85,16 @@ fn explains_loads(coefficients: Coefficients, passes: [Pass]) -> Bool {
   unexplained / variance <= max_unexplained
 }
 
+// Would there be variety enough once this dispute was settled? Passes that both sides call wild,
+// such as mistyped loads, may stretch the range, so a gap that only they open doesn't count.
+fn is_worth_settling(consensus: robust.Consensus, passes: [Pass]) -> Bool {
+  lines = Set.of(
+    consensus.trusted.map(each => each.pass.line) + consensus.disputed.map(pass => pass.line)
+  )
+  variety.gaps(passes).is_empty()
+    or variety.gaps(passes.filter(pass => lines.has(pass.line))).is_empty()
+}
+
 // Fits the passes, or refuses them, without looking for a far group.
 fn judge(passes: [Pass]) -> Outcome {
   claim if result is :fitted(_) { has_some_variety(passes) }
@@ -107,7 +117,7 @@ fn judge(passes: [Pass]) -> Outcome {
     trusted = consensus.trusted.map(each => each.pass)
     is_informative = explains_loads(consensus.coefficients, trusted)
     if not consensus.disputed.is_empty() {
-      if not is_informative or not variety.gaps(field.remaining).is_empty() { break }
+      if not is_informative or not is_worth_settling(consensus, field.remaining) { break }
       return :refused(Refusal {
         reason: :disputed(consensus.disputed.sorted_by(pass => pass.line)),
       })

@@ -515,3 +515,21 @@ test "three passes in fourteen are too large a share to be far" with scenarios {
       d = 0.001131247194
     """)
 }
+
+test "a dispute isn't blamed on a corner that only mistyped loads have opened" with scenarios {
+  rows = logged("""
+    30000,6231,0  3000,6370,0  3000,6256,15
+    3000,6272,15  3000,6117,30  3000,6268,30
+    70000,14529,0  7000,14200,0  7000,13576,15
+    7000,14201,15  7000,13617,30  7000,13692,30
+    11000,21584,0  11000,23318,0  11000,21520,15
+    11000,22190,15  11000,20430,30  11000,21034,30
+    """)
+  with_tool(() => {
+    write_file("passes.csv", header + rows)
+    ended = run_command(fit_command)
+    expect ended.exit_code == 1 and not ended.stdout.contains("load 70000")
+    expect ended.stdout.contains("  line 14 (load 11000, reading 21584, 0 °C)\n")
+    expect ended.stdout.contains("  line 15 (load 11000, reading 23318, 0 °C)\n")
+  })
+}
