@@ -212,6 +212,115 @@ test "with a fifth of the readings wild, the calibration is still within 4 devia
   expect passes[..wild_count].all(pass => not found.trusted_passes().has(pass))
 }
 
+// A standard deviation in units of load, as a constant part and a share of the load.
+table Noise   | constant: F64 | share: F64 {
+  low         | 20.0          | 0.0
+  high        | 150.0         | 0.0
+  one_percent | 0.0           | 0.01
+  mixed       | 30.0          | 0.02
+}
+
+fn Noise.at(self, load: F64) -> F64 { @constant + @share * load }
+
+// The recommended plan if there's no layout. The passes are shuffled, so any may be the first few.
+fn noisy_passes(layout: Layout?, noise: Noise, edit rng: random.Rng) -> List<Pass> {
+  places = if layout is some(chosen) {
+    places_for(chosen, edit rng)
+  } else {
+    places_in(:recommended, edit rng)
+  }
+
+  var passes = at(places).flat_map(pass => with_noise([pass], noise.at(pass.load), edit rng))
+  rng.shuffle(edit passes)
+  passes
+}
+
+// Is the calibration within 4 deviations of the truth at each pass? Below a middling load, it's
+// that load's deviation, since the heavy passes' noise reaches the light end too.
+fn is_accurate(found: Fit, truth: [Pass], noise: Noise) -> Bool {
+  truth.all(
+    pass => worst_error(found.coefficients, [pass]) < 4.0 * noise.at(max(pass.load, 7000.0))
+  )
+}
+
+type Typo = extra_digit | missing_digit | zero | pounds | other_truck
+
+fn mistyped(load: F64, typo: Typo) -> F64 {
+  match typo {
+    :extra_digit => 10.0 * load
+    :missing_digit => load / 10.0
+    :zero => 0.0
+    :pounds => 2.2046 * load
+    :other_truck => if load < 7000.0 { load + 4000.0 } else { load - 4000.0 }
+  }
+}
+
+test "up to three mistyped loads get no weight and don't spoil a fit, whatever the noise" {
+  set_time_limit(120s)
+  (layout, noise) =
+    (each(none, some(Layout.five_by_four), some(:two_loads), some(:scattered)), each(Noise.all))
+  var rng = random.new(1)
+  for typo in Typo.all {
+    for count in 1..=3 {
+      truth = noisy_passes(layout, noise, edit rng)
+      var passes = copy truth
+      for edit pass in passes[..count] { pass.load = Load(mistyped(pass.load, typo)) }
+      found = fitted(passes)
+      expect passes[..count].all(pass => not found.trusted_passes().has(pass))
+      expect is_accurate(found, truth, noise)
+    }
+  }
+}
+
+type Slip = fahrenheit | wrong_sign | stuck_at_zero | too_warm | too_cold
+
+// None of these is far from a range of 0 to 30 °C, except Fahrenheit above 15 °C.
+fn slipped(temperature: F64, slip: Slip) -> F64 {
+  match slip {
+    :fahrenheit => 1.8 * temperature + 32.0
+    :wrong_sign => -temperature
+    :stuck_at_zero => 0.0
+    :too_warm => 55.0
+    :too_cold => -25.0
+  }
+}
+
+// Such a pass may keep its weight, since a few degrees can change a reading by less than the noise.
+test "up to three stray temperatures that aren't far don't spoil a fit, but for one known draw" {
+  set_time_limit(120s)
+  (layout, noise) =
+    (each(none, some(Layout.five_by_four), some(:two_loads), some(:scattered)), each(Noise.all))
+  var rng = random.new(1)
+  for slip in Slip.all {
+    for count in 1..=3 {
+      truth = noisy_passes(layout, noise, edit rng)
+      var passes = copy truth
+      for edit pass in passes[..count] {
+        pass.temperature = Finite(slipped(pass.temperature, slip))
+      }
+
+      // This is README.md's limit. The draw logs three heavy passes at -25 °C, among them both of
+      // the warm ones, so they pass for real and leave an error of 4.1 deviations.
+      is_known_miss = layout is none and noise == :high and slip == :too_cold and count == 3
+      found = fitted(passes)
+      expect is_accurate(found, truth, noise) != is_known_miss
+      if is_known_miss { expect worst_error(found.coefficients, truth) < 620.0 }
+    }
+  }
+}
+
+test "mistyped loads never supply a second load" {
+  set_time_limit(120s)
+  (noise, typo) = (each(Noise.all), each(Typo.all))
+  var rng = random.new(1)
+  for count in 1..=4 {
+    var passes = with_noise(at(places_in(:one_load, edit rng)), noise.at(5000.0), edit rng)
+    rng.shuffle(edit passes)
+    for edit pass in passes[..count] { pass.load = Load(mistyped(pass.load, typo)) }
+    expect fit(passes) is :refused(_)
+  }
+}
+
 type Plan = recommended | two_by_two | anywhere | one_temperature | one_load | lockstep
 
 // Each plan has at least 12 passes, so that three more are at most a fifth of them all.
