@@ -13,6 +13,13 @@ import ./variety_rule { has_some_variety, lacks_nothing }
 // The share of the loads' variance that a fit may leave unexplained.
 const max_unexplained = 0.2
 
+// Readings are in lockstep with temperature if it leaves less than this share of their variance
+// unexplained, which is a correlation beyond 0.98.
+const lockstep_share = 0.04
+
+// The loads may depart from temperature this many times more than such readings do.
+const max_departure_ratio = 10.0
+
 // Why a surviving pass got no weight: it disagrees with the rest, or is too far from them to check.
 pub type Doubt = wild | isolated
 
@@ -85,6 +92,30 @@ fn explains_loads(coefficients: Coefficients, passes: [Pass]) -> Bool {
   unexplained / variance <= max_unexplained
 }
 
+// The share of the values' variance that a straight line in temperature leaves unexplained.
+fn departure(passes: [Pass], value: pure fn(Pass) -> F64) -> F64 {
+  (xs, ts) = (centered(passes, value), centered(passes, pass => pass.temperature))
+  var together = 0.0
+  for index, x in xs { together += x * ts[index] }
+  1.0 - together * together / (xs.sum(x => x * x) * ts.sum(t => t * t))
+}
+
+// Takes off the mean, and scales the values so that their squares can't overflow.
+fn centered(passes: [Pass], value: pure fn(Pass) -> F64) -> List<F64> {
+  span = Span.of(passes, value)
+  scaled = passes.map(pass => (value(pass) - span.middle()) / span.radius())
+  mean = scaled.sum() / F64(scaled.size)
+  scaled.map(each => each - mean)
+}
+
+// Mistyped loads can make passes in lockstep look varied, and a fit with a huge gain can then
+// explain the typos by the noise. The readings give that away, since they're still in lockstep.
+fn hides_lockstep(passes: [Pass]) -> Bool {
+  readings = departure(passes, pass => pass.reading)
+  readings < lockstep_share
+    and max_departure_ratio * readings < departure(passes, pass => pass.load)
+}
+
 // Would there be variety enough once this dispute was settled? Passes that both sides call wild,
 // such as mistyped loads, may stretch the range, so a gap that only they open doesn't count.
 fn is_worth_settling(consensus: robust.Consensus, passes: [Pass]) -> Bool {
@@ -130,7 +161,9 @@ fn judge(passes: [Pass]) -> Outcome {
     // Any isolated pass has had a say in this fit, so fit again without it.
     if field.remaining.size < trusted.size { continue }
 
-    if not variety.gaps(trusted).is_empty() or not is_informative { break }
+    if not variety.gaps(trusted).is_empty() or not is_informative or hides_lockstep(trusted) {
+      break
+    }
 
     return :fitted(Fit {
       coefficients: consensus.coefficients,

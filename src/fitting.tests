@@ -321,6 +321,39 @@ test "mistyped loads never supply a second load" {
   }
 }
 
+test "mistyped loads never supply the variety that lockstep lacks" {
+  set_time_limit(120s)
+  (noise, count) = (each(Noise.all), each(2, 3))
+  var rng = random.new(count + 10 * Int(noise))
+  for _ in 0..12 {
+    for typo in Typo.all {
+      var passes = at(places_in(:lockstep, edit rng))
+        .flat_map(pass => with_noise([pass], noise.at(pass.load), edit rng))
+      rng.shuffle(edit passes)
+      for edit pass in passes[..count] { pass.load = Load(mistyped(pass.load, typo)) }
+      expect fit(passes) is :refused(_)
+    }
+  }
+}
+
+test "a scale may drift by four times the range of its loads, and readings may fall with load" {
+  (sign, drift) = (each(1.0, -1.0), each(1.0, -1.0) * 4.0 * 8000.0 / 30.0)
+  passes = at(grid([3000.0, 7000.0, 11_000.0], [0.0, 15.0, 30.0], 2))
+    .map(pass => Pass { ..pass, reading: Finite(sign * (pass.load + drift * pass.temperature)) })
+  found = fitted(passes)
+  expect passes.all(pass => found.coefficients.error(pass).abs() < 1e-6)
+}
+
+test "a plan that's nearly in lockstep is still fitted" {
+  var rng = random.new(each(0..5))
+  places = grid([2000.0], [0.0], 300)
+    + grid([12_000.0], [30.0], 300)
+    + grid([2000.0], [30.0], 2)
+    + grid([12_000.0], [0.0], 2)
+  passes = with_noise(at(places), 20.0, edit rng)
+  expect worst_error(fitted(passes).coefficients, passes) < 80.0
+}
+
 type Plan = recommended | two_by_two | anywhere | one_temperature | one_load | lockstep
 
 // Each plan has at least 12 passes, so that three more are at most a fifth of them all.

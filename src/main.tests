@@ -533,3 +533,17 @@ test "a dispute isn't blamed on a corner that only mistyped loads have opened" w
     expect ended.stdout.contains("  line 15 (load 11000, reading 23318, 0 °C)\n")
   })
 }
+
+test "two mistyped loads can't hide lockstep" with scenarios {
+  rows = logged("""
+    2000,4338,0  2800,5934,2  3600,7518,4
+    4400,9114,6  0,10563,8  6000,12138,10
+    0,13629,12  7600,15199,14  8400,16718,16
+    9200,18205,18  10000,19667,20  10800,21126,22
+    """)
+  with_tool(() => {
+    write_file("passes.csv", header + rows)
+    ended = run_command(fit_command)
+    expect ended.exit_code == 1 and ended.stdout.contains("Check the sensor and the recorded loads")
+  })
+}
