@@ -2,6 +2,7 @@ import random
 import ./made_up { at, grid, true_reading, with_noise, worst_error }
 import ./passes { Load }
 import ./sheet { Finite }
+import ./variety { Corner }
 
 fn square(repeats: Size) -> List<Pass> { at(grid([2000.0, 12_000.0], [0.0, 30.0], repeats)) }
 
@@ -96,6 +97,76 @@ test "stray temperatures and mistyped loads don't spoil a fit" {
   found = fitted(passes)
   expect found.set_aside.map(each => each.pass.line) == [2, 3, 11, 22]
   expect worst_error(found.coefficients, clean) < 60.0
+}
+
+// Expects these passes, which come last, to be set aside and to leave no trace in the fit.
+fn expect_no_say(passes: [Pass], expected: [(Int, Doubt)]) {
+  found = fitted(passes)
+  expect doubts(found.set_aside) == expected
+
+  // The refit may add up the others in another order, which rounds differently.
+  (saved, alone) =
+    (found.calibration(), fitted(passes[..passes.size - expected.size]).calibration())
+  expect saved.readings == alone.readings and saved.temperatures == alone.temperatures
+  expect found.trusted_passes().all(pass => {
+    saved.coefficients.error(pass).is_near(alone.coefficients.error(pass), 1e-6)
+  })
+}
+
+fn with_heavy_passes(count: Size) -> List<Pass> {
+  var rng = random.new(1)
+  places = four_by_three().map(pass => (F64(pass.load), F64(pass.temperature)))
+  with_noise(at(places + grid([60_000.0], [15.0], count)), 20.0, edit rng)
+}
+
+test "a lone pass at a far load has no say, whether or not its reading agrees" {
+  var passes = with_heavy_passes(1)
+  passes[24].reading = Finite(passes[24].reading * each(1.0, 1.01, 0.0))
+  expect_no_say(passes, [(26, :isolated)])
+}
+
+test "nor has a pass whose only check turns out to be wild" {
+  var passes = with_heavy_passes(2)
+  passes[25].reading = 0.0
+  expect_no_say(passes, [(26, :isolated), (27, :wild)])
+}
+
+test "up to a quarter of the passes are given up to close the corners, and no more" {
+  var rng = random.new(each(0..3))
+  places = grid([2000.0, 12_000.0], [0.0, 30.0], 3) + grid([2000.0], [200.0], 5)
+  passes = with_noise(at(places), 20.0, edit rng)
+  expect_no_say(passes[..16], [(14, :isolated), (15, :isolated), (16, :isolated), (17, :isolated)])
+  expect refused(passes).reason
+    == :lacks_variety([:open_corners([Corner { load: 12_000.0, temperature: 200.0 }])])
+}
+
+// Each reading is the load, off by this much in one direction or the other.
+fn off_by(error: F64) -> List<Pass> {
+  square(10).map(pass => {
+    Pass { ..pass, reading: Finite(pass.load + if pass.line % 2 == 0 { error } else { -error }) }
+  })
+}
+
+// These leave about 18% and 22% of the loads' variance unexplained.
+test "the readings have to explain 80% of the loads" {
+  expect fitted(off_by(2230.0)).set_aside.is_empty()
+  expect refused(off_by(2530.0)) == Refusal { reason: :readings_ignore_load }
+}
+
+// Passes over a scale whose gain at 30 °C is `ratio` times that at 0 °C.
+fn with_gain_ratio(ratio: F64) -> List<Pass> {
+  square(3).map(pass => {
+    Pass { ..pass, reading: Finite(pass.load / if pass.temperature > 0.0 { ratio } else { 1.0 }) }
+  })
+}
+
+test "the gain may change threefold, but no more, and it may not change sign" {
+  for ratio in [2.9, 1.0 / 2.9] { expect fitted(with_gain_ratio(ratio)).set_aside.is_empty() }
+
+  // A smaller change may fit if one corner is wild, so the refusal can be a dispute over which.
+  for ratio in [3.1, 1.0 / 3.1, -1.0] {
+    expect refused(with_gain_ratio(ratio)).reason is :disputed(_) | :readings_ignore_load
+  }
 }
 
 test "readings that are only noise are refused" {

@@ -65,6 +65,10 @@ fn is_believable(fit: Coefficients, passes: [Pass], cutoff: Cutoff) -> Bool {
 
 // The believable fits that the guesses lead to, best first.
 fn candidates(starts: [Coefficients], passes: [Pass], cutoff: Cutoff) -> List<Candidate> {
+  claim every each in result {
+    2 * cutoff.trusted(each.coefficients, passes).size > passes.size
+  }
+
   starts
     .map(start => Candidate { coefficients: start, cost: cutoff.cost(start, passes) })
     .sorted_by(candidate => candidate.cost)
@@ -117,6 +121,8 @@ fn disputed(ranked: [Candidate], passes: [Pass], cutoff: Cutoff) -> List<Pass> {
 // Returns none if no believable fit suits most of the passes.
 pub fn fit(passes: [Pass]) -> Consensus? {
   require passes.size > term_count
+
+  claim if result is some(found) { 2 * found.trusted.size > passes.size }
 
   starts = guesses(passes)
   cutoff = noise.find_cutoff(starts, passes)
