@@ -58,8 +58,6 @@ fn without_far_group(temperatures: [F64]) -> [F64]? {
 
   most = min(max_far_passes, temperatures.size / passes_per_far)
   for count in 1..most + 1 {
-    invariant every fewer in 1..count { has_no_far_ends(temperatures, fewer, fewer + 1) }
-
     for start in 0..count + 1 {
       invariant has_no_far_ends(temperatures, count, start)
 

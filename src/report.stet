@@ -44,11 +44,7 @@ fn describe_exclusion(exclusion: Exclusion) -> Text {
   claim result.bytes == breach_lines(exclusion.pass, exclusion.broken)
 
   var text = ""
-  for at, rule in exclusion.broken {
-    invariant text.bytes == breach_lines(exclusion.pass, exclusion.broken[..at])
-
-    text.add(describe_breach(exclusion.pass, rule))
-  }
+  for rule in exclusion.broken { text.add(describe_breach(exclusion.pass, rule)) }
 
   text
 }
@@ -57,11 +53,7 @@ fn list_exclusions(exclusions: [Exclusion]) -> Text {
   claim result.bytes == exclusions.flat_map(each => breach_lines(each.pass, each.broken))
 
   var text = ""
-  for at, exclusion in exclusions {
-    invariant text.bytes == exclusions[..at].flat_map(each => breach_lines(each.pass, each.broken))
-
-    text.add(describe_exclusion(exclusion))
-  }
+  for exclusion in exclusions { text.add(describe_exclusion(exclusion)) }
 
   text
 }

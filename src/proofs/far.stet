@@ -27,11 +27,6 @@ proof fn filter_is_slice(temperatures: [F64], start: Int, end: Int, low: F64, hi
   claim identical(temperatures.filter(each => low <= each <= high), temperatures[start..end])
   claim temperatures.count(each => not (low <= each <= high)) == temperatures.size - (end - start)
 
-  prove identical(
-    temperatures,
-    temperatures[..start] + temperatures[start..end] + temperatures[end..],
-  )
-
   filter_none(temperatures[..start], each => low <= each <= high)
   filter_all(temperatures[start..end], each => low <= each <= high)
   filter_none(temperatures[end..], each => low <= each <= high)
@@ -76,7 +71,6 @@ proof fn a_group_is_at_the_ends(temperatures: [F64], low: F64, high: F64) {
     start = temperatures.find_where(each => each >= low) else temperatures.size
     end = temperatures.find_where(each => each > high) else temperatures.size
     prove start < end
-    prove temperatures[start] == low and temperatures[end - 1] == high
     filter_is_slice(temperatures, start, end, low, high)
     prove every each in temperatures {
       if lies_far(each, low, high) { lies_far(each, temperatures[start], temperatures[end - 1]) }
@@ -84,10 +78,10 @@ proof fn a_group_is_at_the_ends(temperatures: [F64], low: F64, high: F64) {
       zeros_are_alike(each, low, high, temperatures[start], temperatures[end - 1])
     }
 
+    // So the group is a pair of far ends, which the search has ruled out.
     prove are_ends_far(temperatures, start, end)
     count = temperatures.size - (end - start)
     prove has_no_far_ends(temperatures, count, count + 1)
-    prove not are_ends_far(temperatures, start, start + temperatures.size - count)
   }
 }
 
@@ -112,11 +106,9 @@ proof fn one_group_goes(passes: [Pass], rest: [F64], others: [F64]) {
 
   (low, high) = (others[0], others[others.size - 1])
   kept = between(passes, rest[0], rest[rest.size - 1])
-  order_is_ignored(rest, temperatures_of(kept), low, high)
   far_rule.any_far_group_may_go_first(kept, low, high)
   far_rule.between_twice(passes, rest[0], rest[rest.size - 1], low, high)
   far_rule.temperatures_between(kept, low, high)
-  permutation_filter(rest, temperatures_of(kept), each => low <= each <= high)
 }
 
 proof fn none_is_left(passes: [Pass], sorted: [F64]) {

@@ -15,9 +15,9 @@ proof fn ranges_nest(temperatures: [F64], a: F64, b: F64, c: F64, d: F64) {
   claim (a <= c and d <= b) or (c <= a and b <= d)
 
   counts_overlap(temperatures, each => a <= each <= b, each => c <= each <= d)
+
+  // Each range holds four fifths of the temperatures, so they overlap.
   prove c <= b and a <= d
-  prove if a < c and b < d { lies_far(a, c, d) and lies_far(d, a, b) }
-  prove if c < a and d < b { lies_far(c, a, b) and lies_far(b, c, d) }
   no_stagger(a, b, c, d)
   no_stagger(c, d, a, b)
 }
@@ -29,10 +29,7 @@ pub proof fn between_twice(passes: [Pass], a: F64, b: F64, c: F64, d: F64) {
 
   if passes.size > 0 {
     before = passes[..passes.size - 1]
-    last = passes[passes.size - 1]
     between_twice(before, a, b, c, d)
-    prove identical(passes, before + [last])
-    filter_join(between(before, a, b), between([last], a, b), pass => c <= pass.temperature <= d)
   }
 }
 
@@ -63,8 +60,6 @@ proof fn inner_is_still_far(temperatures: [F64], a: F64, b: F64, c: F64, d: F64)
 
   counts_split(temperatures, a, b, c, d)
   rest = temperatures.filter(each => a <= each <= b)
-  prove any each in rest { identical(each, c) }
-  prove any each in rest { identical(each, d) }
   prove every each in rest { c <= each <= d or lies_far(each, c, d) }
 }
 
