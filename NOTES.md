@@ -1,7 +1,7 @@
 # Notes
 
 ## Open questions about the spec
-- Rule 4 says "never", but the owner's rule for far groups lets nearer stray temperatures, or more than three, pass for real ones. Three near ones, or four far ones, sometimes spoil a fit (README.md has the rates). Should the rules file be able to limit temperature, as in `temperature <= 60`? Until that's decided, such files keep their answers.
+- Rules 3 and 4 say "never", but the owner's rule for far groups lets nearer stray temperatures, or more than three, pass for real ones. Three near ones, or four far ones, sometimes spoil a fit, and two near ones can hide lockstep (README.md has the rates). Should the rules file be able to limit temperature, as in `temperature <= 60`? Until that's decided, such files keep their answers.
 
 ## Rules that must always hold
 1. A pass is excluded exactly when it breaks one of my rules, and it's listed with every rule that it broke.

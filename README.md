@@ -40,7 +40,7 @@ The group may be at the cold end, the hot end or both. Beside passes at 0 to 30 
 
 Far passes get no weight, however well their readings agree, and are shown as `isolated`. The rest are judged exactly as a file holding only them would be, this rule included, and give the same saved calibration. A refusal that's due to losing the far passes names them. To have a real far temperature count, run at least four passes there, with light and heavy loads.
 
-The rule has a limit: more glitches than that, or nearer ones such as a slip into Fahrenheit, can still pass for real temperatures. So check the range on the report's "Calibrated for" line.
+The rule has a limit: more glitches than that, or nearer ones such as a slip into Fahrenheit, can still pass for real temperatures. So check the range on the report's "Calibrated for" line. In simulations of good plans with 18 to 40 passes, one or two nearer glitches spoiled or prevented a fit less than once in 1,000 files, three did about once in 200, and four far ones about once in 16. They can also supply variety that's missing: with two of them, 4 in 10 files in lockstep were fitted.
 
 ## Planning the passes
 
@@ -50,7 +50,7 @@ Three or more loads, each run twice at three or more temperatures, is a good pla
 - the lightest load is within 10% of the heaviest, or the temperatures span less than 5 °C
 - load and temperature move in lockstep (a correlation beyond 0.98)
 - a corner of the range, such as heavy and warm, is so far from any pass that noise would be magnified more than 5 times there
-- the readings explain less than 80% of the variance in the loads
+- the readings explain less than 80% of the variance in the loads, or show a lockstep that mistyped loads hide
 - the passes can't show which of several readings are the wild ones
 
 The method is an MM-estimator. It starts from 1,000 exact fits through four passes each, measures the noise on the majority that agrees best, and refines the fits with Tukey's bisquare weights. 100,000 passes take a few seconds, and a million take about half a minute and 1 GB.
@@ -60,12 +60,22 @@ With a dozen passes or fewer, telling noise from wild readings is uncertain. In 
 ## What's proved, and what's tested
 
 **Proved,** for any passes and rules once they've been read, in any run that finishes:
-- A pass is excluded exactly when it breaks a rule, and is recorded with just the rules that it broke. Every other pass goes to the fit unchanged.
-- Adding an excluded pass, anywhere, changes nothing in the fit or the refusal.
+- `fit` analyzes the passes and rules that it read from the two files that you named. Turning their text into numbers and rules is only tested.
+- A pass is excluded exactly when it breaks a rule. Every other pass goes to the fit unchanged.
+- The printed report, of a fit or a refusal, lists each excluded pass by its line, once for each rule that it broke, and quotes that rule. The list has nothing else. The rest of the report's wording and numbers are only tested.
+- Adding an excluded pass, anywhere, changes nothing in the fit or the refusal. That it doesn't matter if this renumbers the other lines is only tested.
 - Surviving passes that are fewer than 8, or all have the same load or the same temperature, are never fitted.
-- Once the far passes have been found, the rest alone decide whether there's a fit, its coefficients, and which passes have weight and so set its ranges. Finding them is only tested.
-- A file is written only after a successful fit, so a refusal leaves your last calibration alone.
+- A refusal for lack of variety has at least one thing to name.
+- The passes that are set aside as far are just those that the rule above names, in floating point with one part in a billion allowed for rounding. A fit records each as isolated.
+- Deleting a far group changes nothing in whether there's a fit, the reason for a refusal, the weights or the saved calibration.
+- `--out` saves JSON that stands for the fit's exact coefficients, and for the ranges of just the passes with weight. If `fit` succeeds, it has been saved.
+- No other file is written. That one is written only after a successful fit, and after the system has said that it's neither input. So a refusal leaves your last calibration alone.
 
-**Checked on every run:** the passes that have weight in a fit meet the first four conditions above.
+**Checked on every run:** the passes that have weight in a fit meet the first four conditions under "Planning the passes", and each round of the regression trusts more than half of the passes that it's given. It's proved that no fit skips these checks, and that the check for variety applies just those four conditions, with those limits. That proof takes two calculations as given: grouping repeated passes, and how much noise is magnified at a corner.
 
-**Only tested:** that those checks find lockstep and open corners; that the passes found to be far are those that the rule names, against a model in exact arithmetic, and that they're shown as isolated and named in a refusal; the regression's accuracy and its resistance to wild readings, against a made-up scale with known coefficients; reading the files and wording the report; that `--out` never overwrites an input, and survives a crash; and that a saved calibration reads back exactly and gives the right loads.
+**Only tested:**
+- Those two calculations. The verdicts on lockstep and corners are compared with a model in exact arithmetic, and plans that no method could fit have to be refused.
+- That good passes are fitted at all, and accurately, against a made-up scale with known coefficients.
+- Resistance to wild readings, and to mistyped loads and stray temperatures that aren't far. The last two are tried with low, high and load-dependent noise, and have the limits given above.
+- Which other passes are wild or isolated, the limits on the gain and the explained variance, and which gaps and passes a refusal names.
+- That `--out` survives a crash, and that `apply` reads a calibration back exactly and gives the loads in the report.
