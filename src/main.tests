@@ -2,7 +2,7 @@
 import random
 import server/scenarios { CommandResult, check_all_or_nothing, read_file, run_command, write_file }
 import ./calibration
-import ./made_up { at, grid, with_noise }
+import ./made_up { at, grid, true_reading, with_noise }
 import ./span { Span }
 
 const header = "load,reading,temperature,speed,acceleration\n"
@@ -545,5 +545,34 @@ test "two mistyped loads can't hide lockstep" with scenarios {
     write_file("passes.csv", header + rows)
     ended = run_command(fit_command)
     expect ended.exit_code == 1 and ended.stdout.contains("Check the sensor and the recorded loads")
+  })
+}
+
+test "lockstep isn't fitted by cutting off its ends" with scenarios {
+  rows = logged("""
+    2000,4299,5.5  2500,5257,6.4  3000,6323,7.4  3500,7340,7.1
+    4000,8228,8.3  4500,9150,9.8  5000,10177,11.4  5500,11159,14.2
+    6000,12140,11.4  6500,13059,13.4  7000,13970,16.3  7500,14937,14.0
+    8000,15914,16.7  8500,16770,17.1  9000,17740,19.0  9500,18687,20.1
+    10000,19749,20.2  10500,20524,21.8  11000,21558,22.3  11500,22498,22.7
+    """)
+  with_tool(() => {
+    write_file("passes.csv", header + rows)
+    ended = run_command(fit_command)
+    expect ended.exit_code == 1 and ended.stdout.contains("move in lockstep")
+  })
+}
+
+// Each load was run at one temperature. One reading of the thermometer in ten is 3 °C off.
+test "lockstep isn't hidden by a thermometer's rare errors" with scenarios {
+  rows = [(2000.0, 5.0), (7000.0, 15.0), (12_000.0, 25.0)].flat_map(((load, temperature)) => {
+    errors = [-3.0, 3.0] + List.filled(18, 0.0)
+    errors.map(error => "{load},{true_reading(load, temperature)},{temperature + error},40,0\n")
+  })
+
+  with_tool(() => {
+    write_file("passes.csv", header + rows.join(""))
+    ended = run_command(fit_command)
+    expect ended.exit_code == 1 and ended.stdout.contains("move in lockstep (correlation 0.993)")
   })
 }
