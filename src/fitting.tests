@@ -73,6 +73,40 @@ test "passes that no method could fit are refused, whatever the noise and the th
     and (gaps is [:lockstep(_) | :open_corners(_)] or not refusal.without.is_empty())
 }
 
+// Over all the passes, as a spreadsheet would show it.
+fn plain_correlation(passes: [Pass]) -> F64 {
+  count = F64(passes.size)
+  (xs, ts) = (passes.sum(pass => F64(pass.load)), passes.sum(pass => F64(pass.temperature)))
+  (count * passes.sum(pass => pass.load * pass.temperature) - xs * ts)
+    / (count * passes.sum(pass => pass.load * pass.load) - xs * xs).sqrt()
+    / (count * passes.sum(pass => pass.temperature * pass.temperature) - ts * ts).sqrt()
+}
+
+test "a thermometer's jitter never gets lockstep fitted, however many passes there are" {
+  set_time_limit(120s)
+  (count, load_count) = each((20, 20), (40, 40), (90, 3), (200, 5), (200, 200))
+  var rng = random.new(count + load_count), tried = 0
+  for _ in 0..12 {
+    (coldest, width, is_falling) = (15.0 * rng.float(), 6.0 + 24.0 * rng.float(), rng.below(2) == 0)
+    jitter = (0.03 + 0.03 * rng.float()) * width
+    places = List.filled_by(count, index => {
+      step = F64(index % load_count) / F64(load_count - 1)
+      (2000.0 + 10_000.0 * step, coldest + width * if is_falling { 1.0 - step } else { step })
+    })
+
+    var passes = with_noise(at(places), 30.0, edit rng)
+    for edit pass in passes {
+      pass.temperature = Finite(pass.temperature + jitter * rng.normal())
+    }
+
+    if plain_correlation(passes).abs() <= 0.98 { continue }
+    tried += 1
+    expect refused(passes).reason is :lacks_variety([:lockstep(_)])
+  }
+
+  expect tried >= 8
+}
+
 test "variety that comes only from wild readings doesn't count" {
   var passes = copy square(5)[..17]
   passes[15].reading = 0.0
