@@ -23,10 +23,10 @@
 - When the passes can't show which of them are wild, the refusal names the ones to repeat.
 - A pass is "exactly as far" if its distance and the range's width agree to one part in a billion. So 30.3 isn't far from 10.1 to 20.2, however the decimals round.
 - The limits on spans, lockstep and corners allow the same for rounding, so a plan that's exactly at one is within it.
-- For lockstep and corners, repeats of about one load and temperature (cells of 5% by 2 °C) count once.
+- For lockstep and corners, repeats of about one load and temperature (cells of 5% by 2 °C) count once. Lockstep is also judged on every pass, repeats included, unless some pass lies more than a third of the range off the diagonal that the loads and temperatures follow.
 - A refusal for lack of variety leaves far passes unnamed only if the whole file lacks just the same, as when it all has one load. Any other refusal names them if there would be a fit with them.
 - A pass that's alone and far from the others in load or temperature is "isolated" and gets no weight, since nothing could show it to be wild.
-- Once far passes are out, up to a quarter of the passes, at the farthest temperatures, also count as isolated if the rest can be fitted only without them. The calibrated range is then narrower.
+- Once far passes are out, up to a quarter of the passes, at the farthest temperatures, also count as isolated if they leave a corner open and the rest can be fitted without them. The calibrated range is then narrower. Lockstep is never cured this way.
 - The summary of errors covers the passes with weight. The table shows the error of every surviving pass.
 - Noise is taken to be constant, unless the passes clearly show that it grows with the load. Heavy passes then count for less in the fit, which the `weight` column doesn't show.
 - A fit has to trust more than half of the passes, and its gain may not change sign or change more than threefold across the temperatures. If there's no such fit, not even with some passes as wild, the refusal says that the readings don't follow the loads.

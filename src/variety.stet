@@ -3,6 +3,7 @@
 // This looks at the known loads and never at the readings. Noise and drift make readings differ
 // even under one load, so a fit to them would be solvable, and meaningless.
 import ./conditions { Condition }
+import ./least_squares { Point }
 import ./passes { Pass, load_span, temperature_span }
 import ./span { Span }
 import ./variety_rule { are_gaps_of, has_some_variety }
@@ -12,6 +13,9 @@ pub const min_load_share = 0.1        // how much of the heaviest load the loads
 pub const min_temperature_span = 5.0  // in °C
 const rounding_slack = 1e-9           // so that 3.2 and 8.2 count as 5 apart
 const max_correlation = 0.98
+
+// A pass that's further than this share of the range from a diagonal isn't just jitter.
+const max_jitter_share = 1.0 / 3.0
 
 // How many times the noise of one pass may be magnified at a corner of the calibrated range.
 const max_corner_noise = 5.0
@@ -32,30 +36,28 @@ pub type Gap =
   | lockstep(correlation: F64)
   | open_corners(List<Corner>)
 
-fn correlation(groups: [Condition]) -> F64 {
-  claim identical(result, variety_rule.correlation(groups))
+fn correlation(points: [Point]) -> F64 {
+  claim identical(result, variety_rule.correlation(points))
 
-  mean_load = groups.sum(group => group.load) / F64(groups.size)
-  mean_temperature = groups.sum(group => group.temperature) / F64(groups.size)
+  mean_load = points.sum(point => point.x) / F64(points.size)
+  mean_temperature = points.sum(point => point.t) / F64(points.size)
   var together = 0.0, loads = 0.0, temperatures = 0.0
-  for at, group in groups {
+  for at, point in points {
     invariant identical(
       together,
-      groups[..at].sum(each => (each.load - mean_load) * (each.temperature - mean_temperature)),
+      points[..at].sum(each => (each.x - mean_load) * (each.t - mean_temperature)),
     )
     invariant identical(
       loads,
-      groups[..at].sum(each => (each.load - mean_load) * (each.load - mean_load)),
+      points[..at].sum(each => (each.x - mean_load) * (each.x - mean_load)),
     )
     invariant identical(
       temperatures,
-      groups[..at].sum(
-        each => (each.temperature - mean_temperature) * (each.temperature - mean_temperature)
-      ),
+      points[..at].sum(each => (each.t - mean_temperature) * (each.t - mean_temperature)),
     )
 
-    load = group.load - mean_load
-    temperature = group.temperature - mean_temperature
+    load = point.x - mean_load
+    temperature = point.t - mean_temperature
     together += load * temperature
     loads += load * load
     temperatures += temperature * temperature
@@ -67,6 +69,38 @@ fn correlation(groups: [Condition]) -> F64 {
 // Rounding mustn't put a plan that's exactly at a limit beyond it in one unit, and not in another.
 fn with_slack(limit: F64) -> F64 { limit * (1.0 + rounding_slack) }
 
+fn keeps_to_diagonal(passes: [Pass], is_rising: Bool) -> Bool {
+  require not passes.is_empty()
+
+  claim result == variety_rule.keeps_to_diagonal(passes, is_rising)
+
+  (loads, temperatures) = (load_span(passes), temperature_span(passes))
+  passes.all(pass => {
+    heavy = (pass.load - loads.low) / loads.width()
+    warm = (pass.temperature - temperatures.low) / temperatures.width()
+    (heavy - if is_rising { warm } else { 1.0 - warm }).abs() <= with_slack(max_jitter_share)
+  })
+}
+
+// Returns the correlation, if load and temperature move in lockstep.
+fn lockstep(passes: [Pass], groups: [Condition]) -> F64? {
+  require not passes.is_empty()
+
+  claim identical(result, variety_rule.lockstep(passes, groups))
+
+  of_conditions = correlation(groups.map(group => Point { x: group.load, t: group.temperature }))
+  if of_conditions.abs() > with_slack(max_correlation) { return of_conditions }
+
+  // Counting each condition once makes a thermometer's rare errors count as much as its usual
+  // readings. So the passes have a say too, unless some of them really were run off the diagonal.
+  of_passes = correlation(passes.map(pass => Point { x: pass.load, t: pass.temperature }))
+  if of_passes.abs() > with_slack(max_correlation) and keeps_to_diagonal(passes, of_passes > 0.0) {
+    return of_passes
+  }
+
+  none
+}
+
 // Load and temperature both vary, but do they vary independently?
 fn entanglement(passes: [Pass]) -> Gap? {
   require not passes.is_empty()
@@ -74,8 +108,7 @@ fn entanglement(passes: [Pass]) -> Gap? {
   claim variety_rule.is_entanglement_of(result, passes)
 
   groups = conditions.of(passes)
-  together = correlation(groups)
-  if together.abs() > with_slack(max_correlation) { return :lockstep(together) }
+  if lockstep(passes, groups) is some(together) { return :lockstep(together) }
 
   // A fit of this shape is least certain at a corner, so the corners speak for the whole range.
   equations = conditions.design(groups)
@@ -141,9 +174,10 @@ pub fn without_lone_passes(passes: [Pass]) -> List<Pass> {
 }
 
 // Passes at a remote temperature that aren't a far group can still stretch the range until its
-// corners are open. If the rest have variety enough without them, this leaves them out.
+// corners are open. If the rest have variety enough without them, this leaves them out. No other
+// gap is closed that way: cutting the ends off lockstep only makes its jitter look like variety.
 pub fn without_remote_passes(passes: [Pass]) -> List<Pass> {
-  if passes.is_empty() or gaps(passes).is_empty() { return copy passes }
+  if gaps(passes) is not [:open_corners(_)] { return copy passes }
 
   middle = passes.map(pass => F64(pass.temperature)).sorted()[passes.size / 2]
   var groups = conditions.of(passes).sorted_by(group => (group.temperature - middle).abs())

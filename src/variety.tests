@@ -125,6 +125,18 @@ fn lockstep_sign(places: [Place]) -> Int {
   if 100 * 100 * together * together > 98 * 98 * spreads { together.sign() } else { 0 }
 }
 
+// The same for all the `runs`, repeats included, unless one is well off the diagonal.
+fn lockstep_sign_of_runs(runs: [Place]) -> Int {
+  sign = lockstep_sign(runs)
+  (xs, ts) = (runs.map(each => each.0).sorted(), runs.map(each => sign * each.1).sorted())
+  (width, height) = (xs[xs.size - 1] - xs[0], ts[ts.size - 1] - ts[0])
+  is_off = runs.any(((x, t)) => {
+    3 * ((x - xs[0]) * height - (sign * t - ts[0]) * width).abs() > width * height
+  })
+
+  if is_off { 0 } else { sign }
+}
+
 // Distinct places in a band of any width around either diagonal, so that many are near a limit.
 fn band_of_places(edit rng: random.Rng) -> List<Place> {
   (width, is_falling) = ([1, 2, 3, 4, 6, 13][rng.below(6)], rng.below(2) == 0)
@@ -141,18 +153,21 @@ test "lockstep and open corners are just those of exact arithmetic, in any unit 
   set_time_limit(120s)
   var rng = random.new(1), seen = Map<Text, Int>()
   (unit, coldest) = each((1000.0, 0.0), (0.001, -20.0), (2204.6, 7.3))
-  for _ in 0..600 {
+  for _ in 0..900 {
     places = band_of_places(edit rng)
     (xs, ts) = (places.map(each => each.0).sorted(), places.map(each => each.1).sorted())
     (lightest, heaviest, cold, warm) = (xs[0], xs[xs.size - 1], ts[0], ts[ts.size - 1])
     if heaviest - lightest < 2 or warm - cold < 2 { continue }  // Those have plainer gaps.
 
-    var passes = at(places.flat_map(((x, t)) => {
-      List.filled([4, 4, 5, 60][rng.below(4)], (unit * F64(x), coldest + 3.0 * F64(t)))
-    }))
-
+    runs = places.flat_map(place => List.filled([4, 4, 5, 60][rng.below(4)], place))
+    var passes = at(runs.map(((x, t)) => (unit * F64(x), coldest + 3.0 * F64(t))))
     rng.shuffle(edit passes)
-    sign = lockstep_sign(places)
+    sign = if lockstep_sign(places) != 0 {
+      lockstep_sign(places)
+    } else {
+      lockstep_sign_of_runs(runs)
+    }
+
     open = [(lightest, cold), (lightest, warm), (heaviest, cold), (heaviest, warm)]
       .filter(corner => is_open(corner, places))
       .map(((x, t)) => Corner { load: unit * F64(x), temperature: coldest + 3.0 * F64(t) })

@@ -4,6 +4,7 @@
 // They share some helpers with variety.stet. The spans have their own claims. The grouping into
 // conditions and the leverages are only tested.
 import ./conditions { Condition }
+import ./least_squares { Point }
 import ./passes { Pass, load_span, temperature_span }
 import ./span { Span }
 import ./variety { Corner, Gap }
@@ -19,13 +20,39 @@ spec fn is_narrow(span: Span, least: F64) -> Bool {
   not (span.low < span.high and span.high - span.low >= least * (1.0 - 1e-9))
 }
 
-// Pearson's correlation of load and temperature, with each condition counted once.
-pub spec fn correlation(groups: [Condition]) -> F64 {
-  load = groups.sum(each => each.load) / F64(groups.size)
-  temperature = groups.sum(each => each.temperature) / F64(groups.size)
-  groups.sum(each => (each.load - load) * (each.temperature - temperature))
-    / groups.sum(each => (each.load - load) * (each.load - load)).sqrt()
-    / groups.sum(each => (each.temperature - temperature) * (each.temperature - temperature)).sqrt()
+// Pearson's correlation of load (x) and temperature (t).
+pub spec fn correlation(points: [Point]) -> F64 {
+  load = points.sum(each => each.x) / F64(points.size)
+  temperature = points.sum(each => each.t) / F64(points.size)
+  points.sum(each => (each.x - load) * (each.t - temperature))
+    / points.sum(each => (each.x - load) * (each.x - load)).sqrt()
+    / points.sum(each => (each.t - temperature) * (each.t - temperature)).sqrt()
+}
+
+spec fn is_beyond_limit(together: F64) -> Bool { max(together, -together) > 0.98 * (1.0 + 1e-9) }
+
+// Is every pass within a third of the range of the rising diagonal, or of the falling one?
+pub spec fn keeps_to_diagonal(passes: [Pass], is_rising: Bool) -> Bool {
+  if passes.is_empty() { return true }
+
+  (loads, temperatures) = (load_span(passes), temperature_span(passes))
+  every pass in passes {
+    heavy = (pass.load - loads.low) / (loads.high - loads.low)
+    warm = (pass.temperature - temperatures.low) / (temperatures.high - temperatures.low)
+    (heavy - if is_rising { warm } else { 1.0 - warm }).abs() <= 1.0 / 3.0 * (1.0 + 1e-9)
+  }
+}
+
+// The correlation that shows lockstep, if any does. It's that of the conditions, or else that of
+// the passes themselves, if none of them is well off the diagonal.
+pub spec fn lockstep(passes: [Pass], groups: [Condition]) -> F64? {
+  of_conditions = correlation(groups.map(each => Point { x: each.load, t: each.temperature }))
+  if is_beyond_limit(of_conditions) { return of_conditions }
+
+  of_passes = correlation(passes.map(each => Point { x: each.load, t: each.temperature }))
+  if is_beyond_limit(of_passes) and keeps_to_diagonal(passes, of_passes > 0.0) { return of_passes }
+
+  none
 }
 
 // The corners of the range at which noise may be magnified more than 5 times.
@@ -61,8 +88,7 @@ pub spec fn are_plain_gaps_of(gaps: [Gap], passes: [Pass]) -> Bool {
 
 // Is this lockstep if the passes are in lockstep, or else their open corners if they have any?
 pub spec fn is_entanglement_of(gap: Gap?, passes: [Pass]) -> Bool {
-  together = correlation(conditions.of(passes))
-  if max(together, -together) > 0.98 * (1.0 + 1e-9) {
+  if lockstep(passes, conditions.of(passes)) is some(together) {
     gap is some(:lockstep(named)) and identical(named, together)
   } else if open_corners(passes).is_empty() {
     gap is none
