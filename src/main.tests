@@ -576,3 +576,18 @@ test "lockstep isn't hidden by a thermometer's rare errors" with scenarios {
     expect ended.exit_code == 1 and ended.stdout.contains("move in lockstep (correlation 0.993)")
   })
 }
+
+test "many light passes don't make the heavy loads weigh too little" with scenarios {
+  rows = logged("""
+    1000,2165,0.3  1000,2372,14.6  1000,2039,29.8  1000,2466,0.1  1000,2998,14.7  1000,2013,30.0
+    1000,1706,0.1  1000,2433,14.8  1000,2361,29.6  1000,2842,0.1  1000,2304,15.3  1000,2381,29.8
+    1000,2242,-0.1  1000,2063,15.5  1000,2586,29.8  1000,1902,-0.2  1000,2691,15.7  1000,2397,29.5
+    11000,22444,0.2  11000,21627,14.4  11000,21010,29.8  11000,22821,0.5  11000,21890,15.4  11000,21616,29.7
+    """)
+  with_tool(() => {
+    write_file("passes.csv", header + rows)
+    expect run_command("{fit_command} --out scale.json").exit_code == 0
+    saved = calibration.decode(read_file("scale.json") else panic("it was saved")).coefficients
+    expect saved.load(true_reading(11_000.0, 15.0), 15.0).is_near(11_000.0, 150.0)
+  })
+}
