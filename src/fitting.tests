@@ -281,6 +281,32 @@ test "a majority of empty passes that read exactly 0 doesn't hide the noise" {
   expect found.coefficients.load(20_000.0, 15.0).is_near(10_000.0, 100.0)
 }
 
+// Most passes carry one of the `common` loads, and each rare load is run twice at each temperature.
+fn lopsided(common: [F64], repeats: Size, rare: [F64]) -> List<Pass> {
+  temperatures = [0.0, 15.0, 30.0]
+  at(grid(common, temperatures, repeats) + grid(rare, temperatures, 2))
+}
+
+test "a rare load is weighed as well as a common one" {
+  set_time_limit(120s)
+  exact = each(
+    lopsided([1000.0], 6, [11_000.0]),
+    lopsided([1000.0], 10, [11_000.0]),
+    lopsided([0.0], 8, [11_000.0]),
+    lopsided([11_000.0], 10, [1000.0]),
+    lopsided([900.0, 1100.0, 1400.0], 5, [11_000.0]),
+    lopsided([7000.0], 40, [11_000.0]),
+    lopsided([7000.0], 20, [3000.0, 11_000.0]),
+  )
+  var rng = random.new(exact.size)
+  for noise in [20.0, 100.0, 200.0] {
+    for _ in 0..4 {
+      found = fitted(with_noise(exact, noise, edit rng))
+      expect worst_error(found.coefficients, exact) < 3.0 * noise
+    }
+  }
+}
+
 type Layout = five_by_four | two_loads | scattered
 type Fault = dropout | saturated | doubled | random_jump
 
