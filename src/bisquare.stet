@@ -8,7 +8,8 @@ const max_polish_steps = 50
 pub data Weighted { pass: Pass, weight: F64 }
 
 // The misfit at which a pass counts as wild. It's `size` times the noise's shape at that load.
-pub data Cutoff { size: F64, shape: Shape }
+// `is_bunched` says that most of the loads are close together, which changes how a fit is polished.
+pub data Cutoff { size: F64, shape: Shape, is_bunched: Bool }
 
 // How a scale's noise depends on the load. Both shapes are 1 at a typical load.
 pub type Shape = constant | proportional(typical_load: F64)
@@ -54,20 +55,38 @@ pub fn Cutoff.trusted(self, fit: Coefficients, passes: [Pass]) -> List<Weighted>
   })
 }
 
+fn Weighted.point(self, shape: Shape) -> Point {
+  Point {
+    x: @pass.reading,
+    t: @pass.temperature,
+    y: @pass.load,
+    weight: @weight / shape.at(@pass).powi(2),
+  }
+}
+
 // Weighted least squares of load on reading, temperature and their product.
 pub fn regress(passes: [Weighted], shape: Shape) -> Coefficients {
+  Surface { a, b, c, d } = Equations(passes.map(each => each.point(shape))).solve()
+  Coefficients { intercept: a, reading: b, temperature: c, product: d }
+}
+
+// In a bunch of passes, noise makes the readings differ while the load doesn't, so `regress` finds
+// too low a gain, and misses the other loads. This regresses a fit's errors on the readings that it
+// expects, which have no noise, and takes the result off the fit (a Gauss-Newton step).
+pub fn correct(fit: Coefficients, passes: [Weighted], shape: Shape) -> Coefficients {
   points = passes.map(each => {
-    pass = each.pass
-    Point {
-      x: pass.reading,
-      t: pass.temperature,
-      y: pass.load,
-      weight: each.weight / shape.at(pass).powi(2),
-    }
+    error = fit.error(each.pass)
+    expected = each.pass.reading - error / fit.gain(each.pass.temperature)
+    Point { ..each.point(shape), x: expected, y: error }
   })
 
   Surface { a, b, c, d } = Equations(points).solve()
-  Coefficients { intercept: a, reading: b, temperature: c, product: d }
+  Coefficients {
+    intercept: fit.intercept - a,
+    reading: fit.reading - b,
+    temperature: fit.temperature - c,
+    product: fit.product - d,
+  }
 }
 
 // Reweights and refits until the fit stops moving.
@@ -76,7 +95,8 @@ pub fn Cutoff.polish(self, start: Coefficients, passes: [Pass]) -> Coefficients 
   for _ in 0..max_polish_steps {
     kept = @trusted(fit, passes)
     if kept.is_empty() { break }
-    last = replace(edit fit, regress(kept, @shape))
+    next = if @is_bunched { correct(fit, kept, @shape) } else { regress(kept, @shape) }
+    last = replace(edit fit, next)
     if kept.all(each => @distance(fit, each.pass).is_near(@distance(last, each.pass), 1e-6)) {
       break
     }

@@ -26,8 +26,14 @@ const min_cutoff_share = 0.02
 const min_evidence = 2.5
 const wild_surprise = 7.0  // what a wild pass takes off the log-likelihood
 
+// Loads are bunched if this share of them lie within this share of their range.
+const bunch_share = 0.6
+const bunch_width = 0.2
+
 // `surprise` is the negative log-likelihood of the passes, give or take a constant.
-type Estimate { cutoff: Cutoff, surprise: F64 }
+type Estimate { fit: Coefficients, cutoff: Cutoff, surprise: F64 }
+
+fn Estimate.beats(self, other: Estimate) -> Bool { @surprise + min_evidence < other.surprise }
 
 fn nth_smallest(take values: List<F64>, rank: Int) -> F64 {
   sorted.select_nth(edit values, rank, (a, b) => a < b)
@@ -42,12 +48,23 @@ fn min_cutoff(passes: [Pass]) -> F64 {
   max(min_cutoff_share * spread, 1e-9 * middle.abs())
 }
 
+fn are_loads_bunched(passes: [Pass]) -> Bool {
+  loads = passes.map(pass => F64(pass.load)).sorted()
+  width = bunch_width * (loads[loads.size - 1] - loads[0])
+  count = (bunch_share * F64(loads.size)).ceil().to_int() else panic("it's at most the size")
+  for first in 0..=loads.size - count {
+    if loads[first + count - 1] - loads[first] <= width { return true }
+  }
+
+  false
+}
+
 fn cutoff_size(deviation: F64, pass_count: Int) -> F64 {
   bisquare_width * deviation * (1.0 + small_sample_widening / F64(pass_count - term_count))
 }
 
 // Starts from the guess that comes closest to a majority, and then refits and remeasures in turn.
-fn estimate(guesses: [Coefficients], passes: [Pass], shape: Shape) -> Estimate {
+fn estimate(guesses: [Coefficients], passes: [Pass], shape: Shape, is_bunched: Bool) -> Estimate {
   // Any four passes fit exactly, so a majority has to be a majority of the rest.
   majority = (passes.size + term_count + 1) / 2
   reaches =
@@ -59,6 +76,7 @@ fn estimate(guesses: [Coefficients], passes: [Pass], shape: Shape) -> Estimate {
   var cutoff = Cutoff {
     size: max(least, first_width * deviations_per_median * reaches[best]),
     shape,
+    is_bunched,
   }
 
   for _ in 0..rounds {
@@ -72,7 +90,11 @@ fn estimate(guesses: [Coefficients], passes: [Pass], shape: Shape) -> Estimate {
   }
 
   misfits = cutoff.cost(fit, passes) * wild_surprise
-  Estimate { cutoff, surprise: misfits + passes.sum(pass => (cutoff.size * shape.at(pass)).ln()) }
+  Estimate {
+    fit,
+    cutoff,
+    surprise: misfits + passes.sum(pass => (cutoff.size * shape.at(pass)).ln()),
+  }
 }
 
 // An empty scale may read exactly 0 every time, and many such passes would hide the noise. Of those
@@ -87,15 +109,26 @@ fn without_repeats(empty: [Pass]) -> List<Pass> {
 pub fn find_cutoff(guesses: [Coefficients], passes: [Pass]) -> Cutoff {
   require passes.size > term_count
 
+  is_bunched = are_loads_bunched(passes)
   loaded = passes.filter(pass => pass.load > 0.0)
-  if loaded.size <= term_count { return estimate(guesses, passes, :constant).cutoff }
-  sample = without_repeats(passes.filter(pass => pass.load == 0.0)) + loaded
-  constant = estimate(guesses, sample, :constant)
-  proportional =
-    estimate(guesses, sample, :proportional(median(loaded.map(pass => F64(pass.load)))))
-  if proportional.surprise + min_evidence < constant.surprise {
-    proportional.cutoff
-  } else {
-    constant.cutoff
+  if loaded.size <= term_count {
+    return estimate(guesses, passes, :constant, is_bunched).cutoff
   }
+
+  sample = without_repeats(passes.filter(pass => pass.load == 0.0)) + loaded
+  constant = estimate(guesses, sample, :constant, is_bunched)
+  typical_load = median(loaded.map(pass => F64(pass.load)))
+  proportional = estimate(guesses, sample, :proportional(typical_load), is_bunched)
+  if not proportional.beats(constant) { return constant.cutoff }
+
+  // A bunch is a majority by itself, so `constant` may have lost only by starting from a guess that
+  // missed the other loads. It gets another start, from the passes that `proportional` trusts.
+  kept = proportional.cutoff.trusted(proportional.fit, sample)
+  if is_bunched and not kept.is_empty() {
+    start = bisquare.correct(proportional.fit, kept, :constant)
+    retried = estimate([start], sample, :constant, is_bunched)
+    if not proportional.beats(retried) { return retried.cutoff }
+  }
+
+  proportional.cutoff
 }
