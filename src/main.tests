@@ -591,3 +591,16 @@ test "many light passes don't make the heavy loads weigh too little" with scenar
     expect saved.load(true_reading(11_000.0, 15.0), 15.0).is_near(11_000.0, 150.0)
   })
 }
+
+test "readings one step apart on a rounding display aren't in dispute" with scenarios {
+  light = logged("3000,6280,0  3000,6240,15  3000,6160,30").repeat(5)
+  heavy = logged("""
+    11000,22280,0  11000,22280,0  11000,21760,15
+    11000,21760,15  11000,21280,30  11000,21240,30
+    """)
+  with_tool(() => {
+    write_file("passes.csv", header + light + heavy)
+    ended = run_command(fit_command)
+    expect ended.exit_code == 0 and ended.stdout.contains("of the 21 passes with weight")
+  })
+}
