@@ -307,6 +307,28 @@ test "a rare load is weighed as well as a common one" {
   }
 }
 
+test "rounding makes no pass wild and hides no wild one, whichever load is the commonest" {
+  set_time_limit(120s)
+  exact = each(
+    lopsided([3000.0], 5, [11_000.0]),
+    lopsided([11_000.0], 5, [3000.0]),
+    lopsided([7000.0], 15, [3000.0, 11_000.0]),
+    lopsided([0.0], 2, [5000.0, 10_000.0]),
+  )
+  var rng = random.new(exact.size)
+  for step in [10.0, 40.0, 100.0] {
+    for wild in [none, some(9.9e37), some(-1000.0)] {
+      // The noise is about a fifth of a step, so most readings repeat.
+      var passes = with_noise(exact, step / 10.0, edit rng)
+        .map(pass => Pass { ..pass, reading: Finite(step * (pass.reading / step).round()) })
+      if wild is some(reading) { passes[0].reading = Finite(reading) }
+      found = fitted(passes)
+      expect doubts(found.set_aside) == if wild is none { [] } else { [(2, :wild)] }
+      expect worst_error(found.coefficients, exact) < step
+    }
+  }
+}
+
 type Layout = five_by_four | two_loads | scattered
 type Fault = dropout | saturated | doubled | random_jump
 
