@@ -4,6 +4,7 @@ import ./bisquare { Cutoff, Shape }
 import ./calibration { Coefficients }
 import ./least_squares { term_count }
 import ./passes { Pass }
+import ./span { Span }
 
 const rounds = 8
 
@@ -21,6 +22,11 @@ const small_sample_widening = 4.0
 
 // No cutoff is below this share of the readings' spread, or exact data would make rounding wild.
 const min_cutoff_share = 0.02
+
+// A display that rounds can repeat one reading exactly, but the next one up isn't wild for that.
+// So no cutoff is below this many of its steps. A step is at most this share of a high reading.
+const min_cutoff_steps = 2.0
+const max_step_share = 0.02
 
 // Noise is taken to be constant unless the other shape has this much more log-likelihood.
 const min_evidence = 2.5
@@ -42,10 +48,22 @@ fn nth_smallest(take values: List<F64>, rank: Int) -> F64 {
 
 fn median(take values: List<F64>) -> F64 { nth_smallest(values, values.size / 2) }
 
-fn min_cutoff(passes: [Pass]) -> F64 {
+// The least difference between two readings, if they look rounded, or else 0.
+fn display_step(passes: [Pass]) -> F64 {
+  var readings = passes.map(pass => F64(pass.reading)).sorted()
+  high = nth_smallest(readings.map(reading => reading.abs()), passes.size - 4)  // 3 may be wild.
+  readings.dedup()
+  if readings.size == passes.size { return 0.0 }  // Rounding hides no noise unless readings repeat.
+  step = List.filled_by(readings.size - 1, at => readings[at + 1] - readings[at]).min() else 0.0
+  if step <= max_step_share * high { step } else { 0.0 }
+}
+
+fn min_cutoff(passes: [Pass], shape: Shape) -> F64 {
   middle = median(passes.map(pass => F64(pass.reading)))
   spread = median(passes.map(pass => (pass.reading - middle).abs()))
-  max(min_cutoff_share * spread, 1e-9 * middle.abs())
+  quietest = Span.of(passes, pass => shape.at(pass)).low
+  rounding = max(min_cutoff_steps * display_step(passes) / quietest, 1e-9 * middle.abs())
+  max(min_cutoff_share * spread, rounding)
 }
 
 fn are_loads_bunched(passes: [Pass]) -> Bool {
@@ -71,7 +89,7 @@ fn estimate(guesses: [Coefficients], passes: [Pass], shape: Shape, is_bunched: B
     guesses.map(guess => nth_smallest(passes.map(pass => shape.misfit(guess, pass)), majority - 1))
   best = reaches.find_min_by(reach => reach) else panic("there are guesses")
 
-  least = min_cutoff(passes)
+  least = min_cutoff(passes, shape)
   var fit = guesses[best]
   var cutoff = Cutoff {
     size: max(least, first_width * deviations_per_median * reaches[best]),
