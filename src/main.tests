@@ -604,3 +604,19 @@ test "readings one step apart on a rounding display aren't in dispute" with scen
     expect ended.exit_code == 0 and ended.stdout.contains("of the 21 passes with weight")
   })
 }
+
+test "an empty scale that flickers doesn't put the loaded passes in dispute" with scenarios {
+  rows = logged("""
+    0,298,0.3  0,298,-0.4  0,298,-0.2  0,304,0.1  0,297,-0.3
+    0,300,-0.0  0,408,15.1  0,404,14.8  0,406,14.6  0,406,15.1
+    0,412,15.3  0,406,14.8  0,510,29.9  0,512,30.5  0,506,29.8
+    0,512,29.8  0,515,30.7  0,508,29.5  5000,10317,0.2  5000,10574,-0.6
+    5000,10154,14.8  5000,10009,15.5  5000,10013,30.4  5000,9988,29.7  11000,21788,-0.1
+    11000,22274,0.0  11000,21992,14.6  11000,21933,15.2  11000,21170,30.7  11000,21023,29.6
+    """)
+  with_tool(() => {
+    write_file("passes.csv", header + rows)
+    ended = run_command(fit_command)
+    expect ended.exit_code == 0 and ended.stdout.contains("of the 30 passes with weight")
+  })
+}
