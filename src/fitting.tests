@@ -329,6 +329,25 @@ test "rounding makes no pass wild and hides no wild one, whichever load is the c
   }
 }
 
+test "empty passes, however many and however quiet, don't make the loaded ones wild" {
+  set_time_limit(120s)
+  exact = lopsided([0.0], each(5, 10, 30), [5000.0, 8000.0, 11_000.0])
+  var rng = random.new(exact.size)
+  for flicker in [0.0, 0.5, 2.0] {
+    for share in [0.005, 0.01, 0.02] {
+      var passes = exact.flat_map(pass => {
+        warmed = at([(pass.load, pass.temperature + 0.3 * rng.normal())])[0]
+        with_noise([Pass { ..warmed, line: pass.line }], flicker + share * pass.load, edit rng)
+      })
+
+      passes[passes.size - 1].reading = 0.0
+      found = fitted(passes)
+      expect doubts(found.set_aside) == [(passes.size + 1, :wild)]
+      expect worst_error(found.coefficients, exact) < 3.0 * share * 11_000.0
+    }
+  }
+}
+
 type Layout = five_by_four | two_loads | scattered
 type Fault = dropout | saturated | doubled | random_jump
 
