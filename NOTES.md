@@ -29,6 +29,7 @@
 - Once far passes are out, up to a quarter of the passes, at the farthest temperatures, also count as isolated if they leave a corner open and the rest can be fitted without them. The calibrated range is then narrower. Lockstep is never cured this way.
 - The summary of errors covers the passes with weight. The table shows the error of every surviving pass.
 - Noise is taken to be constant, unless the passes clearly show that it grows with the load. Heavy passes then count for less in the fit, which the `weight` column doesn't show.
+- Passes of the empty scale don't set the noise if they're far quieter than the loaded ones. They still count in the fit.
 - If some readings repeat exactly, the display is taken to round, and a reading within two of its steps of the fit is never wild. A step is the least difference between two readings, if that's at most 2% of a high reading.
 - If at least 60% of the loads lie within a fifth of their range, the fit minimizes the errors in the readings and not in the loads. Otherwise the noise among those passes would pull every other load toward theirs.
 - A fit has to trust more than half of the passes, and its gain may not change sign or change more than threefold across the temperatures. If there's no such fit, not even with some passes as wild, the refusal says that the readings don't follow the loads.

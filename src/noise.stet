@@ -32,6 +32,9 @@ const max_step_share = 0.02
 const min_evidence = 2.5
 const wild_surprise = 7.0  // what a wild pass takes off the log-likelihood
 
+// Empty passes with less than this share of the misfit that the noise's shape predicts are quiet.
+const quiet_share = 1.0 / 3.0
+
 // Loads are bunched if this share of them lie within this share of their range.
 const bunch_share = 0.6
 const bunch_width = 0.2
@@ -115,15 +118,43 @@ fn estimate(guesses: [Coefficients], passes: [Pass], shape: Shape, is_bunched: B
   }
 }
 
-// An empty scale may read exactly 0 every time, and many such passes would hide the noise. Of those
-// with the same reading, this keeps the first and the last, which are enough to anchor a fit.
-fn without_repeats(empty: [Pass]) -> List<Pass> {
-  empty.group_by(pass => pass.reading.bits()).values().flat_map(same => {
-    if same.size <= 2 { same } else { [same[0], same[same.size - 1]] }
-  })
+// Many scales are noisier under heavy loads. One cutoff for all would call those passes wild.
+fn best_estimate(
+  guesses: [Coefficients],
+  sample: [Pass],
+  typical_load: F64,
+  is_bunched: Bool,
+) -> Estimate {
+  constant = estimate(guesses, sample, :constant, is_bunched)
+  proportional = estimate(guesses, sample, :proportional(typical_load), is_bunched)
+  if not proportional.beats(constant) { return constant }
+
+  // A bunch is a majority by itself, so `constant` may have lost only by starting from a guess that
+  // missed the other loads. It gets another start, from the passes that `proportional` trusts.
+  kept = proportional.cutoff.trusted(proportional.fit, sample)
+  if is_bunched and not kept.is_empty() {
+    start = bisquare.correct(proportional.fit, kept, :constant)
+    retried = estimate([start], sample, :constant, is_bunched)
+    if not proportional.beats(retried) { return retried }
+  }
+
+  proportional
 }
 
-// Many scales are noisier under heavy loads. One cutoff for all would call those passes wild.
+// The first and the last of some empty passes are enough to anchor a fit.
+fn anchors(empty: [Pass]) -> List<Pass> {
+  if empty.size <= 2 { copy empty } else { [empty[0], empty[empty.size - 1]] }
+}
+
+// An empty scale may read exactly 0 every time, and many such passes would hide the noise.
+fn without_repeats(empty: [Pass]) -> List<Pass> {
+  empty.group_by(pass => pass.reading.bits()).values().flat_map(same => anchors(same))
+}
+
+fn Estimate.typical_misfit(self, passes: [Pass]) -> F64 {
+  median(passes.map(pass => @cutoff.shape.misfit(@fit, pass)))
+}
+
 pub fn find_cutoff(guesses: [Coefficients], passes: [Pass]) -> Cutoff {
   require passes.size > term_count
 
@@ -133,20 +164,14 @@ pub fn find_cutoff(guesses: [Coefficients], passes: [Pass]) -> Cutoff {
     return estimate(guesses, passes, :constant, is_bunched).cutoff
   }
 
-  sample = without_repeats(passes.filter(pass => pass.load == 0.0)) + loaded
-  constant = estimate(guesses, sample, :constant, is_bunched)
   typical_load = median(loaded.map(pass => F64(pass.load)))
-  proportional = estimate(guesses, sample, :proportional(typical_load), is_bunched)
-  if not proportional.beats(constant) { return constant.cutoff }
+  empty = without_repeats(passes.filter(pass => pass.load == 0.0))
+  found = best_estimate(guesses, empty + loaded, typical_load, is_bunched)
 
-  // A bunch is a majority by itself, so `constant` may have lost only by starting from a guess that
-  // missed the other loads. It gets another start, from the passes that `proportional` trusts.
-  kept = proportional.cutoff.trusted(proportional.fit, sample)
-  if is_bunched and not kept.is_empty() {
-    start = bisquare.correct(proportional.fit, kept, :constant)
-    retried = estimate([start], sample, :constant, is_bunched)
-    if not proportional.beats(retried) { return retried.cutoff }
+  // Empty passes that drift or flicker hide the noise too, if they're far quieter than the rest.
+  if empty.size > 2 and found.typical_misfit(empty) < quiet_share * found.typical_misfit(loaded) {
+    return best_estimate(guesses, anchors(empty) + loaded, typical_load, is_bunched).cutoff
   }
 
-  proportional.cutoff
+  found.cutoff
 }
