@@ -620,3 +620,18 @@ test "an empty scale that flickers doesn't put the loaded passes in dispute" wit
     expect ended.exit_code == 0 and ended.stdout.contains("of the 30 passes with weight")
   })
 }
+
+test "a mistyped load isn't taken for the load that's missing" with scenarios {
+  rows = logged("""
+    5000,10310,0  5000,10270,0  5000,10330,0  5000,10290,0
+    5000,10140,15  50000,10110,15  5000,10090,15  5000,10120,15
+    5000,9960,30  5000,9920,30  5000,9950,30  5000,9940,30
+    """)
+  with_tool(() => {
+    write_file("passes.csv", header + rows)
+    ended = run_command(fit_command)
+    expect ended.exit_code == 1 and not ended.stdout.contains("near load 50000")
+    expect ended.stdout.contains("The passes have practically one load (5000)")
+    expect ended.stdout.contains("line 7 (load 50000, reading 10110, 15 °C) is isolated")
+  })
+}
