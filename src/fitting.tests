@@ -1,6 +1,6 @@
 import random
 import ./made_up { at, grid, true_reading, with_noise, worst_error }
-import ./passes { Load }
+import ./passes { Load, load_span, temperature_span }
 import ./sheet { Finite }
 import ./variety { Corner }
 
@@ -510,6 +510,44 @@ test "mistyped loads never supply the variety that lockstep lacks" {
       expect fit(passes) is :refused(_)
     }
   }
+}
+
+test "a refusal never sends me to a mistyped load or a stray temperature" {
+  set_time_limit(120s)
+  var rng = random.new(1)
+  places = places_in(each(Plan.one_load, Plan.one_temperature, Plan.lockstep), edit rng)
+  truth = with_noise(at(places), 20.0, edit rng)
+  (loads, temperatures) = (load_span(truth), temperature_span(truth))
+  for index, pass in truth {
+    for slip in [
+      Pass { ..pass, load: Load(mistyped(pass.load, :extra_digit)) },
+      Pass { ..pass, load: Load(mistyped(pass.load, :missing_digit)) },
+      Pass { ..pass, temperature: 40.0 },
+    ] {
+      var passes = copy truth
+      passes[index] = slip
+      if refused(passes).reason is :lacks_variety([:open_corners(corners)]) {
+        expect corners.all(
+          corner => loads.has(corner.load) and temperatures.has(corner.temperature)
+        )
+      }
+    }
+  }
+}
+
+test "the corner that a plan lacks is the one that's named, with or without a mistyped load" {
+  var rng = random.new(1)
+  places = grid([2000.0], [0.0, 15.0, 30.0], 3) + grid([5000.0, 9000.0], [0.0], 3)
+  var passes = with_noise(at(places), 20.0, edit rng)
+  lack: Reason = :lacks_variety([:open_corners([Corner { load: 9000.0, temperature: 30.0 }])])
+  expect refused(passes) == Refusal { reason: lack }
+
+  edit typo = passes[each(0..15)]
+  typo.load = Load(mistyped(typo.load, :extra_digit))
+  line = typo.line
+  expect refused(passes) is Refusal { reason, without }
+    and reason == lack
+    and without.map(each => each.pass.line) == [line]
 }
 
 test "a scale may drift by four times the range of its loads, and readings may fall with load" {
