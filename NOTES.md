@@ -25,6 +25,7 @@
 - The limits on spans, lockstep and corners allow the same for rounding, so a plan that's exactly at one is within it.
 - For lockstep and corners, repeats of about one load and temperature (cells of 5% by 2 °C) count once. Lockstep is also judged on every pass, repeats included, unless some pass lies more than a third of the range off the diagonal that the loads and temperatures follow.
 - A refusal for lack of variety leaves far passes unnamed only if the whole file lacks just the same, as when it all has one load. Any other refusal names them if there would be a fit with them.
+- If one pass that got no weight stretches the range by more than a tenth, as a mistyped load does, a refusal names that pass and says what the others lack. It doesn't ask for more passes out there.
 - A pass that's alone and far from the others in load or temperature is "isolated" and gets no weight, since nothing could show it to be wild.
 - Once far passes are out, up to a quarter of the passes, at the farthest temperatures, also count as isolated if they leave a corner open and the rest can be fitted without them. The calibrated range is then narrower. Lockstep is never cured this way.
 - The summary of errors covers the passes with weight. The table shows the error of every surviving pass.

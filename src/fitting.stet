@@ -20,6 +20,9 @@ const lockstep_share = 0.04
 // The loads may depart from temperature this many times more than such readings do.
 const max_departure_ratio = 10.0
 
+// A stray lies further than this share of the other passes' range outside it.
+const stray_margin = 0.1
+
 // Why a surviving pass got no weight: it disagrees with the rest, or is too far from them to check.
 pub type Doubt = wild | isolated
 
@@ -74,12 +77,38 @@ fn Field.drop_lone_passes(edit self) {
   @narrow_to(variety.without_lone_passes(@remaining), :isolated)
 }
 
-// Explains by all the passes if they lack variety too, since that's the simpler account.
+// The range of all the values but the highest and the lowest, with a margin.
+fn inner_span(passes: [Pass], value: pure fn(Pass) -> F64) -> Span {
+  values = passes.map(value).sorted()
+  inner = Span { low: values[1], high: values[values.size - 2] }
+  margin = stray_margin * inner.width()
+  Span { low: inner.low - margin, high: inner.high + margin }
+}
+
+// The passes that were set aside, and that alone stretch a range whose corners are open.
+fn Field.strays(self, passes: [Pass]) -> List<SetAside> {
+  if variety.gaps(passes) is not [:open_corners(_)] { return [] }
+
+  loads = inner_span(passes, pass => pass.load)
+  temperatures = inner_span(passes, pass => pass.temperature)
+  @set_aside.filter(each => {
+    not loads.has(each.pass.load) or not temperatures.has(each.pass.temperature)
+  })
+}
+
+// Explains by all the passes if they lack variety too, since that's the simpler account. It leaves
+// out the strays, or it would ask for more passes at a mistyped load.
 fn Field.refusal(self, passes: [Pass]) -> Refusal {
   remaining_gaps = variety.gaps(@remaining)
   if remaining_gaps.is_empty() { return Refusal { reason: :readings_ignore_load } }
-  overall_gaps = variety.gaps(passes)
-  if not overall_gaps.is_empty() { return Refusal { reason: :lacks_variety(overall_gaps) } }
+
+  strays = @strays(passes)
+  overall_gaps =
+    variety.gaps(passes.filter(pass => strays.all(each => each.pass.line != pass.line)))
+  if not overall_gaps.is_empty() {
+    return Refusal { reason: :lacks_variety(overall_gaps), without: strays }
+  }
+
   Refusal { reason: :lacks_variety(remaining_gaps), without: @set_aside }
 }
 

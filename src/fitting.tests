@@ -1,6 +1,6 @@
 import random
 import ./made_up { at, grid, true_reading, with_noise, worst_error }
-import ./passes { Load, load_span, temperature_span }
+import ./passes { Load }
 import ./sheet { Finite }
 import ./variety { Corner }
 
@@ -512,12 +512,11 @@ test "mistyped loads never supply the variety that lockstep lacks" {
   }
 }
 
-test "a refusal never sends me to a mistyped load or a stray temperature" {
+test "a refusal names what's really missing, despite a mistyped load or a stray temperature" {
   set_time_limit(120s)
   var rng = random.new(1)
-  places = places_in(each(Plan.one_load, Plan.one_temperature, Plan.lockstep), edit rng)
-  truth = with_noise(at(places), 20.0, edit rng)
-  (loads, temperatures) = (load_span(truth), temperature_span(truth))
+  plan = each(Plan.one_load, Plan.one_temperature, Plan.lockstep)
+  truth = with_noise(at(places_in(plan, edit rng)), 20.0, edit rng)
   for index, pass in truth {
     for slip in [
       Pass { ..pass, load: Load(mistyped(pass.load, :extra_digit)) },
@@ -526,11 +525,9 @@ test "a refusal never sends me to a mistyped load or a stray temperature" {
     ] {
       var passes = copy truth
       passes[index] = slip
-      if refused(passes).reason is :lacks_variety([:open_corners(corners)]) {
-        expect corners.all(
-          corner => loads.has(corner.load) and temperatures.has(corner.temperature)
-        )
-      }
+      expect (plan, refused(passes).reason) is (:one_load, :lacks_variety([:one_load(_)]))
+        | (:one_temperature, :lacks_variety([:one_temperature(_)]))
+        | (:lockstep, :lacks_variety([:lockstep(_)]))
     }
   }
 }
