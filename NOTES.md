@@ -2,6 +2,8 @@
 
 ## Open questions about the spec
 - Rules 3 and 4 say "never", but the owner's rule for far groups lets nearer stray temperatures, or more than three, pass for real ones. Three near ones, or four far ones, sometimes spoil a fit, and two near ones can hide lockstep (README.md has the rates). Should the rules file be able to limit temperature, as in `temperature <= 60`? Until that's decided, such files keep their answers.
+- Rule 4 also fails in small files: three wild readings among nine passes can pass for noise, and two that agree can outvote the third pass at a corner (README.md has the rates). Should the minimum be raised from 8 passes, or should a fit need a middle load or temperature as a check? Until that's decided, such files are fitted.
+- Rule 5 says that a failure never costs the old calibration. But if the report can't be printed, as on a full disk, the exit code is 3 and `--out` has already been replaced by the new, good fit. Should the report come first? Then closing a pager early would leave the old calibration in place, so saving still comes first.
 
 ## Rules that must always hold
 1. A pass is excluded exactly when it breaks one of my rules, and it's listed with every rule that it broke.
@@ -18,6 +20,7 @@
 - The order of the rows doesn't affect the fit, and the same files always give the same result.
 - `--rules` is required, so that screening can't be forgotten. An empty file means no rules, and a line that isn't a rule is an error.
 - Lines end with LF or CR LF. A rules file with lines that end in a CR alone is an error, as a file of passes is.
+- Two columns may not have the same name, in any case, even if the command doesn't use them. Several may have no name.
 - A load may be 0, for an empty scale, but not negative.
 - A row with a missing or unreadable number is a damaged file: the command names the line and stops, whatever that row's motion is.
 - When the passes can't show which of them are wild, the refusal names the ones to repeat.

@@ -40,7 +40,7 @@ The group may be at the cold end, the hot end or both. Beside passes at 0 to 30 
 
 Far passes get no weight, however well their readings agree, and are shown as `isolated`. The rest are judged exactly as a file holding only them would be, this rule included, and give the same saved calibration. A refusal that's due to losing the far passes names them. To have a real far temperature count, run at least four passes there, with light and heavy loads.
 
-The rule has a limit: more glitches than that, or nearer ones such as a slip into Fahrenheit, can still pass for real temperatures. So check the range on the report's "Calibrated for" line. In simulations of good plans with 18 to 40 passes, one or two nearer glitches spoiled or prevented a fit less than once in 1,000 files, three did about once in 200, and four far ones about once in 16. They can also supply variety that's missing: with two of them, 4 in 10 files in lockstep were fitted.
+The rule has a limit: more glitches than that, or nearer ones such as a slip into Fahrenheit, can still pass for real temperatures. So check the range on the report's "Calibrated for" line. In simulations of good plans with 18 to 40 passes, one or two nearer glitches spoiled or prevented a fit less than once in 1,000 files, three did about once in 200, and four far ones about once in 16. They can also supply variety that's missing: with two nearer ones, 4 or 5 in 10 files in lockstep were fitted, and with four far ones, 8 in 10 files that were run at a single temperature.
 
 ## Planning the passes
 
@@ -48,14 +48,16 @@ Three or more loads, each run twice at three or more temperatures, is a good pla
 
 - fewer than 8 are left
 - the lightest load is within 10% of the heaviest, or the temperatures span less than 5 °C
-- load and temperature move in lockstep (a correlation beyond 0.98)
+- load and temperature move in lockstep (a correlation beyond 0.98). A few passes that are well out of step, such as heavy and cold, are enough to break it
 - a corner of the range, such as heavy and warm, is so far from any pass that noise would be magnified more than 5 times there
 - the readings explain less than 80% of the variance in the loads, or show a lockstep that mistyped loads hide
 - the passes can't show which of several readings are the wild ones
 
 The method is an MM-estimator. It starts from 1,000 exact fits through four passes each, measures the noise on the majority that agrees best, and refines the fits with Tukey's bisquare weights. 100,000 passes take a few seconds, and a million take about half a minute and 1 GB.
 
-With a dozen passes or fewer, telling noise from wild readings is uncertain. In simulations, a few percent of such good sets were refused (more at the minimum of 8), and a reading some 10 to 20 times the noise off was sometimes kept. And no method can tell drift from a fault that shifts most passes alike where nothing else checks them, as at a corner of a plan with two loads and two temperatures.
+With a dozen passes or fewer, telling noise from wild readings is uncertain. In simulations, a few percent of such good sets were refused (more at the minimum of 8), and a reading some 10 to 20 times the noise off was sometimes kept. Several wild readings can pass for noise altogether: of files with nine passes, nearly all with three readings 15% high got a wrong fit, and so did 1 in 10 with three dropouts. So check the report's remaining errors. And no method can tell drift from a fault that shifts most passes alike where nothing else checks them, as at a corner of a plan with two loads and two temperatures.
+
+Run about as many heavy passes as light ones. If noise grows with the load, good files with many light passes and only six heavy ones are refused about 1 time in 10, and with four heavy ones up to 1 time in 4.
 
 ## What's proved, and what's tested
 
@@ -71,11 +73,12 @@ With a dozen passes or fewer, telling noise from wild readings is uncertain. In 
 - `--out` saves JSON that stands for the fit's exact coefficients, and for the ranges of just the passes with weight. If `fit` succeeds, it has been saved.
 - No other file is written. That one is written only after a successful fit, and after the system has said that it's neither input. So a refusal leaves your last calibration alone.
 
-**Checked on every run:** the passes that have weight in a fit meet the first four conditions under "Planning the passes", and each round of the regression trusts more than half of the passes that it's given. It's proved that no fit skips these checks, and that the check for variety applies just those four conditions, with those limits. That proof takes two calculations as given: grouping repeated passes, and how much noise is magnified at a corner.
+**Checked on every run:** the passes that have weight in a fit meet the first four conditions under "Planning the passes", and each round of the regression trusts more than half of the passes that it's given. It's proved that no fit skips these checks, and that the check for variety applies just those four conditions, with those limits. That proof takes two calculations as given: grouping repeated passes, and how much noise is magnified at a corner. It says nothing about the passes that got no weight, so it doesn't show that your whole file was free of lockstep.
 
 **Only tested:**
 - Those two calculations. The verdicts on lockstep and corners are compared with a model in exact arithmetic, and plans that no method could fit have to be refused.
-- That good passes are fitted at all, and accurately, against a made-up scale with known coefficients.
+- That a file in lockstep is refused when its thermometer jitters.
+- That good passes are fitted at all, and accurately, against a made-up scale with known coefficients. That includes plans with most passes at one load, many passes of the empty scale, and displays that round.
 - Resistance to wild readings, and to mistyped loads and stray temperatures that aren't far. The last two are tried with low, high and load-dependent noise, and have the limits given above.
 - Which other passes are wild or isolated, the limits on the gain and the explained variance, and which gaps and passes a refusal names.
 - That `--out` survives a crash, and that `apply` reads a calibration back exactly and gives the loads in the report.
