@@ -635,3 +635,61 @@ test "a mistyped load isn't taken for the load that's missing" with scenarios {
     expect ended.stdout.contains("line 7 (load 50000, reading 10110, 15 °C) is isolated")
   })
 }
+
+fn refusal_for(rows: Str) -> Text {
+  write_file("passes.csv", header + rows)
+  ended = run_command(fit_command)
+  expect ended.exit_code == 1
+  ended.stdout.cut_text("\n\nRefused to fit.\n").1 else panic("it was refused")
+}
+
+// The readings on lines 6, 8 and 10 are 15% high.
+test "nine passes are too few to show which readings are wild" with scenarios {
+  rows = logged("""
+    3000,6437,0  3000,6347,15  3000,6174,30
+    7000,14314,0  7000,16061,15  7000,13719,30
+    11000,25644,0  11000,21712,15  11000,24466,30
+    """)
+  with_tool(() => {
+    expect refusal_for(rows)
+      == "  There are too few usable passes: 9.\n  Add passes, to have at least 12.\n"
+  })
+}
+
+fn twelve_rows(line_6: Str) -> Text {
+  logged("""
+    3000,6345,0  3000,6292,15  3000,6157,30
+    5500,11341,0  {line_6}  5500,10875,30
+    8500,17427,0  8500,16966,15  8500,16606,30
+    11000,22375,0  11000,21819,15  11000,21275,30
+    """)
+}
+
+test "a wild pass counts toward the twelve" with scenarios {
+  expect_fit(twelve_rows(line_6: "5500,0,15"), isolated: [], formula: """
+    Calibrated for loads of 3000 to 11000, at 0 to 30 °C:
+    load = a + b * reading + c * temperature + d * reading * temperature
+      a = -170.7551674
+      b = 0.4988379966
+      c = -3.109940364
+      d = 0.001006104092
+
+    Remaining errors (fitted minus known load) of the 11 passes with weight:
+      root mean square  12.7
+      mean absolute     11.0
+      largest           22.5 on line 8
+    1 pass got no weight:
+      line 6 is wild: it disagrees with the other passes
+    """)
+}
+
+test "a far pass doesn't count toward the twelve, and is named" with scenarios {
+  with_tool(() => {
+    expect refusal_for(twelve_rows(line_6: "5500,11062,85")).lines() == [
+      "  There are too few usable passes: 11.",
+      "  Add passes, to have at least 12.",
+      "  That's without these passes, which can't be relied on:",
+      "    line 6 (load 5500, reading 11062, 85 °C) is isolated: it's too far from the other passes to be checked",
+    ]
+  })
+}
