@@ -1,4 +1,5 @@
 // The whole calculation, from passes and rules to what the report says.
+import ./far_rule
 import ./fitting { Outcome }
 import ./passes { Pass }
 import ./rules { Rule }
@@ -9,6 +10,11 @@ pub data Analysis { exclusions: List<Exclusion>, outcome: Outcome }
 pub fn of(passes: [Pass], rules: [Rule]) -> Analysis {
   claim identical(result.exclusions, screening.exclusions(passes, rules))
   claim identical(result.outcome, fitting.fit(screening.survivors(passes, rules)))
+
+  // No fit comes from fewer than 12 passes that break no rule and aren't far.
+  claim if result.outcome is :fitted(_) {
+    far_rule.near(passes.filter(pass => not is_impossible(pass, rules))).size >= 12
+  }
 
   Analysis {
     exclusions: screening.exclusions(passes, rules),

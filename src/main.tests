@@ -693,3 +693,29 @@ test "a far pass doesn't count toward the twelve, and is named" with scenarios {
     ]
   })
 }
+
+test "a fit needs twelve passes, which may be wild but not excluded or far" with scenarios {
+  set_time_limit(120s)
+  count = each(4..15)
+  var rng = random.new(count)
+  places =
+    List.filled_by(count, index => { (2000.0 + 4000.0 * F64(index % 3), 30.0 * F64(index % 2)) })
+
+  with_tool(() => {
+    for far_count in 0..=count / 4 {
+      var passes = with_noise(at(places), 20.0, edit rng)
+      if rng.below(2) == 0 { passes[4 % count].reading = 0.0 }
+      rows = passes.map(pass => "{pass.load},{pass.reading},{pass.temperature},40,0\n").join("")
+        + rows_at(grid([6000.0], [85.0], far_count))
+        + "6000,12000,15,200,0\n".repeat(rng.below(13))
+      write_file("passes.csv", header + rows)
+      write_file("scale.json", "the last one")
+      ended = run_command("{fit_command} --out scale.json")
+      expect ended.exit_code == if count < 12 { 1 } else { 0 }
+      expect (read_file("scale.json") == "the last one") == (count < 12)
+      expect ended.stdout.count(" is isolated: ") == far_count
+      expect ended.stdout.contains("passes: {count}.\n  Add passes, to have at least 12.\n")
+        == (count < 12)
+    }
+  })
+}
