@@ -2,18 +2,18 @@
 
 ## Open questions about the spec
 - Rules 3 and 4 say "never", but the owner's rule for far groups lets nearer stray temperatures, or more than three, pass for real ones. Three near ones, or four far ones, sometimes spoil a fit, and two near ones can hide lockstep (README.md has the rates). Should the rules file be able to limit temperature, as in `temperature <= 60`? Until that's decided, such files keep their answers.
-- Rule 4 also fails in small files: three wild readings among nine passes can pass for noise, and two that agree can outvote the third pass at a corner (README.md has the rates). Should the minimum be raised from 8 passes, or should a fit need a middle load or temperature as a check? Until that's decided, such files are fitted.
 - Rule 5 says that a failure never costs the old calibration. But if the report can't be printed, as on a full disk, the exit code is 3 and `--out` has already been replaced by the new, good fit. Should the report come first? Then closing a pager early would leave the old calibration in place, so saving still comes first.
 
 ## Rules that must always hold
 1. A pass is excluded exactly when it breaks one of my rules, and it's listed with every rule that it broke.
 2. An excluded pass has no influence on the result.
 3. I never get a calibration from passes that can't separate load, temperature and their product. I'm told what variety is missing.
-4. A few wild readings never ruin an otherwise good calibration. Stray temperatures and mistyped loads count as wild.
+4. A few wild readings (at most three, and at most a fifth of the passes) don't ruin an otherwise good calibration if the other passes show them to be wild. Stray temperatures and mistyped loads count as wild. Readings that can pass for noise, or that agree and outvote the rest at a corner, may still spoil or prevent a fit, mostly in small files (README.md has the rates).
 5. A refusal or a failure never costs me the calibration that I had, or my input files.
 6. A saved calibration gives the same loads as the fit that made it.
 7. A few passes at far temperatures (a far group, as README.md defines it) never change my calibration or widen its range.
 8. Such passes never supply the variety that the others lack.
+9. I never get a calibration from fewer than 12 passes that break no rule and aren't far, or with fewer than 8 that keep their weight.
 
 ## Other rules that a user would notice
 - A pass is named by its line in the file, counting the header.
@@ -23,6 +23,7 @@
 - Two columns may not have the same name, in any case, even if the command doesn't use them. Several may have no name.
 - A load may be 0, for an empty scale, but not negative.
 - A row with a missing or unreadable number is a damaged file: the command names the line and stops, whatever that row's motion is.
+- A refusal for too few passes also names one load or one temperature, but not lockstep or open corners. It asks for 12, or for 8 if the file has its 12 and too few kept their weight.
 - When the passes can't show which of them are wild, the refusal names the ones to repeat.
 - A pass is "exactly as far" if its distance and the range's width agree to one part in a billion. So 30.3 isn't far from 10.1 to 20.2, however the decimals round.
 - The limits on spans, lockstep and corners allow the same for rounding, so a plan that's exactly at one is within it.

@@ -44,7 +44,9 @@ The rule has a limit: more glitches than that, or nearer ones such as a slip int
 
 ## Planning the passes
 
-Three or more loads, each run twice at three or more temperatures, is a good plan. The command refuses if, after it has set aside far passes, wild ones and those that no others can check:
+Run at least 18 passes: three or more loads, each twice at three or more temperatures. A fit needs 12 that break no rule and aren't far. Those that turn out wild, or isolated in another way, count toward the 12.
+
+The command also refuses if, after it has set aside far passes, wild ones and those that no others can check:
 
 - fewer than 8 are left
 - the lightest load is within 10% of the heaviest, or the temperatures span less than 5 °C
@@ -55,7 +57,21 @@ Three or more loads, each run twice at three or more temperatures, is a good pla
 
 The method is an MM-estimator. It starts from 1,000 exact fits through four passes each, measures the noise on the majority that agrees best, and refines the fits with Tukey's bisquare weights. 100,000 passes take a few seconds, and a million take about half a minute and 1 GB.
 
-With a dozen passes or fewer, telling noise from wild readings is uncertain. In simulations, a few percent of such good sets were refused (more at the minimum of 8), and a reading some 10 to 20 times the noise off was sometimes kept. Several wild readings can pass for noise altogether: of files with nine passes, nearly all with three readings 15% high got a wrong fit, and so did 1 in 10 with three dropouts. So check the report's remaining errors. And no method can tell drift from a fault that shifts most passes alike where nothing else checks them, as at a corner of a plan with two loads and two temperatures.
+In a small file, telling noise from wild readings is uncertain. This is how many of 1,000 simulated files got a **wrong fit / a refusal**:
+
+| Passes | Loads × temperatures | No wild reading | One 15% high | Two 15% high | Three 15% high | Two dropouts | Three dropouts |
+|-|-|-|-|-|-|-|-|
+| 12 | 4 × 3 | 1 / 5 | 18 / 5 | 80 / 6 | 188 / 18 | 3 / 1 | 7 / 13 |
+| 12 | 3 × 4 | 0 / 5 | 26 / 8 | 66 / 3 | 154 / 17 | 2 / 3 | 12 / 9 |
+| 12 | 3 × 2, twice | 0 / 4 | 8 / 3 | 47 / 119 | 183 / 277 | 1 / 66 | 1 / 235 |
+| 12 | 2 × 3, twice | 0 / 2 | 5 / 8 | 62 / 93 | 189 / 247 | 2 / 63 | 16 / 277 |
+| 12 | 2 × 2, three times | 0 / 1 | 3 / 21 | 134 / 118 | 403 / 197 | 0 / 234 | 9 / 513 |
+| 15 | 5 × 3 | 0 / 0 | 6 / 1 | 14 / 0 | 46 / 0 | 2 / 0 | 2 / 0 |
+| 18 | 3 × 3, twice | 0 / 0 | 0 / 0 | 3 / 0 | 19 / 1 | 0 / 0 | 0 / 1 |
+
+The loads were 3,000 to 11,000 kg, at 0 to 30 °C. The noise was 20 kg, 50 kg or 1% of the load, in a third of the files each. A fit counts as wrong if it's off by more than 4 times the noise (that at 7,000 kg, for lighter loads) at any load and temperature that was run. With one or two wild readings, the worst was off by about 1,500 kg. Three in 12 passes are more than the few that the method is meant to resist, and can give any error.
+
+Several wild readings can pass for noise, so check the report's remaining errors. And no method can tell drift from a fault that shifts most passes alike where nothing else checks them, as at a corner of a plan with two loads and two temperatures.
 
 Run about as many heavy passes as light ones. If noise grows with the load, good files with many light passes and only six heavy ones are refused about 1 time in 10, and with four heavy ones up to 1 time in 4.
 
@@ -66,7 +82,8 @@ Run about as many heavy passes as light ones. If noise grows with the load, good
 - A pass is excluded exactly when it breaks a rule. Every other pass goes to the fit unchanged.
 - The printed report, of a fit or a refusal, lists each excluded pass by its line, once for each rule that it broke, and quotes that rule. The list has nothing else. The rest of the report's wording and numbers are only tested.
 - Adding an excluded pass, anywhere, changes nothing in the fit or the refusal. That it doesn't matter if this renumbers the other lines is only tested.
-- Surviving passes that are fewer than 8, or all have the same load or the same temperature, are never fitted.
+- Fewer than 12 passes that break no rule and aren't far are always refused, with their count, and with one load or one temperature as further gaps where that's so.
+- Surviving passes that all have the same load or the same temperature are never fitted.
 - A refusal for lack of variety has at least one thing to name.
 - The passes that are set aside as far are just those that the rule above names, in floating point with one part in a billion allowed for rounding. A fit records each as isolated.
 - Deleting a far group changes nothing in whether there's a fit, the reason for a refusal, the weights or the saved calibration.
@@ -78,7 +95,7 @@ Run about as many heavy passes as light ones. If noise grows with the load, good
 **Only tested:**
 - Those two calculations. The verdicts on lockstep and corners are compared with a model in exact arithmetic, and plans that no method could fit have to be refused.
 - That a file in lockstep is refused when its thermometer jitters.
-- That good passes are fitted at all, and accurately, against a made-up scale with known coefficients. That includes plans with most passes at one load, many passes of the empty scale, and displays that round.
+- That good passes are fitted at all, from 12 up, and accurately, against a made-up scale with known coefficients. That includes plans with most passes at one load, many passes of the empty scale, and displays that round.
 - Resistance to wild readings, and to mistyped loads and stray temperatures that aren't far. The last two are tried with low, high and load-dependent noise, and have the limits given above.
 - Which other passes are wild or isolated, the limits on the gain and the explained variance, and which gaps and passes a refusal names.
 - That `--out` survives a crash, and that `apply` reads a calibration back exactly and gives the loads in the report.

@@ -155,13 +155,21 @@ fn is_worth_settling(consensus: robust.Consensus, passes: [Pass]) -> Bool {
     or variety.gaps(passes.filter(pass => lines.has(pass.line))).is_empty()
 }
 
+// Is it a refusal that gives the count of these passes, asks for 12, and names their other plain
+// gaps?
+pub spec fn is_refused_as_too_few(outcome: Outcome, passes: [Pass]) -> Bool {
+  outcome is :refused(Refusal { reason: :lacks_variety(gaps), .. })
+    and variety_rule.are_plain_gaps_of(gaps, passes, needed: 12)
+}
+
 // Fits the passes, or refuses them, without looking for a far group.
 fn judge(passes: [Pass]) -> Outcome {
+  claim if passes.size < 12 { is_refused_as_too_few(result, passes) }
   claim if result is :fitted(_) { has_some_variety(passes) }
   claim if result is :fitted(found) { lacks_nothing(found.trusted_passes()) }
   claim if result is :refused(Refusal { reason: :lacks_variety(gaps), .. }) { not gaps.is_empty() }
 
-  plain_gaps = variety.plain_gaps(passes)
+  plain_gaps = variety.plain_gaps(passes, variety.min_judged_passes)
   if not plain_gaps.is_empty() {
     return :refused(Refusal { reason: :lacks_variety(plain_gaps) })
   }
@@ -172,7 +180,7 @@ fn judge(passes: [Pass]) -> Outcome {
   }
 
   field.drop_lone_passes()
-  while field.remaining.size >= variety.min_passes {
+  while field.remaining.size >= variety.min_trusted_passes {
     consensus = robust.fit(field.remaining) else break
     trusted = consensus.trusted.map(each => each.pass)
     is_informative = explains_loads(consensus.coefficients, trusted)
@@ -230,6 +238,9 @@ pub fn fit(passes: [Pass]) -> Outcome {
 
   // Nor can the variety come from passes that got no weight.
   claim if result is :fitted(found) { lacks_nothing(found.trusted_passes()) }
+
+  // There have to be 12 passes that aren't far.
+  claim if far_rule.near(passes).size < 12 { is_refused_as_too_few(result, far_rule.near(passes)) }
 
   // A refusal for lack of variety always says what's missing.
   claim if result is :refused(Refusal { reason: :lacks_variety(gaps), .. }) { not gaps.is_empty() }

@@ -10,6 +10,13 @@ fn four_by_three() -> List<Pass> {
   at(grid([2000.0, 5000.0, 8000.0, 12_000.0], [0.0, 15.0, 30.0], 2))
 }
 
+// The heavy, warm corner has just the passes on lines 14 and 15, and they disagree.
+fn disputed_square() -> List<Pass> {
+  var passes = copy square(4)[..14]
+  passes[13].reading = 18_000.0
+  passes
+}
+
 fn fitted(passes: [Pass]) -> Fit {
   :fitted(found) = fit(passes) else panic("there should be a fit")
   found
@@ -43,9 +50,9 @@ type Curve = line | cross | hyperbola
 
 fn along(curve: Curve, edit rng: random.Rng) -> List<(F64, F64)> {
   (is_falling, hub_x, hub_t, bend) = (rng.below(2) == 0, rng.float(), rng.float(), rng.float())
-  repeats = 1 + rng.below(4)
+  (repeats, count) = (1 + rng.below(4), 8 + rng.below(8))
   List
-    .filled_by(8 + rng.below(8), index => {
+    .filled_by(count, index => {
       step = rng.float()
       (x, t) = match curve {
         :line => (step, step)
@@ -55,7 +62,7 @@ fn along(curve: Curve, edit rng: random.Rng) -> List<(F64, F64)> {
 
       (2000.0 + 10_000.0 * x, if is_falling { 35.0 - 40.0 * t } else { 40.0 * t - 5.0 })
     })
-    .flat_map(place => List.filled(repeats, place))
+    .flat_map(place => List.filled(max(repeats, 12.ceil_div(count)), place))
 }
 
 test "passes that no method could fit are refused, whatever the noise and the thermometer's jitter" {
@@ -226,10 +233,8 @@ test "one wild reading is outvoted by the two beside it" {
 }
 
 test "two passes that disagree, where nothing else checks them, are both named" {
-  var passes = square(2)
-  passes[7].reading = 18_000.0
-  expect refused(passes) is Refusal { reason: :disputed(named), without: [] }
-    and named.map(pass => pass.line) == [8, 9]
+  expect refused(disputed_square()) is Refusal { reason: :disputed(named), without: [] }
+    and named.map(pass => pass.line) == [14, 15]
 }
 
 test "two dropouts that outvote one good pass don't make the calibration" {
@@ -525,9 +530,16 @@ test "a refusal names what's really missing, despite a mistyped load or a stray 
     ] {
       var passes = copy truth
       passes[index] = slip
-      expect (plan, refused(passes).reason) is (:one_load, :lacks_variety([:one_load(_)]))
-        | (:one_temperature, :lacks_variety([:one_temperature(_)]))
-        | (:lockstep, :lacks_variety([:lockstep(_)]))
+
+      // Beside a single temperature, 40 °C is far, which also leaves too few.
+      expect (plan, slip.temperature == 40.0, refused(passes).reason) is (
+        :one_load,
+        _,
+        :lacks_variety([:one_load(_)]),
+      )
+        | (:one_temperature, false, :lacks_variety([:one_temperature(_)]))
+        | (:one_temperature, true, :lacks_variety([:too_few(11, 12), :one_temperature(_)]))
+        | (:lockstep, _, :lacks_variety([:lockstep(_)]))
     }
   }
 }
@@ -608,16 +620,27 @@ test "far passes never change a calibration, widen its range or supply its varie
 
 test "a refusal that far passes have no part in is the same as without them" {
   near = each(
-    at(grid([5000.0], [0.0, 30.0], 5)),
+    at(grid([5000.0], [0.0, 30.0], 6)),
     square(3).map(pass => Pass { ..pass, reading: 777.0 }),
-    square(2).map(pass => if pass.line == 9 { Pass { ..pass, reading: 18_000.0 } } else { pass }),
+    disputed_square(),
   )
   expect refused(near + [Pass { ..near[0], line: 99, temperature: 85.0 }]) == refused(near)
 }
 
+test "of twelve passes, eight have to keep their weight" {
+  var passes = at(grid([2000.0, 5000.0, 8000.0, 12_000.0], [0.0, 15.0, 30.0]))
+  for index in [1, 4, 7, 10] { passes[index].reading = Finite(1e6 * F64(index * index)) }
+  expect fitted(passes).trusted.size == 8
+
+  passes[3].reading = -1e6
+  expect refused(passes) is Refusal { reason: :lacks_variety([:too_few(count, 8)]), without }
+    and count < 8
+    and count + without.size == 12
+}
+
 test "a far pass that leaves too few is named" {
   passes = at(grid([2000.0, 12_000.0], [0.0, 30.0], 2)[..7] + [(12_000.0, 85.0)])
-  expect refused(passes) is Refusal { reason: :lacks_variety([:too_few(7)]), without }
+  expect refused(passes) is Refusal { reason: :lacks_variety([:too_few(7, 12)]), without }
     and doubts(without) == [(9, :isolated)]
 }
 
@@ -629,11 +652,10 @@ test "far passes are named along with wild ones, in the order of their lines" {
 }
 
 test "far passes that would have settled a dispute are named" {
-  var passes = at(grid([2000.0, 12_000.0], [0.0, 30.0], 2) + grid([12_000.0], [65.0], 2))
-  passes[7].reading = 18_000.0
-  expect refused(passes) is Refusal { reason: :disputed(named), without }
-    and named.map(pass => pass.line) == [8, 9]
-    and doubts(without) == [(10, :isolated), (11, :isolated)]
+  far = at(grid([12_000.0], [65.0], 2)).map(pass => Pass { ..pass, line: pass.line + 14 })
+  expect refused(disputed_square() + far) is Refusal { reason: :disputed(named), without }
+    and named.map(pass => pass.line) == [14, 15]
+    and doubts(without) == [(16, :isolated), (17, :isolated)]
 }
 
 // Few values are used, so that passes often share one, and the extremes can overflow a product.
@@ -647,7 +669,7 @@ table Value | number: F64 {
 }
 
 test "whatever the numbers are, a fit accounts for each pass once and has finite errors" (
-  rows: [(Value, Value, Value, Bool); 10],
+  rows: [(Value, Value, Value, Bool); 14],
   has_good_passes: Bool,
 ) {
   set_time_limit(120s)

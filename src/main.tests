@@ -65,6 +65,10 @@ const square_rows = """
   9000,17980,0,40,0
   9000,18020,30,40,0
   9000,17980,30,40,0
+  2000,4020,15,40,0
+  2000,3980,15,40,0
+  9000,18020,15,40,0
+  9000,17980,15,40,0
 
   """
 
@@ -78,7 +82,7 @@ test "a fit reports each pass, the coefficients and the remaining errors" with s
       "   6  2000    65535           30  32767.27  30767.27    0.00  wild\n",
       "Calibrated for loads of 2000 to 9000, at 0 to 30 °C:\n",
       "  b = 0.49999",
-      "of the 8 passes with weight:\n  root mean square  10.00\n  mean absolute     10.00\n",
+      "of the 12 passes with weight:\n  root mean square  10.00\n  mean absolute     10.00\n",
       "1 pass got no weight:\n  line 6 is wild",
     ] {
       expect ended.stdout.contains(part)
@@ -92,7 +96,7 @@ test "excluded passes change nothing after their own list, even as a majority" w
     without = run_command(fit_command).stdout
     write_file("passes.csv", header + square_rows + "5000,12000,15,200,0\n".repeat(30))
     with_them = run_command(fit_command).stdout
-    expect with_them.starts_with("Checked 39 passes against 3 rules, and excluded 30.")
+    expect with_them.starts_with("Checked 43 passes against 3 rules, and excluded 30.")
     expect with_them.cut_text("\n\n").1 == without.cut_text("\n\n").1
   })
 }
@@ -150,12 +154,12 @@ test "excluded rows anywhere in a file are listed, and change no byte of the sav
 
 test "a refusal lists the exclusions, and says what's missing without them" with scenarios {
   with_tool(() => {
-    rows = rows_at(grid([5000.0], [0.0, 30.0], 4))
+    rows = rows_at(grid([5000.0], [0.0, 30.0], 6))
     write_file("passes.csv", "{header}9000,18000,0,-5,0\n{rows}")
     expect run_command(fit_command) == CommandResult {
       exit_code: 1,
       stdout: """
-        Checked 9 passes against 3 rules, and excluded 1.
+        Checked 13 passes against 3 rules, and excluded 1.
           line 2: speed is -5, which breaks "forward: speed > 0"
 
         Refused to fit.
@@ -169,20 +173,24 @@ test "a refusal lists the exclusions, and says what's missing without them" with
 }
 
 test "each kind of refusal says what to do" with scenarios {
-  square = grid([2000.0, 9000.0], [0.0, 30.0], 3)
+  square = grid([2000.0, 9000.0], [0.0, 30.0], 4)
   (rows, advice) = each(
-    (rows_at([]), "Add passes, to have at least 8."),
-    (rows_at(grid([2000.0, 9000.0], [20.0], 4)), "at least 5 °C colder or warmer"),
-    (rows_at(square[..3] + square[9..] + square[9..]), "heavy loads when it's cold"),
-    (rows_at(square[3..9] + square[3..9]), "light loads when it's cold"),
-    (rows_at(square[..9]), "two passes near load 9000 at 30 °C."),
+    (rows_at([]), "Add passes, to have at least 12."),
     (
-      rows_at(square[..9]) + "9000,17000,30,40,0\n",
-      "line 11 (load 9000, reading 17000, 30 °C) is isolated",
+      rows_at(grid([2000.0, 9000.0], [20.0], 5)),
+      "at least 12.\n  The passes have practically one temp",
+    ),
+    (rows_at(grid([2000.0, 9000.0], [20.0], 6)), "at least 5 °C colder or warmer"),
+    (rows_at(square[..4] + square[12..] + square[12..]), "heavy loads when it's cold"),
+    (rows_at(square[4..12] + square[4..12]), "light loads when it's cold"),
+    (rows_at(square[..12]), "two passes near load 9000 at 30 °C."),
+    (
+      rows_at(square[..12]) + "9000,17000,30,40,0\n",
+      "line 14 (load 9000, reading 17000, 30 °C) is isolated",
     ),
     (
-      rows_at(square[..10]) + "9000,14000,30,40,0\n",
-      "line 12 (load 9000, reading 14000, 30 °C)\n  Repeat them",
+      rows_at(square[..13]) + "9000,14000,30,40,0\n",
+      "line 15 (load 9000, reading 14000, 30 °C)\n  Repeat them",
     ),
     (square.map(((load, t)) => "{load},777,{t},40,0\n").join(""), "Check the sensor"),
   )
@@ -206,7 +214,7 @@ test "the saved calibration is the fit, and its ranges leave out wild readings" 
 
 test "a refusal leaves the last calibration alone" with scenarios {
   with_tool(() => {
-    write_file("passes.csv", header + rows_at(grid([5000.0], [0.0, 30.0], 4)))
+    write_file("passes.csv", header + rows_at(grid([5000.0], [0.0, 30.0], 6)))
     write_file("scale.json", "the last one")
     expect run_command("{fit_command} --out scale.json").exit_code == 1
     expect read_file("scale.json") == "the last one"
@@ -235,7 +243,7 @@ test "whatever fails, the calibration is the old one or the new one" with scenar
 
 test "a saved calibration turns new readings into their true loads" with scenarios {
   with_tool(() => {
-    write_file("passes.csv", header + rows_at(grid([2000.0, 5000.0, 9000.0], [0.0, 15.0, 30.0])))
+    write_file("passes.csv", header + rows_at(grid([2000.0, 5000.0, 9000.0], [0.0, 15.0, 30.0], 2)))
     expect run_command("{fit_command} --out scale.json").exit_code == 0
     write_file("new.csv", "reading,temperature\n10000,20\n10000,-10\n")
     expect run_command("apply scale.json new.csv") == CommandResult {

@@ -81,10 +81,8 @@ fn describe_corner(corner: Corner) -> Text { "load {corner.load} at {corner.temp
 // What's missing, and then what to do about it.
 fn explain_gap(gap: Gap) -> (Text, Text) {
   match gap {
-    :too_few(count) => (
-      "There are too few usable passes: {count}.",
-      "Add passes, to have at least {variety.min_passes}.",
-    )
+    :too_few(count, needed) =>
+      ("There are too few usable passes: {count}.", "Add passes, to have at least {needed}.")
     :one_load(loads) => (
       "The passes have practically one load ({describe_span(loads)}), so the effect of load is unknown.",
       "Add cold and warm passes with another load. The lightest has to be at least {100.0 * variety.min_load_share}% below the heaviest.",

@@ -8,7 +8,8 @@ import ./passes { Pass, load_span, temperature_span }
 import ./span { Span }
 import ./variety_rule { are_gaps_of, has_some_variety }
 
-pub const min_passes = 8              // two for each coefficient
+pub const min_judged_passes = 12      // enough to show which are wild, so those count too
+pub const min_trusted_passes = 8      // two for each coefficient
 pub const min_load_share = 0.1        // how much of the heaviest load the loads have to span
 pub const min_temperature_span = 5.0  // in °C
 const rounding_slack = 1e-9           // so that 3.2 and 8.2 count as 5 apart
@@ -30,7 +31,7 @@ pub data Corner { load: F64, temperature: F64 }
 
 // Variety that's missing.
 pub type Gap =
-  | too_few(Int)
+  | too_few(count: Int, needed: Int)
   | one_load(Span)
   | one_temperature(Span)
   | lockstep(correlation: F64)
@@ -126,12 +127,14 @@ fn entanglement(passes: [Pass]) -> Gap? {
 }
 
 // The gaps that setting passes aside can't close. A stray temperature can cause the others.
-pub fn plain_gaps(passes: [Pass]) -> List<Gap> {
+pub fn plain_gaps(passes: [Pass], needed: Int) -> List<Gap> {
+  proved require needed >= min_trusted_passes
+
   claim if result.is_empty() { has_some_variety(passes) }
-  claim variety_rule.are_plain_gaps_of(result, passes)
+  claim variety_rule.are_plain_gaps_of(result, passes, needed)
 
   var found = List<Gap>()
-  if passes.size < min_passes { found.push(:too_few(passes.size)) }
+  if passes.size < needed { found.push(:too_few(passes.size, needed)) }
   if passes.is_empty() { return found }
 
   loads = load_span(passes)
@@ -141,12 +144,12 @@ pub fn plain_gaps(passes: [Pass]) -> List<Gap> {
   found
 }
 
-// Returns what the passes lack, which is nothing if they can support a fit.
+// Returns what the passes lack, which is nothing if a fit may rest on them.
 pub fn gaps(passes: [Pass]) -> List<Gap> {
   claim if result.is_empty() { has_some_variety(passes) }
   claim are_gaps_of(result, passes)
 
-  var found = plain_gaps(passes)
+  var found = plain_gaps(passes, min_trusted_passes)
   if found.is_empty() and entanglement(passes) is some(gap) { found.push(gap) }
   found
 }

@@ -17,9 +17,9 @@ test "the least spans are a tenth of the heaviest load and 5 degrees" {
 }
 
 test "all that's missing is named" {
-  expect gaps_at([]) == [:too_few(0)]
-  expect gaps_at(grid([2000.0, 9000.0], [5.0, 25.0], 2)[1..]) == [:too_few(7)]
-  expect gaps_at(grid([0.0], [20.0], 3)) is [:too_few(3), :one_load(_), :one_temperature(_)]
+  expect gaps_at([]) == [:too_few(0, 8)]
+  expect gaps_at(grid([2000.0, 9000.0], [5.0, 25.0], 2)[1..]) == [:too_few(7, 8)]
+  expect gaps_at(grid([0.0], [20.0], 3)) is [:too_few(3, 8), :one_load(_), :one_temperature(_)]
 }
 
 test "lockstep is found in either direction, however many jittery passes there are" {

@@ -72,15 +72,16 @@ pub spec fn open_corners(passes: [Pass]) -> [Corner] {
 }
 
 // Do these gaps name each of too few passes, one load and one temperature that's so, and no more?
-pub spec fn are_plain_gaps_of(gaps: [Gap], passes: [Pass]) -> Bool {
-  if passes.is_empty() { return gaps is [:too_few(0)] }
+pub spec fn are_plain_gaps_of(gaps: [Gap], passes: [Pass], needed: Int) -> Bool {
+  if passes.is_empty() { return gaps is [:too_few(0, least)] and least == needed }
 
   (loads, temperatures) = (load_span(passes), temperature_span(passes))
-  is_too_few = passes.size < 8
+  is_too_few = passes.size < needed
   is_one_load = is_narrow(loads, 0.1 * loads.high)
   is_one_temperature = is_narrow(temperatures, 5.0)
   gaps.size == Int(is_too_few) + Int(is_one_load) + Int(is_one_temperature)
-    and is_too_few == gaps.any(gap => gap is :too_few(count) and count == passes.size)
+    and is_too_few
+      == gaps.any(gap => gap is :too_few(count, least) and count == passes.size and least == needed)
     and is_one_load == gaps.any(gap => gap is :one_load(span) and identical(span, loads))
     and is_one_temperature
       == gaps.any(gap => gap is :one_temperature(span) and identical(span, temperatures))
@@ -99,10 +100,10 @@ pub spec fn is_entanglement_of(gap: Gap?, passes: [Pass]) -> Bool {
 
 // Plain gaps come first, since the others mean little beside them.
 pub spec fn are_gaps_of(gaps: [Gap], passes: [Pass]) -> Bool {
-  if are_plain_gaps_of([], passes) {
+  if are_plain_gaps_of([], passes, needed: 8) {
     gaps.size <= 1 and is_entanglement_of(gaps.first(), passes)
   } else {
-    are_plain_gaps_of(gaps, passes)
+    are_plain_gaps_of(gaps, passes, needed: 8)
   }
 }
 
