@@ -37,10 +37,10 @@ test "the rules have to be given, and readable" with scenarios {
   with_tool(() => {
     write_file("passes.csv", header)
     expect run_command("fit passes.csv").exit_code == 2
-    write_file("rules.txt", "speed > 0\nnot too fast\n")
+    write_file("rules.txt", "speed > 0\n{each("not too fast", "abs(temperature) <= 60")}\n")
     expect run_command(fit_command) == bad_input(
       "rules.txt: line 2: a rule is one of speed, acceleration, abs(speed), abs(acceleration), "
-        + "then one of <= >= < >, then a number"
+        + "temperature, then one of <= >= < >, then a number"
     )
   })
 }
@@ -725,5 +725,100 @@ test "a fit needs twelve passes, which may be wild but not excluded or far" with
       expect ended.stdout.contains("passes: {count}.\n  Add passes, to have at least 12.\n")
         == (count < 12)
     }
+  })
+}
+
+// All 18 passes ran at 15 °C.
+test "a rule keeps a stuck thermometer from supplying a second temperature" with scenarios {
+  rows = logged("""
+    3000,6268,15  3000,6335,85  3000,6208,15  3000,6320,15  3000,6247,85  3000,6247,15
+    7000,14140,15  7000,14038,15  7000,14027,15  7000,14072,15  7000,14095,15  7000,14027,15
+    11000,21830,15  11000,21739,85  11000,21775,15  11000,21771,15  11000,21719,85  11000,21708,15
+    """)
+  with_tool(() => {
+    write_file("passes.csv", header + rows)
+    write_file("rules.txt", "speed > 0\nspeed <= 130\ntemperature <= 60\n")
+    ended = run_command(fit_command)
+    expect ended.exit_code == 1
+    expect ended.stdout == """
+      Checked 18 passes against 3 rules, and excluded 4.
+        line 3: temperature is 85, which breaks "temperature <= 60"
+        line 6: temperature is 85, which breaks "temperature <= 60"
+        line 15: temperature is 85, which breaks "temperature <= 60"
+        line 18: temperature is 85, which breaks "temperature <= 60"
+
+      Refused to fit.
+        The passes have practically one temperature (15 °C), so its effect is unknown.
+        Repeat light and heavy loads when it's at least 5 °C colder or warmer.
+
+      """
+  })
+}
+
+test "temperature rules work as others do, and apply doesn't use them" with scenarios {
+  rows = logged("""
+    3000,6431,-10  3000,6457,-10  3000,6267,50  3000,6315,10  3000,6222,30  3000,6193,30
+    7000,14687,-10  7000,14538,-10  7000,14141,50  7000,14096,40  7000,13673,30  7000,13707,30
+    11000,22769,-10  11000,22781,-10  11000,22010,-10.5  11000,22112,10  11000,21313,30  11000,21174,30
+    """)
+    .replace("14141,50,50,", "14141,50,212,")
+  with_tool(() => {
+    write_file("passes.csv", header + rows)
+    write_file(
+      "rules.txt",
+      """
+        thermometer: temperature < 40  # it was never that warm
+        speed <= 130
+        temperature >= -10
+        """,
+    )
+    ended = run_command("{fit_command} --out scale.json")
+    expect ended.exit_code == 0
+    expect ended.stdout == """
+      Checked 18 passes against 3 rules, and excluded 4.
+        line 4: temperature is 50, which breaks "thermometer: temperature < 40"
+        line 10: temperature is 50, which breaks "thermometer: temperature < 40"
+        line 10: speed is 212, which breaks "speed <= 130"
+        line 11: temperature is 40, which breaks "thermometer: temperature < 40"
+        line 16: temperature is -10.5, which breaks "temperature >= -10"
+
+      line   load  reading  temperature   fitted  error  weight
+         2   3000     6431          -10   2994.3   -5.7    0.99
+         3   3000     6457          -10   3007.1    7.1    0.99
+         5   3000     6315           10   2998.6   -1.4    1.00
+         6   3000     6222           30   3010.2   10.2    0.98
+         7   3000     6193           30   2994.7   -5.3    0.99
+         8   7000    14687          -10   7032.7   32.7    0.94
+         9   7000    14538          -10   6959.8  -40.2    0.91
+        12   7000    13673           30   6974.6  -25.4    0.97
+        13   7000    13707           30   6992.7   -7.3    1.00
+        14  11000    22769          -10  10985.9  -14.1    0.99
+        15  11000    22781          -10  10991.8   -8.2    1.00
+        17  11000    22112           10  11064.7   64.7    0.91
+        18  11000    21313           30  11039.7   39.7    0.97
+        19  11000    21174           30  10965.7  -34.3    0.98
+
+      Calibrated for loads of 3000 to 11000, at -10 to 30 °C:
+      load = a + b * reading + c * temperature + d * reading * temperature
+        a = -188.5935546
+        b = 0.49987312
+        c = -3.727025014
+        d = 0.001073319826
+
+      Remaining errors (fitted minus known load) of the 14 passes with weight:
+        root mean square  27.8
+        mean absolute     21.1
+        largest           64.7 on line 17
+
+      """
+
+    write_file("new.csv", "reading,temperature\n14000,-10\n14000,35\n14000,50\n")
+    expect run_command("apply scale.json new.csv").stdout == """
+      reading,temperature,estimated_load,warning
+      14000,-10,6696.6356,
+      14000,35,7205.110965,temperature outside the calibrated range
+      14000,50,7374.602753,temperature outside the calibrated range
+
+      """
   })
 }
