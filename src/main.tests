@@ -822,3 +822,44 @@ test "temperature rules work as others do, and apply doesn't use them" with scen
       """
   })
 }
+
+// The limits may be met exactly. Without them, the passes at -20 and 50 °C would get weight.
+test "any number of passes outside my temperature limits are listed, and have no influence"
+    with scenarios {
+  set_time_limit(120s)
+  (above, below) = each((">", "<"), (">", "<="), (">=", "<"), (">=", "<="))
+  var rng = random.new(each(0..3))
+  (lower, upper) = ("cold: temperature {above} -10", "temperature {below} 40.5")
+  strays = List.filled_by(rng.below(30), _ => {
+    [-127.0, -20.0, -10.1, -10.0, 40.5, 40.6, 50.0, 85.0][rng.below(8)]
+  })
+
+  // Excluded passes mustn't change whether the two at 35 °C are far.
+  temperatures = [8.0, 14.0, 20.0, 8.0, 14.0, 20.0, 35.0] + strays
+  var passes = with_noise(at(grid([3000.0, 11_000.0], temperatures)), 20.0, edit rng)
+  rng.shuffle(edit passes)
+
+  var all: Text = header, possible: Text = header, list = ""
+  for index, pass in passes {
+    row = "{pass.load},{pass.reading},{pass.temperature},40,0\n"
+    all.add(row)
+    is_too_cold = pass.temperature < -10.0 or (pass.temperature == -10.0 and above == ">")
+    is_too_warm = pass.temperature > 40.5 or (pass.temperature == 40.5 and below == "<")
+    if is_too_cold or is_too_warm {
+      rule = if is_too_cold { lower } else { upper }
+      list.add("  line {index + 2}: temperature is {pass.temperature}, which breaks \"{rule}\"\n")
+    } else {
+      possible.add(row)
+    }
+  }
+
+  with_tool(() => {
+    write_file("passes.csv", possible)
+    expect run_command("{fit_command} --out without.json").exit_code == 0
+    write_file("passes.csv", all)
+    write_file("rules.txt", "{lower}  # a comment\n{upper}\n")
+    ended = run_command("{fit_command} --out with.json")
+    expect ended.exit_code == 0 and ended.stdout.contains(".\n{list}\nline ")
+    expect read_file("with.json") == read_file("without.json")
+  })
+}
