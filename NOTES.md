@@ -1,14 +1,13 @@
 # Notes
 
 ## Open questions about the spec
-- Rules 3 and 4 say "never", but the owner's rule for far groups lets nearer stray temperatures, or more than three, pass for real ones. Three near ones, or four far ones, sometimes spoil a fit, and two near ones can hide lockstep (README.md has the rates). Should the rules file be able to limit temperature, as in `temperature <= 60`? Until that's decided, such files keep their answers.
 - Rule 5 says that a failure never costs the old calibration. But if the report can't be printed, as on a full disk, the exit code is 3 and `--out` has already been replaced by the new, good fit. Should the report come first? Then closing a pager early would leave the old calibration in place, so saving still comes first.
 
 ## Rules that must always hold
-1. A pass is excluded exactly when it breaks one of my rules, and it's listed with every rule that it broke.
+1. A pass is excluded exactly when it breaks one of my rules, of motion or temperature, and it's listed with every rule that it broke.
 2. An excluded pass has no influence on the result.
-3. I never get a calibration from passes that can't separate load, temperature and their product. I'm told what variety is missing.
-4. A few wild readings (at most three, and at most a fifth of the passes) don't ruin an otherwise good calibration if the other passes show them to be wild. Stray temperatures and mistyped loads count as wild. Readings that can pass for noise, or that agree and outvote the rest at a corner, may still spoil or prevent a fit, mostly in small files (README.md has the rates).
+3. I never get a calibration from passes that, as logged, can't separate load, temperature and their product. I'm told what variety is missing. Stray temperatures that break no rule and aren't far are taken as logged, so they can supply variety that wasn't there.
+4. A few wild readings (at most three, and at most a fifth of the passes) don't ruin an otherwise good calibration if the other passes show them to be wild. Mistyped loads count as wild. Stray temperatures that break no rule and aren't far are taken as logged, so they lose their weight only as any other pass would. Readings that can pass for noise, or that agree and outvote the rest at a corner, may still spoil or prevent a fit, mostly in small files (README.md has the rates).
 5. A refusal or a failure never costs me the calibration that I had, or my input files.
 6. A saved calibration gives the same loads as the fit that made it.
 7. A few passes at far temperatures (a far group, as README.md defines it) never change my calibration or widen its range.

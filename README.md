@@ -1,6 +1,6 @@
 # axlecal
 
-Calibrates a roll-over truck scale for temperature. It drops test passes that break your rules for possible motion, and fits
+Calibrates a roll-over truck scale for temperature. It drops test passes that break your rules for possible motion and temperature, and fits
 
     load = a + b * reading + c * temperature + d * reading * temperature
 
@@ -26,12 +26,16 @@ The exit code is 0 for success, 1 for a refusal to fit, 2 for a mistake in the c
     moving forward: speed > 0    # the name and the comment are optional
     speed <= 130
     abs(acceleration) <= 3
+    temperature >= -20
+    temperature <= 45
 
-A rule compares `speed`, `acceleration`, `abs(speed)` or `abs(acceleration)` with a number, by `<`, `<=`, `>` or `>=`.
+A rule compares `speed`, `acceleration`, `abs(speed)`, `abs(acceleration)` or `temperature` with a number, by `<`, `<=`, `>` or `>=`. `apply` doesn't use the rules.
+
+**Give a lower and an upper limit for temperature,** as close as you can to the weather that the passes were run in. None is built in, and without them a stuck thermometer's readings can pass for real ones.
 
 ## Far temperatures
 
-A file can't always show whether a far temperature is real or a thermometer's glitch, so one rule decides. Among the passes that break no motion rule, a group is **far** if:
+A file can't always show whether a far temperature is real or a thermometer's glitch, so one rule decides. Among the passes that break none of your rules, a group is **far** if:
 
 - it has at most three passes, and at most a fifth of them all, and
 - each of its passes lies further outside the others' temperature range than that range is wide. Exactly as far doesn't count.
@@ -40,7 +44,7 @@ The group may be at the cold end, the hot end or both. Beside passes at 0 to 30 
 
 Far passes get no weight, however well their readings agree, and are shown as `isolated`. The rest are judged exactly as a file holding only them would be, this rule included, and give the same saved calibration. A refusal that's due to losing the far passes names them. To have a real far temperature count, run at least four passes there, with light and heavy loads.
 
-The rule has a limit: more glitches than that, or nearer ones such as a slip into Fahrenheit, can still pass for real temperatures. So check the range on the report's "Calibrated for" line. In simulations of good plans with 18 to 40 passes, one or two nearer glitches spoiled or prevented a fit less than once in 1,000 files, three did about once in 200, and four far ones about once in 16. They can also supply variety that's missing: with two nearer ones, 4 or 5 in 10 files in lockstep were fitted, and with four far ones, 8 in 10 files that were run at a single temperature.
+The rule has a limit: more glitches than that, or nearer ones such as a slip into Fahrenheit, are taken as logged unless they break one of your rules. So limit the temperature, and check the range on the report's "Calibrated for" line. In simulations of good plans with 18 to 40 passes and no such limits, one or two nearer glitches spoiled or prevented a fit less than once in 1,000 files, three did about once in 200, and four far ones about once in 16. They can also supply variety that's missing: with two nearer ones, 4 or 5 in 10 files in lockstep were fitted, and with four far ones, 8 in 10 files that were run at a single temperature.
 
 ## Planning the passes
 

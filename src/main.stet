@@ -30,7 +30,7 @@ type Command =
   | apply(calibration: cli.File, readings: cli.File)  // turn a CSV file of readings into loads
 
 data FitOptions {
-  rules: cli.File,  // the rules for possible motion, one on each line, such as: speed > 0
+  rules: cli.File,  // the rules for motion and temperature, one on each line, such as: speed > 0
   out: cli.File?,   // where to save the calibration
 }
 
@@ -107,13 +107,13 @@ fn fit(passes_file: cli.File, options: FitOptions) {
   }
 
   all = read_input(passes_file, text => passes.parse(text))
-  motion_rules = read_input(options.rules, text => rules.parse(text))
+  pass_rules = read_input(options.rules, text => rules.parse(text))
   if options.out is some(out) {
     reject_overwriting(out, passes_file)
     reject_overwriting(out, options.rules)
   }
 
-  found = analysis.of(all, motion_rules)
+  found = analysis.of(all, pass_rules)
 
   // Saving comes first, so that a pager that's closed early can't leave an old calibration there.
   if found.outcome is :fitted(fitted) and options.out is some(out) {
@@ -122,7 +122,7 @@ fn fit(passes_file: cli.File, options: FitOptions) {
     }
   }
 
-  print(report.of(all, motion_rules, found))
+  print(report.of(all, pass_rules, found))
   if found.outcome is :refused(_) { fail Failure.refused }
 }
 

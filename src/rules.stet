@@ -1,4 +1,4 @@
-// The technician's rules for possible motion, and the file that states them.
+// The technician's rules for possible motion and temperature, and the file that states them.
 import ./passes { Pass }
 import ./sheet { BadLine, Finite }
 
@@ -7,6 +7,7 @@ pub table Quantity | spelling: Str {
   acceleration     | "acceleration"
   abs_speed        | "abs(speed)"
   abs_acceleration | "abs(acceleration)"
+  temperature      | "temperature"
 }
 
 // A sign comes before any shorter one that it starts with, since the parser takes the first match.
@@ -26,6 +27,7 @@ pub fn Quantity.of(self, pass: Pass) -> F64 {
     :acceleration => pass.acceleration
     :abs_speed => pass.speed.abs()
     :abs_acceleration => pass.acceleration.abs()
+    :temperature => pass.temperature
   }
 }
 

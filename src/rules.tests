@@ -24,6 +24,8 @@ test "a line that isn't a rule is never skipped" {
     "speed < nan",
     "speed < 3 km/h",
     "load > 0",
+    "abs(temperature) <= 60",
+    "temperature <= 60 °C",
     "0 < speed < 9",
     "speed > 0: speed < 9",
     "name:",

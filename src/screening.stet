@@ -15,6 +15,7 @@ pub spec fn breaks(pass: Pass, rule: Rule) -> Bool {
     } else {
       pass.acceleration
     }
+    :temperature => pass.temperature
   }
 
   match rule.comparison {
