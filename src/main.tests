@@ -1,6 +1,8 @@
 // These tests run the real main on a simulated machine.
 import random
-import server/scenarios { CommandResult, check_all_or_nothing, read_file, run_command, write_file }
+import server/scenarios {
+  CommandResult, check_all_or_nothing, read_file, main_host, run_command, start_command, write_file,
+}
 import ./calibration
 import ./made_up { at, grid, true_reading, with_noise }
 import ./span { Span }
@@ -861,5 +863,28 @@ test "any number of passes outside my temperature limits are listed, and have no
     ended = run_command("{fit_command} --out with.json")
     expect ended.exit_code == 0 and ended.stdout.contains(".\n{list}\nline ")
     expect read_file("with.json") == read_file("without.json")
+  })
+}
+
+test "a pager that's closed early gets no message, and the calibration is saved" with scenarios {
+  with_tool(() => {
+    write_file("passes.csv", header + square_rows)
+    expect run_command("{fit_command} --out good.json").exit_code == 0
+    paged = start_command("{fit_command} --out scale.json")
+    paged.close_output()
+    expect paged.wait_for_exit(10s) == 141 and paged.stderr() == ""
+    expect read_file("scale.json") == read_file("good.json")
+  })
+}
+
+// The first sync is of the new file, and the second is of its folder, after the rename.
+test "a save that fails after it has replaced the calibration says so" with scenarios {
+  with_tool(() => {
+    write_file("passes.csv", header + square_rows)
+    write_file("scale.json", "the last one")
+    main_host().set_disk_fault(:error_after(1))
+    ended = run_command("{fit_command} --out scale.json")
+    expect ended.exit_code == 3 and read_file("scale.json") != "the last one"
+    expect ended.stderr.ends_with("; the new calibration was saved to scale.json\n")
   })
 }
