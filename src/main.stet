@@ -97,6 +97,13 @@ fn fit(passes_file: cli.File, options: FitOptions) {
 
   claim if succeeds and options.out is not none { io.save returned _ }
 
+  // Any failure after a save says that it was made.
+  claim if io.save returned _ and options.out is some(out) {
+    succeeds
+      or (fails Failure.write_failed(message)
+        and message.ends_with("; the new calibration was saved to {out.text()}"))
+  }
+
   // A fit and a refusal both print the report of that analysis, which begins with its exclusions.
   claim if succeeds or fails Failure.refused {
     any analysis.of(analyzed, applied) returned found {

@@ -888,3 +888,36 @@ test "a save that fails after it has replaced the calibration says so" with scen
     expect ended.stderr.ends_with("; the new calibration was saved to scale.json\n")
   })
 }
+
+test "whichever call fails, an error says that the calibration was saved just if it was"
+    with scenarios {
+  set_time_limit(120s)
+  (had_one, is_output_lost) = (each(true, false), each(true, false))
+  with_tool(() => {
+    write_file("passes.csv", header + square_rows)
+    expect run_command("{fit_command} --out good.json").exit_code == 0
+    var calls = 0
+    loop {
+      out = "scale{calls}.json"
+      if had_one { write_file(out, "the last one") }
+      before = read_file(out)
+      main_host().edit_disk(disk => disk.failing_calls = [calls])
+      if is_output_lost { Stdout.flush.answer_next(:failed(:full)) }
+      ended = run_command("{fit_command} --out {out}")
+      has_failed = main_host().edit_disk(disk => replace(edit disk.failing_calls, []).is_empty())
+
+      is_saved = read_file(out) == read_file("good.json")
+      expect is_saved or read_file(out) == before
+      expect ended.stderr.ends_with("; the new calibration was saved to {out}\n")
+        == (is_saved and ended.exit_code != 0)
+      if not has_failed {
+        expect is_saved and ended.exit_code == if is_output_lost { 3 } else { 0 }
+        break
+      }
+
+      calls += 1
+    }
+
+    expect calls > 10
+  })
+}
