@@ -1,14 +1,14 @@
 # Notes
 
 ## Open questions about the spec
-- Rule 5 says that a failure never costs the old calibration. But if the report can't be printed, as on a full disk, the exit code is 3 and `--out` has already been replaced by the new, good fit. Should the report come first? Then closing a pager early would leave the old calibration in place, so saving still comes first.
+None.
 
 ## Rules that must always hold
 1. A pass is excluded exactly when it breaks one of my rules, of motion or temperature, and it's listed with every rule that it broke.
 2. An excluded pass has no influence on the result.
 3. I never get a calibration from passes that, as logged, can't separate load, temperature and their product. I'm told what variety is missing. Stray temperatures that break no rule and aren't far are taken as logged, so they can supply variety that wasn't there.
 4. A few wild readings (at most three, and at most a fifth of the passes) don't ruin an otherwise good calibration if the other passes show them to be wild. Mistyped loads count as wild. Stray temperatures that break no rule and aren't far are taken as logged, so they lose their weight only as any other pass would. Readings that can pass for noise, or that agree and outvote the rest at a corner, may still spoil or prevent a fit, mostly in small files (README.md has the rates).
-5. A refusal or a failure never costs me the calibration that I had, or my input files.
+5. My old calibration is only ever replaced by a whole, good one, and an error message after that tells me so, or that it may have been if the disk can no longer be read. A refusal leaves it alone, and nothing costs me my input files.
 6. A saved calibration gives the same loads as the fit that made it.
 7. A few passes at far temperatures (a far group, as README.md defines it) never change my calibration or widen its range.
 8. Such passes never supply the variety that the others lack.
@@ -38,5 +38,5 @@
 - If at least 60% of the loads lie within a fifth of their range, the fit minimizes the errors in the readings and not in the loads. Otherwise the noise among those passes would pull every other load toward theirs.
 - A fit has to trust more than half of the passes, and its gain may not change sign or change more than threefold across the temperatures. If there's no such fit, not even with some passes as wild, the refusal says that the readings don't follow the loads.
 - It says the same if the readings move in lockstep with temperature while the loads seem not to (temperature leaves over 10 times as much of their variance unexplained). That points to mistyped loads.
-- `--out` replaces an existing file, and is written before the report is printed.
+- A save that fails on a failing disk counts as made if the file then holds just the new calibration, even if the old one was the same.
 - `apply` prints nothing if any row is unreadable, or if the file already has an `estimated_load` or `warning` column.

@@ -17,6 +17,8 @@ to the rest by robust regression. If the passes can't support that fit, it refus
 
 The exit code is 0 for success, 1 for a refusal to fit, 2 for a mistake in the command or a file, and 3 if output couldn't be written.
 
+`--out` replaces an existing file, and is saved before the report is printed. If the report is then lost, or the disk fails just after the file was replaced, the exit code is 3 and the message ends with `; the new calibration was saved to FILE`. If a failing disk can't be read to find out, it says `may have been saved`. Closing a pager early gives no message.
+
 ## Files
 
 **Passes** are CSV with the columns `load`, `reading`, `temperature`, `speed` and `acceleration`. **Readings** need just `reading` and `temperature`. Columns may be in any order, among others. Temperatures are in °C, and the other units are up to you.
@@ -93,6 +95,7 @@ Run about as many heavy passes as light ones. If noise grows with the load, good
 - Deleting a far group changes nothing in whether there's a fit, the reason for a refusal, the weights or the saved calibration.
 - `--out` saves JSON that stands for the fit's exact coefficients, and for the ranges of just the passes with weight. If `fit` succeeds, it has been saved.
 - No other file is written. That one is written only after a successful fit, and after the system has said that it's neither input. So a refusal leaves your last calibration alone.
+- If `fit` fails after a save that succeeded, the message for that failure ends by saying where the calibration was saved. Printing it is only tested.
 
 **Checked on every run:** the passes that have weight in a fit meet the first four conditions under "Planning the passes", and each round of the regression trusts more than half of the passes that it's given. It's proved that no fit skips these checks, and that the check for variety applies just those four conditions, with those limits. That proof takes two calculations as given: grouping repeated passes, and how much noise is magnified at a corner. It says nothing about the passes that got no weight, so it doesn't show that your whole file was free of lockstep.
 
@@ -102,4 +105,5 @@ Run about as many heavy passes as light ones. If noise grows with the load, good
 - That good passes are fitted at all, from 12 up, and accurately, against a made-up scale with known coefficients. That includes plans with most passes at one load, many passes of the empty scale, and displays that round.
 - Resistance to wild readings, and to mistyped loads and stray temperatures that aren't far. The last two are tried with low, high and load-dependent noise, and have the limits given above.
 - Which other passes are wild or isolated, the limits on the gain and the explained variance, and which gaps and passes a refusal names.
+- What's said when the save itself fails partway, and that no message speaks of a save that wasn't made.
 - That `--out` survives a crash, and that `apply` reads a calibration back exactly and gives the loads in the report.

@@ -51,8 +51,27 @@ fn read_input<T: Owned>(file: cli.File, parse: fn(Str) -> T fails BadLine) -> T 
   }
 }
 
-fn print(text: Str) {
-  io.with_stdout(add => add(text)) catch e { fail Failure.write_failed("output was lost: {e}") }
+// If the output is lost, the message ends with `note`.
+fn print(text: Str, note: Str = "") {
+  io.with_stdout(add => add(text)) catch e {
+    fail Failure.write_failed("output was lost: {e}{note}")
+  }
+}
+
+fn saved_note(out: cli.File) -> Text { "; the new calibration was saved to {out.text()}" }
+
+// A failing disk can stop a save after the file has been replaced, so this looks at what's there.
+fn describe_failed_save(out: cli.File, contents: [u8], failure: io.Error) -> Text {
+  not_saved = "couldn't save the calibration: {failure.unquoted()}"
+  if failure.reason is not :other { return not_saved }
+
+  found = io.read(out.path(), max_bytes: contents.size) catch e {
+    if e.reason is :missing | :too_large { return not_saved }
+    return "{not_saved}; the new calibration may have been saved to {out.text()}"
+  }
+
+  if found != contents { return not_saved }
+  "the save may not survive a power cut: {failure.unquoted()}{saved_note(out)}"
 }
 
 fn reject_overwriting(out: cli.File, input: cli.File) {
@@ -122,14 +141,21 @@ fn fit(passes_file: cli.File, options: FitOptions) {
 
   found = analysis.of(all, pass_rules)
 
+  // This is worded before the save, so that running out of memory here can't follow one.
+  worded = report.of(all, pass_rules, found)
+
   // Saving comes first, so that a pager that's closed early can't leave an old calibration there.
+  var note = ""
   if found.outcome is :fitted(fitted) and options.out is some(out) {
-    io.save(out.path(), fitted.calibration().encode()) catch e {
-      fail Failure.write_failed("couldn't save the calibration: {e.unquoted()}")
+    contents = fitted.calibration().encode()
+    io.save(out.path(), contents) catch e {
+      fail Failure.write_failed(describe_failed_save(out, contents, e))
     }
+
+    note = saved_note(out)
   }
 
-  print(report.of(all, pass_rules, found))
+  print(worded, note)
   if found.outcome is :refused(_) { fail Failure.refused }
 }
 

@@ -921,3 +921,29 @@ test "whichever call fails, an error says that the calibration was saved just if
     expect calls > 10
   })
 }
+
+test "a disk that dies during the save never hides that the calibration was replaced"
+    with scenarios {
+  set_time_limit(120s)
+  with_tool(() => {
+    write_file("passes.csv", header + square_rows)
+    var calls = 0, doubtful_saves = 0
+    loop {
+      out = "scale{calls}.json"
+      write_file(out, "the last one")
+      main_host().edit_disk(disk => disk.failing_calls = [calls] + List.filled(100, 0))
+      ended = run_command("{fit_command} --out {out}")
+      main_host().edit_disk(disk => disk.failing_calls = [])
+      if ended.exit_code == 0 { break }
+      if read_file(out) != "the last one" {
+        expect ended.exit_code == 3
+        expect ended.stderr.ends_with("; the new calibration may have been saved to {out}\n")
+        doubtful_saves += 1
+      }
+
+      calls += 1
+    }
+
+    expect doubtful_saves > 0
+  })
+}
