@@ -5,7 +5,7 @@ None.
 
 ## Rules that must always hold
 1. A pass is excluded exactly when it breaks one of my rules, of motion or temperature, and it's listed with every rule that it broke.
-2. An excluded pass has no influence on the result.
+2. An excluded pass has no influence on the result: a fit, a verification's groups and verdict, or a refusal of either.
 3. I never get a calibration from passes that, as logged, can't separate load, temperature and their product. I'm told what variety is missing. Stray temperatures that break no rule and aren't far are taken as logged, so they can supply variety that wasn't there.
 4. A few wild readings (at most three, and at most a fifth of the passes) don't ruin an otherwise good calibration if the other passes show them to be wild. Mistyped loads count as wild. Stray temperatures that break no rule and aren't far are taken as logged, so they lose their weight only as any other pass would. Readings that can pass for noise, or that agree and outvote the rest at a corner, may still spoil or prevent a fit, mostly in small files (README.md has the rates).
 5. My old calibration is only ever replaced by a whole, good one, and an error message after that tells me so, or that it may have been if the disk can no longer be read. A refusal leaves it alone, and nothing costs me my input files.
@@ -13,6 +13,8 @@ None.
 7. A few passes at far temperatures (a far group, as README.md defines it) never change my calibration or widen its range.
 8. Such passes never supply the variety that the others lack.
 9. I never get a calibration from fewer than 12 passes that break no rule and aren't far, or with fewer than 8 that keep their weight.
+10. In a verification, every pass with a load above 0 that breaks no rule counts in the verdict, however wild. The scale passes exactly when there's no refusal, enough passes are within the tolerance, and no group has two or more misses that are at least half its passes.
+11. Verifying never changes a file.
 
 ## Other rules that a user would notice
 - A pass is named by its line in the file, counting the header.
@@ -22,7 +24,7 @@ None.
 - Two columns may not have the same name, in any case, even if the command doesn't use them. Several may have no name.
 - A load may be 0, for an empty scale, but not negative.
 - A row with a missing or unreadable number is a damaged file: the command names the line and stops, whatever that row's motion is.
-- A refusal for too few passes also names one load or one temperature, but not lockstep or open corners. It asks for 12, or for 8 if the file has its 12 and too few kept their weight.
+- A refusal to fit too few passes also names one load or one temperature, but not lockstep or open corners. It asks for 12, or for 8 if the file has its 12 and too few kept their weight.
 - When the passes can't show which of them are wild, the refusal names the ones to repeat.
 - A pass is "exactly as far" if its distance and the range's width agree to one part in a billion. So 30.3 isn't far from 10.1 to 20.2, however the decimals round.
 - The limits on spans, lockstep and corners allow the same for rounding, so a plan that's exactly at one is within it.
@@ -40,3 +42,7 @@ None.
 - It says the same if the readings move in lockstep with temperature while the loads seem not to (temperature leaves over 10 times as much of their variance unexplained). That points to mistyped loads.
 - A save that fails on a failing disk counts as made if the file then holds just the new calibration, even if the old one was the same.
 - `apply` prints nothing if any row is unreadable, or if the file already has an `estimated_load` or `warning` column.
+- `verify`'s allowance for rounding is a billionth of the tolerance, or of the midpoint's size. So a pass at a midpoint below 0 °C is warm too.
+- `verify` works out a percent in the order that its formula is written, and shows `overflow` if any step is too large. So does the mean of a group with such a pass, or whose percents are too large to add up. Any other percent is written out in full.
+- A judged pass outside the calibrated range is `extrapolated` even if its estimate overflows, where `apply` would stop.
+- Lost output exits with 3 whatever the verdict or refusal was. A pager that's closed early ends `verify` quietly with 141, as it does `fit`.
