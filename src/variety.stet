@@ -139,7 +139,7 @@ pub fn plain_gaps(passes: [Pass], needed: Int) -> List<Gap> {
 
   loads = load_span(passes)
   temperatures = temperature_span(passes)
-  if not spans(loads, min_load_share * loads.high) { found.push(:one_load(loads)) }
+  if is_one_load(loads) { found.push(:one_load(loads)) }
   if not spans(temperatures, min_temperature_span) { found.push(:one_temperature(temperatures)) }
   found
 }
@@ -153,6 +153,8 @@ pub fn gaps(passes: [Pass]) -> List<Gap> {
   if found.is_empty() and entanglement(passes) is some(gap) { found.push(gap) }
   found
 }
+
+pub fn is_one_load(loads: Span) -> Bool { not spans(loads, min_load_share * loads.high) }
 
 fn spans(values: Span, least: F64) -> Bool {
   values.low < values.high and values.width() >= least * (1.0 - rounding_slack)

@@ -1,0 +1,114 @@
+// Judges a saved calibration by fresh passes. Unlike a fit, this sets no surviving pass aside.
+import ./calibration { Calibration }
+import ./passes { Pass, load_span, temperature_span }
+import ./rules { Rule }
+import ./screening { Exclusion }
+import ./span { Span }
+import ./variety
+
+pub const min_judged_passes = 12
+const rounding_slack = 1e-9  // so that 1.1 is within 10% of 1
+
+pub type Tolerance = F64 where 0.0 < it <= 100.0, "has to be above 0 and at most 100"
+pub type RequiredPercent = Int where 1 <= it <= 100
+
+// What the scale has to meet: `required` percent of the passes within `tolerance` percent.
+pub data Standard { tolerance: Tolerance, required: RequiredPercent }
+
+pub type Group = light | heavy | cold | warm
+
+// `mean_percent` is none if there are no passes.
+pub data Summary { count: Size, misses: Size, mean_percent: F64? }
+
+// `survivors` includes passes of the empty scale. The rest is about just the judged passes.
+pub data Findings {
+  survivors: List<Pass>,
+  loads: Span,
+  temperatures: Span,
+  all: Summary,
+  groups: List<(Group, Summary)>,
+  needed: Int,
+}
+
+pub type Gap = too_few(Int) | one_load(Span)
+pub type Outcome = judged(Findings) | refused(List<Gap>)
+pub data Verification { exclusions: List<Exclusion>, outcome: Outcome }
+
+pub fn is_judged(pass: Pass) -> Bool { pass.load > 0.0 }
+
+// This isn't finite if any step overflows.
+pub fn percent(pass: Pass, scale: Calibration) -> F64 {
+  100.0 * scale.coefficients.error(pass) / pass.load
+}
+
+pub fn is_miss(pass: Pass, scale: Calibration, tolerance: Tolerance) -> Bool {
+  // An overflow can give NaN, which `>` would count as within.
+  not (percent(pass, scale).abs() <= tolerance * (1.0 + rounding_slack))
+}
+
+fn reaches_middle(value: F64, span: Span) -> Bool {
+  value >= span.middle() - rounding_slack * span.middle().abs()
+}
+
+fn Group.has(self, pass: Pass, loads: Span, scale: Calibration) -> Bool {
+  match self {
+    :light => not reaches_middle(pass.load, loads)
+    :heavy => reaches_middle(pass.load, loads)
+    :cold => not reaches_middle(pass.temperature, scale.temperatures)
+    :warm => reaches_middle(pass.temperature, scale.temperatures)
+  }
+}
+
+fn summarize(passes: [Pass], scale: Calibration, tolerance: Tolerance) -> Summary {
+  total = passes.sum(pass => percent(pass, scale))
+  Summary {
+    count: passes.size,
+    misses: passes.count(pass => is_miss(pass, scale, tolerance)),
+    mean_percent: if passes.is_empty() { none } else { total / F64(passes.size) },
+  }
+}
+
+pub fn Summary.within_tolerance(self) -> Int { @count - @misses }
+
+pub fn Summary.has_too_many_misses(self) -> Bool { @misses >= 2 and 2 * @misses >= @count }
+
+pub fn Findings.is_passed(self) -> Bool {
+  @all.within_tolerance() >= @needed
+    and not @groups.any(((_, summary)) => summary.has_too_many_misses())
+}
+
+fn gaps(judged: [Pass]) -> List<Gap> {
+  var found = List<Gap>()
+  if judged.size < min_judged_passes { found.push(:too_few(judged.size)) }
+  if judged.is_empty() { return found }
+
+  loads = load_span(judged)
+  if variety.is_one_load(loads) { found.push(:one_load(loads)) }
+  found
+}
+
+fn judge(take survivors: List<Pass>, scale: Calibration, standard: Standard) -> Outcome {
+  judged = survivors.filter(pass => is_judged(pass))
+  missing = gaps(judged)
+  if not missing.is_empty() { return :refused(missing) }
+
+  loads = load_span(judged)
+  :judged(Findings {
+    survivors,
+    loads,
+    temperatures: temperature_span(judged),
+    all: summarize(judged, scale, standard.tolerance),
+    groups: Group.all.map(group => {
+      members = judged.filter(pass => group.has(pass, loads, scale))
+      (group, summarize(members, scale, standard.tolerance))
+    }),
+    needed: (standard.required * judged.size).ceil_div(100),
+  })
+}
+
+pub fn of(passes: [Pass], rules: [Rule], scale: Calibration, standard: Standard) -> Verification {
+  Verification {
+    exclusions: screening.exclusions(passes, rules),
+    outcome: judge(screening.survivors(passes, rules), scale, standard),
+  }
+}
