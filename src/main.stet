@@ -51,6 +51,13 @@ fn read_input<T: Owned>(file: cli.File, parse: fn(Str) -> T fails BadLine) -> T 
   }
 }
 
+fn read_calibration(file: cli.File) -> Calibration {
+  saved = read_text(file)
+  calibration.decode(saved) catch e {
+    fail Failure.bad_input("{file.text()} isn't a saved calibration: {e}")
+  }
+}
+
 // If the output is lost, the message ends with `note`.
 fn print(text: Str, note: Str = "") {
   io.with_stdout(add => add(text)) catch e {
@@ -162,11 +169,7 @@ fn fit(passes_file: cli.File, options: FitOptions) {
 fn apply(calibration_file: cli.File, readings_file: cli.File) {
   claim never uses files except [files.read]
 
-  saved = read_text(calibration_file)
-  scale = calibration.decode(saved) catch e {
-    fail Failure.bad_input("{calibration_file.text()} isn't a saved calibration: {e}")
-  }
-
+  scale = read_calibration(calibration_file)
   print(read_input(readings_file, text => weighing.apply(scale, text)))
 }
 

@@ -10,7 +10,7 @@ import ./screening { Exclusion, are_exclusions_of, breaks, is_impossible }
 import ./span { Span }
 import ./variety { Corner, Gap }
 
-fn count_passes(count: Int) -> Text { count.with_noun("pass", "passes") }
+pub fn count_passes(count: Int) -> Text { count.with_noun("pass", "passes") }
 
 fn describe_screening(pass_count: Int, rule_count: Int, excluded: Int) -> Text {
   "Checked {count_passes(pass_count)} against {rule_count.with_noun("rule", "rules")}, "
@@ -72,7 +72,7 @@ table describe_doubt(doubt: Doubt) -> Str {
   :isolated => "isolated: it's too far from the other passes to be checked"
 }
 
-fn describe_span(span: Span) -> Text {
+pub fn describe_span(span: Span) -> Text {
   if span.low == span.high { "{span.low}" } else { "{span.low} to {span.high}" }
 }
 
@@ -153,7 +153,8 @@ fn format_load(value: F64, heaviest: F64) -> Text {
   (value.round_to(places) + 0.0).to_fixed(places)  // Adding 0 takes the sign off -0.
 }
 
-fn pass_row(pass: Pass, weight: F64, fit: Coefficients, heaviest: F64) -> List<Text> {
+// The start of a table's row: the pass as it was logged, its computed load and its error.
+pub fn pass_cells(pass: Pass, fit: Coefficients, heaviest: F64) -> List<Text> {
   [
     "{pass.line}",
     "{pass.load}",
@@ -161,8 +162,11 @@ fn pass_row(pass: Pass, weight: F64, fit: Coefficients, heaviest: F64) -> List<T
     "{pass.temperature}",
     format_load(fit.load(pass.reading, pass.temperature), heaviest),
     format_load(fit.error(pass), heaviest),
-    weight.to_fixed(2),
   ]
+}
+
+fn pass_row(pass: Pass, weight: F64, fit: Coefficients, heaviest: F64) -> List<Text> {
+  pass_cells(pass, fit, heaviest) + [weight.to_fixed(2)]
 }
 
 fn passes_section(fit: Fit, heaviest: F64) -> Text {
@@ -233,17 +237,26 @@ fn fit_section(fit: Fit) -> Text {
   ].join("\n")
 }
 
+// Every report begins with what was screened out.
+pub fn after_screening(passes: [Pass], rules: [Rule], exclusions: [Exclusion], body: Str) -> Text {
+  proved require are_exclusions_of(exclusions, passes, rules)
+
+  claim lists_exclusions(result, passes, rules)
+
+  proof exclusions_list_every_breach(passes, rules, exclusions)
+  heading = describe_screening(passes.size, rules.size, exclusions.size)
+  "{heading}{list_exclusions(exclusions)}\n{body}"
+}
+
 pub fn of(passes: [Pass], rules: [Rule], analysis: Analysis) -> Text {
   proved require are_exclusions_of(analysis.exclusions, passes, rules)
 
   claim lists_exclusions(result, passes, rules)
 
-  proof exclusions_list_every_breach(passes, rules, analysis.exclusions)
-  heading = describe_screening(passes.size, rules.size, analysis.exclusions.size)
   verdict = match analysis.outcome {
     :fitted(fit) => fit_section(fit)
     :refused(refusal) => refusal_section(refusal)
   }
 
-  "{heading}{list_exclusions(analysis.exclusions)}\n{verdict}"
+  after_screening(passes, rules, analysis.exclusions, verdict)
 }
