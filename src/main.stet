@@ -10,6 +10,8 @@ import ./passes
 import ./report
 import ./rules
 import ./sheet { BadLine }
+import ./verification { RequiredPercent, Standard, Tolerance }
+import ./verification_report
 import ./weighing
 
 // A calibration is saved only when the passes were fitted, and in no other way is a file changed.
@@ -28,16 +30,33 @@ claim never uses files except [files.read, io.save]
 type Command =
   | fit(passes: cli.File, FitOptions)  // fit a calibration to a CSV file of test passes
   | apply(calibration: cli.File, readings: cli.File)  // turn a CSV file of readings into loads
+  // check a saved calibration against a CSV file of fresh passes
+  | verify(calibration: cli.File, passes: cli.File, VerifyOptions)
 
 data FitOptions {
   rules: cli.File,  // the rules for motion and temperature, one on each line, such as: speed > 0
   out: cli.File?,   // where to save the calibration
 }
 
+data VerifyOptions {
+  rules: cli.File,                 // the rules for motion and temperature, as for fit
+  tolerance: Tolerance,            // how far an estimate may be from the known load
+  required: RequiredPercent = 95,  // how many of the passes have to be within the tolerance
+}
+
 Command is cli.Cli
 FitOptions is cli.Cli { rules as "--rules FILE", out as "-o --out FILE" }
 
-type Failure = refused | bad_input(Text) | write_failed(Text)
+VerifyOptions is cli.Cli {
+  rules as "--rules FILE", tolerance as "--tolerance PERCENT", required as "--require PERCENT"
+}
+
+type Failure =
+  | refused
+  | refused_to_verify
+  | failed_verification
+  | bad_input(Text)
+  | write_failed(Text)
 
 fn read_text(file: cli.File) -> Text {
   io.read_text(file.path()) catch e { fail Failure.bad_input(e.unquoted()) }
@@ -173,10 +192,26 @@ fn apply(calibration_file: cli.File, readings_file: cli.File) {
   print(read_input(readings_file, text => weighing.apply(scale, text)))
 }
 
+fn verify(calibration_file: cli.File, passes_file: cli.File, options: VerifyOptions) {
+  claim never uses files except [files.read]
+
+  scale = read_calibration(calibration_file)
+  all = read_input(passes_file, text => passes.parse(text))
+  pass_rules = read_input(options.rules, text => rules.parse(text))
+  standard = Standard { tolerance: options.tolerance, required: options.required }
+
+  found = verification.of(all, pass_rules, scale, standard)
+  print(verification_report.of(all, pass_rules, scale, standard, found))
+  :judged(findings) = found.outcome else fail Failure.refused_to_verify
+  if not findings.is_passed() { fail Failure.failed_verification }
+}
+
 fn run(command: Command) {
   match command {
     :fit(passes_file, options) => fit(passes_file, options)
     :apply(calibration_file, readings_file) => apply(calibration_file, readings_file)
+    :verify(calibration_file, passes_file, options) =>
+      verify(calibration_file, passes_file, options)
   }
 }
 
@@ -189,8 +224,11 @@ fn main() -> u8 {
   run(command) catch failure {
     return match failure {
       :refused => complain(1, "these passes can't support a fit, for the reason in the report")
+      :refused_to_verify =>
+        complain(1, "these passes can't support a verification, for the reason in the report")
       :bad_input(message) => complain(2, message)
       :write_failed(message) => complain(3, message)
+      :failed_verification => complain(4, "the scale failed verification")
     }
   }
 

@@ -947,3 +947,178 @@ test "a disk that dies during the save never hides that the calibration was repl
     expect doubtful_saves > 0
   })
 }
+
+const verify_command = "verify scale.json passes.csv --rules rules.txt"
+const failed_verification = "axlecal: the scale failed verification\n"
+
+const refused_verification =
+  "axlecal: these passes can't support a verification, for the reason in the report\n"
+
+// Writes the files that `verify_command` names. Each word of `rows` is a row of the passes.
+fn with_scale(rows: Str, scene: fn()) {
+  with_tool(() => {
+    write_file(
+      "scale.json",
+      `{"coefficients":{"intercept":-100,"reading":0.5,"temperature":-2,"product":0.001},`
+        + `"readings":{"low":5500,"high":23000},"temperatures":{"low":0,"high":30}}`,
+    )
+    write_file("passes.csv", header + rows.words().map(row => "{row}\n").join(""))
+    write_file("rules.txt", "speed > 0\nspeed <= 130\nabs(acceleration) <= 3\ntemperature <= 45\n")
+    scene()
+  })
+}
+
+test "a verification reports its exclusions, passes, groups and verdict" with scenarios {
+  rows = """
+    3000,6214,4,50,0.2 7000,13923,4,50,0.2 11000,22498,4,50,0.2 20000,9000,4,212,-6.5
+    3000,6054,15,50,0.2 7000,14062,15,50,0.2 11000,21142,15,50,0.2 0,260,15,50,0.2
+    3000,6025,24,50,0.2 7000,13521,24,50,0.2 11000,21506,24,50,0.2 3000,5837,34,50,0.2
+    7000,13764,34,50,0.2 11000,20790,34,50,0.2 7000,14000,85,50,0.2
+    """
+  with_scale(rows, () => {
+    expect run_command("{verify_command} --tolerance 5") == CommandResult {
+      exit_code: 0,
+      stdout: """
+        Checked 15 passes against 4 rules, and excluded 2.
+          line 5: speed is 212, which breaks "speed <= 130"
+          line 5: abs(acceleration) is 6.5, which breaks "abs(acceleration) <= 3"
+          line 16: temperature is 85, which breaks "temperature <= 45"
+
+        line   load  reading  temperature  estimate   error  percent
+           2   3000     6214            4    3023.9    23.9     0.80
+           3   7000    13923            4    6909.2   -90.8    -1.30
+           4  11000    22498            4   11231.0   231.0     2.10
+           6   3000     6054           15    2987.8   -12.2    -0.41
+           7   7000    14062           15    7111.9   111.9     1.60
+           8  11000    21142           15   10758.1  -241.9    -2.20
+           9      0      260           15       3.9     3.9        -  empty
+          10   3000     6025           24    3009.1     9.1     0.30
+          11   7000    13521           24    6937.0   -63.0    -0.90
+          12  11000    21506           24   11121.1   121.1     1.10
+          13   3000     5837           34    2949.0   -51.0    -1.70  extrapolated
+          14   7000    13764           34    7182.0   182.0     2.60  extrapolated
+          15  11000    20790           34   10933.9   -66.1    -0.60  extrapolated
+
+        Judged 12 passes with loads of 3000 to 11000, at 4 to 34 °C:
+        group  passes  misses  mean percent
+          all      12       0          0.12
+        light       4       0         -0.25
+        heavy       8       0          0.30
+         cold       3       0          0.53
+         warm       9       0         -0.02
+
+        Within 5%: 12 of 12 passes, with 12 needed for 95%.
+        Verdict: pass
+
+        """,
+    }
+  })
+}
+
+test "a failed verification names each group that's off" with scenarios {
+  rows = """
+    3000,6231,2,50,0.2 11000,21834,2,50,0.2 3000,6274,6,50,0.2 11000,21873,6,50,0.2
+    3000,6196,12,50,0.2 11000,21255,12,50,0.2 3000,6471,22,50,0.2 11000,22740,22,50,0.2
+    3000,6484,26,50,0.2 11000,22414,26,50,0.2 3000,6551,28,50,0.2 11000,22566,28,50,0.2
+    """
+  with_scale(rows, () => {
+    expect run_command("{verify_command} --tolerance 5") == CommandResult {
+      exit_code: 4,
+      stdout: """
+        Checked 12 passes against 4 rules, and excluded 0.
+
+        line   load  reading  temperature  estimate   error  percent
+           2   3000     6231            2    3024.0    24.0     0.80
+           3  11000    21834            2   10856.7  -143.3    -1.30
+           4   3000     6274            6    3062.6    62.6     2.09
+           5  11000    21873            6   10955.7   -44.3    -0.40
+           6   3000     6196           12    3048.4    48.4     1.61
+           7  11000    21255           12   10758.6  -241.4    -2.19
+           8   3000     6471           22    3233.9   233.9     7.80  miss
+           9  11000    22740           22   11726.3   726.3     6.60  miss
+          10   3000     6484           26    3258.6   258.6     8.62  miss
+          11  11000    22414           26   11637.8   637.8     5.80  miss
+          12   3000     6551           28    3302.9   302.9    10.10  miss
+          13  11000    22566           28   11758.8   758.8     6.90  miss
+
+        Judged 12 passes with loads of 3000 to 11000, at 2 to 28 °C:
+        group  passes  misses  mean percent
+          all      12       6          3.87
+        light       6       3          5.17
+        heavy       6       3          2.57
+         cold       6       0          0.10
+         warm       6       6          7.64
+
+        Within 5%: 6 of 12 passes, with 12 needed for 95%.
+        Too many light passes missed: 3 of 6.
+        Too many heavy passes missed: 3 of 6.
+        Too many warm passes missed: 6 of 6.
+        Verdict: fail
+
+        """,
+      stderr: failed_verification,
+    }
+  })
+}
+
+test "a refusal to verify names each gap" with scenarios {
+  rows = """
+    10000,20214,4,50,0.2 11000,21756,4,50,0.2 10000,20327,8,50,0.2 11000,21795,8,50,0.2
+    10000,19946,16,50,0.2 11000,21105,16,0,0.2 10000,19490,22,50,0.2 11000,21159,22,50,0.2
+    10000,19510,26,50,0.2 11000,20846,26,50,0.2 10000,19727,28,50,0.2 11000,21004,28,50,0.2
+    0,260,16,50,0.2
+    """
+  with_scale(rows, () => {
+    expect run_command("{verify_command} --tolerance 5") == CommandResult {
+      exit_code: 1,
+      stdout: """
+        Checked 13 passes against 4 rules, and excluded 1.
+          line 7: speed is 0, which breaks "speed > 0"
+
+        Refused to verify.
+          There are too few passes with a load: 11.
+          Add passes, to have at least 12.
+          The passes have practically one load (10000 to 11000), so other loads are unchecked.
+          Add passes with another load. The lightest has to be at least 10% below the heaviest.
+
+        """,
+      stderr: refused_verification,
+    }
+  })
+}
+
+// Twelve passes that the scale in `with_scale` weighs exactly.
+const exact_rows: Text = "3000,6200,0,50,0 11000,22200,0,50,0 ".repeat(6)
+
+test "verify takes just the tolerances and shares that make sense" with scenarios {
+  with_scale(exact_rows, () => {
+    for options in ["100", "0.001", "5 --require 1", "5 --require 100"] {
+      expect run_command("{verify_command} --tolerance {options}").exit_code == 0
+    }
+
+    for value in ["0", "-5", "100.01", "NaN", "inf", "1e999", "5%", ""] {
+      ended = run_command("{verify_command} --tolerance={value}")
+      expect ended.exit_code == 2 and ended.stdout == "" and ended.stderr.contains("tolerance")
+    }
+
+    for value in ["95.5", "0", "-1", "101", "most", ""] {
+      ended = run_command("{verify_command} --tolerance 5 --require={value}")
+      expect ended.exit_code == 2 and ended.stdout == "" and ended.stderr.contains("require")
+    }
+
+    for command in [verify_command, "verify scale.json passes.csv --tolerance 5"] {
+      ended = run_command(command)
+      expect ended.exit_code == 2 and ended.stdout == ""
+    }
+  })
+}
+
+test "verify names a damaged file, and prints no report" with scenarios {
+  with_scale(exact_rows, () => {
+    name = each("scale.json", "passes.csv", "rules.txt")
+    write_file(name, "{read_file(name) else panic("it was written")}oops\n")
+    ended = run_command("{verify_command} --tolerance 5")
+    expect ended.exit_code == 2 and ended.stdout == ""
+    expect ended.stderr.starts_with("axlecal: {name}")
+  })
+}
