@@ -1122,3 +1122,201 @@ test "verify names a damaged file, and prints no report" with scenarios {
     expect ended.stderr.starts_with("axlecal: {name}")
   })
 }
+
+test "a dropout counts as a miss, and passes exactly at the tolerance don't" with scenarios {
+  rows = """
+    3000,6620,0,50,0.2 5000,9500,0,50,0.2 9000,18578,0,50,0.2 11000,22112,0,50,0.2
+    3000,6228,8,50,0.2 5000,9854,8,50,0.2 9000,17998,8,50,0.2 11000,21687,8,50,0.2
+    3000,6134,16,50,0.2 5000,9781,16,50,0.2 9000,0,16,50,0.2 11000,21446,16,50,0.2
+    3000,6052,22,50,0.2 5000,9749,22,50,0.2 9000,17845,22,50,0.2 11000,20843,22,50,0.2
+    3000,6017,28,50,0.2 5000,9746,28,50,0.2 9000,17580,28,50,0.2 11000,20816,28,50,0.2
+    """
+  with_scale(rows, () => {
+    expect run_command("{verify_command} --tolerance 7") == CommandResult {
+      exit_code: 0,
+      stdout: """
+        Checked 20 passes against 4 rules, and excluded 0.
+
+        line   load  reading  temperature  estimate    error  percent
+           2   3000     6620            0    3210.0    210.0     7.00
+           3   5000     9500            0    4650.0   -350.0    -7.00
+           4   9000    18578            0    9189.0    189.0     2.10
+           5  11000    22112            0   10956.0    -44.0    -0.40
+           6   3000     6228            8    3047.8     47.8     1.59
+           7   5000     9854            8    4889.8   -110.2    -2.20
+           8   9000    17998            8    9027.0     27.0     0.30
+           9  11000    21687            8   10901.0    -99.0    -0.90
+          10   3000     6134           16    3033.1     33.1     1.10
+          11   5000     9781           16    4915.0    -85.0    -1.70
+          12   9000        0           16    -132.0  -9132.0  -101.47  miss, extrapolated
+          13  11000    21446           16   10934.1    -65.9    -0.60
+          14   3000     6052           22    3015.1     15.1     0.50
+          15   5000     9749           22    4945.0    -55.0    -1.10
+          16   9000    17845           22    9171.1    171.1     1.90
+          17  11000    20843           22   10736.0   -264.0    -2.40
+          18   3000     6017           28    3021.0     21.0     0.70
+          19   5000     9746           28    4989.9    -10.1    -0.20
+          20   9000    17580           28    9126.2    126.2     1.40
+          21  11000    20816           28   10834.8   -165.2    -1.50
+
+        Judged 20 passes with loads of 3000 to 11000, at 0 to 28 °C:
+        group  passes  misses  mean percent
+          all      20       1         -5.14
+        light      10       0         -0.13
+        heavy      10       1        -10.16
+         cold       8       0          0.06
+         warm      12       1         -8.61
+
+        Within 7%: 19 of 20 passes, with 19 needed for 95%.
+        Verdict: pass
+
+        """,
+    }
+  })
+}
+
+test "a far pass is judged, and a miss goes by its unrounded percent" with scenarios {
+  rows = """
+    3000,6249,0,50,0.2 7000,14018,0,50,0.2 11000,19999.6,0,50,0.2 3000,6108,8,50,0.2
+    7000,14226,8,50,0.2 11000,21406,8,50,0.2 3000,6087,16,50,0.2 7000,13700,16,50,0.2
+    11000,21808,16,50,0.2 3000,5926,22,50,0.2 7000,14033,22,50,0.2 11000,21221,22,50,0.2
+    3000,6021,26,50,0.2 7000,13450,26,50,0.2 11000,21599,26,50,0.2 3000,5840,28,50,0.2
+    7000,13647,28,50,0.2 11000,21088,28,50,0.2 7000,12548,85,50,0.2
+    """
+  with_scale(rows, () => {
+    write_file("rules.txt", "")
+    expect run_command("{verify_command} --tolerance 10") == CommandResult {
+      exit_code: 4,
+      stdout: """
+        Checked 19 passes against 0 rules, and excluded 0.
+
+        line   load  reading  temperature  estimate    error  percent
+           2   3000     6249            0    3024.5     24.5     0.82
+           3   7000    14018            0    6909.0    -91.0    -1.30
+           4  11000  19999.6            0    9899.8  -1100.2   -10.00  miss
+           5   3000     6108            8    2986.9    -13.1    -0.44
+           6   7000    14226            8    7110.8    110.8     1.58
+           7  11000    21406            8   10758.2   -241.8    -2.20
+           8   3000     6087           16    3008.9      8.9     0.30
+           9   7000    13700           16    6937.2    -62.8    -0.90
+          10  11000    21808           16   11120.9    120.9     1.10
+          11   3000     5926           22    2949.4    -50.6    -1.69
+          12   7000    14033           22    7181.2    181.2     2.59
+          13  11000    21221           22   10933.4    -66.6    -0.61
+          14   3000     6021           26    3015.0     15.0     0.50
+          15   7000    13450           26    6922.7    -77.3    -1.10
+          16  11000    21599           26   11209.1    209.1     1.90
+          17   3000     5840           28    2927.5    -72.5    -2.42
+          18   7000    13647           28    7049.6     49.6     0.71
+          19  11000    21088           28   10978.5    -21.5    -0.20
+          20   7000    12548           85    7070.6     70.6     1.01  extrapolated
+
+        Judged 19 passes with loads of 3000 to 11000, at 0 to 85 °C:
+        group  passes  misses  mean percent
+          all      19       1         -0.54
+        light       6       0         -0.49
+        heavy      13       1         -0.57
+         cold       6       1         -1.92
+         warm      13       0          0.09
+
+        Within 10%: 18 of 19 passes, with 19 needed for 95%.
+        Verdict: fail
+
+        """,
+      stderr: failed_verification,
+    }
+  })
+}
+
+test "bad heavy passes fail a scale that has enough within the tolerance" with scenarios {
+  rows = """
+    3000,6100,18,50,0.2 4000,7884,18,50,0.2 5000,10118,18,50,0.2 6000,11799,18,50,0.2
+    3000,6147,18,50,0.2 4000,7815,18,50,0.2 5000,9944,18,50,0.2 6000,11741,18,50,0.2
+    11000,20224,18,50,0.2 11000,21073,18,50,0.2 11000,20394,18,50,0.2 11000,20861,18,50,0.2
+    """
+  with_scale(rows, () => {
+    expect run_command("{verify_command} --tolerance 4.5 --require 80") == CommandResult {
+      exit_code: 4,
+      stdout: """
+        Checked 12 passes against 4 rules, and excluded 0.
+
+        line   load  reading  temperature  estimate   error  percent
+           2   3000     6100           18    3023.8    23.8     0.79
+           3   4000     7884           18    3947.9   -52.1    -1.30
+           4   5000    10118           18    5105.1   105.1     2.10
+           5   6000    11799           18    5975.9   -24.1    -0.40
+           6   3000     6147           18    3048.1    48.1     1.60
+           7   4000     7815           18    3912.2   -87.8    -2.20
+           8   5000     9944           18    5015.0    15.0     0.30
+           9   6000    11741           18    5945.8   -54.2    -0.90
+          10  11000    20224           18   10340.0  -660.0    -6.00  miss
+          11  11000    21073           18   10779.8  -220.2    -2.00
+          12  11000    20394           18   10428.1  -571.9    -5.20  miss
+          13  11000    20861           18   10670.0  -330.0    -3.00
+
+        Judged 12 passes with loads of 3000 to 11000, at 18 °C:
+        group  passes  misses  mean percent
+          all      12       2         -1.35
+        light       8       0          0.00
+        heavy       4       2         -4.05
+         cold       0       0             -
+         warm      12       2         -1.35
+
+        Within 4.5%: 10 of 12 passes, with 10 needed for 80%.
+        Too many heavy passes missed: 2 of 4.
+        Verdict: fail
+
+        """,
+      stderr: failed_verification,
+    }
+  })
+}
+
+// The lines that were printed, without the padding that lines up their columns.
+fn unpadded(report: Str) -> List<Text> { report.lines().map(line => line.words().list().join(" ")) }
+
+test "verify shows what it can't compute as overflow, and counts it as a miss" with scenarios {
+  with_scale("{exact_rows} 3000,1e308,1e308,50,0 0,1e308,1e9,50,0 1e-308,6200,0,50,0", () => {
+    write_file("rules.txt", "")
+    ended = run_command("{verify_command} --tolerance 100")
+    expect ended.exit_code == 4
+    for line in [
+      "14 3000 1e+308 1e+308 overflow overflow overflow miss, extrapolated",
+      "15 0 1e+308 1000000000 overflow overflow - empty",
+      "16 1e-308 6200 0 3000.0 3000.0 overflow miss",
+      "all 14 2 overflow",
+      "heavy 6 0 0.00",
+    ] {
+      expect unpadded(ended.stdout).has(line)
+    }
+  })
+}
+
+test "verify's estimates and extrapolations are apply's" with scenarios {
+  places = grid([5499.0, 5500.0, 23_000.0, 23_001.0], [-0.1, 0.0, 30.0, 30.1])
+  rows = places.map(((reading, temperature)) => "{reading / 2.0},{reading},{temperature},50,0")
+  with_scale(rows.join(" "), () => {
+    verified = run_command("{verify_command} --tolerance 5").stdout.lines()
+    applied = run_command("apply scale.json passes.csv").stdout.lines()
+    for index in 0..rows.size {
+      (cells, columns) = (verified[index + 3].words().list(), applied[index + 1].split(',').list())
+      expect (number(cells[4]) - number(columns[5])).abs() <= 0.0501
+      expect cells.has("extrapolated") == not columns[6].is_empty()
+    }
+  })
+}
+
+// Were they judged, these would supply a load, move a midpoint, and sway the verdict either way.
+test "excluded passes change nothing in a verification but their own list" with scenarios {
+  (rows, exit_code) =
+    each((exact_rows, 0), ("{exact_rows} 3000,0,0,50,0", 4), ("5000,10200,0,50,0 ".repeat(11), 1))
+  excluded = each("3000,6200,0,0,0\n", "900000,5,85,50,0\n").repeat(30)
+  with_scale(rows, () => {
+    without = run_command("{verify_command} --tolerance 5")
+    write_file("passes.csv", "{read_file("passes.csv") else panic("it was written")}{excluded}")
+    with_them = run_command("{verify_command} --tolerance 5")
+    expect without.exit_code == exit_code and with_them.exit_code == exit_code
+    expect with_them.stdout.count("which breaks") == 30
+    expect with_them.stdout.cut_text("\n\n").1 == without.stdout.cut_text("\n\n").1
+  })
+}
