@@ -1,5 +1,5 @@
 #!/bin/sh
-# Fits 100,000 passes, of which a tenth are wild, and applies the calibration to the same file.
+# Fits 100,000 passes, of which a tenth are wild, and applies and verifies on the same file.
 set -eu
 
 awk 'BEGIN {
@@ -23,3 +23,8 @@ grep -qF '10,000 passes got no weight' report
 "$PROGRAM" apply scale.json passes.csv > loads.csv
 awk -F, 'NR > 1 && (NR - 1) % 10 != 0 && ($6 - $1 > 53 || $1 - $6 > 53) { print; bad = 1 }
   END { exit bad || NR != 100001 }' loads.csv
+
+# A verification counts every wild pass.
+"$PROGRAM" verify scale.json passes.csv --rules rules.txt --tolerance 5 --require 89 > report
+grep -qF 'Within 5%: 89,900 of 99,900 passes, with 88,911 needed for 89%.' report
+[ "$(grep -c 'miss, extrapolated$' report)" = 10000 ]

@@ -30,4 +30,9 @@ echo 'speed < 0' > backward.txt
 expect_lost "$lost" fit passes.csv --rules backward.txt --out good.json
 expect_lost "$lost" fit passes.csv --rules rules.txt
 expect_lost "$lost" apply good.json readings.csv
+
+# These would have passed, failed and been refused.
+expect_lost "$lost" verify good.json "$example/fresh_passes.csv" --rules rules.txt --tolerance 10
+expect_lost "$lost" verify good.json "$example/fresh_passes.csv" --rules rules.txt --tolerance 0.1
+expect_lost "$lost" verify good.json "$example/fresh_passes.csv" --rules backward.txt --tolerance 10
 cmp 'my scale.json' good.json

@@ -30,6 +30,20 @@ expect_exit 0 "$PROGRAM" apply scale.json "$example/readings.csv"
 awk -F, '$1 == "A17" && $4 > 7575 && $4 < 7635 { found = 1 } END { exit !found }' out
 expect_text out 'temperature outside the calibrated range'
 
+# The fresh passes are from the same scale. Verifying leaves every file as it was.
+mkdir site
+cp scale.json "$example/fresh_passes.csv" "$example/rules.txt" site
+cp -R site site_before
+expect_exit 0 "$PROGRAM" verify site/scale.json site/fresh_passes.csv --rules site/rules.txt \
+  --tolerance 10
+expect_text out 'Within 10%: 20 of 20 passes, with 19 needed for 95%.'
+expect_text out 'Verdict: pass'
+expect_exit 4 "$PROGRAM" verify site/scale.json site/fresh_passes.csv --rules site/rules.txt \
+  --tolerance 0.1
+expect_text out 'Verdict: fail'
+expect_text err 'the scale failed verification'
+diff site site_before
+
 # No pass survives this rule, and the refusal leaves the calibration as it was.
 cp scale.json before.json
 echo 'speed < 0' > backward.txt
