@@ -12,6 +12,7 @@ import ./rules
 import ./sheet { BadLine }
 import ./verification { RequiredPercent, Standard, Tolerance }
 import ./verification_report
+import ./verification_rule
 import ./weighing
 
 // A calibration is saved only when the passes were fitted, and in no other way is a file changed.
@@ -194,6 +195,41 @@ fn apply(calibration_file: cli.File, readings_file: cli.File) {
 
 fn verify(calibration_file: cli.File, passes_file: cli.File, options: VerifyOptions) {
   claim never uses files except [files.read]
+
+  // There's one verification, of what's in the three files, to the standard that was asked for.
+  claim verification.of.calls.size <= 1
+  claim before verification.of(checked, applied, saved, asked) {
+    asked.tolerance == options.tolerance
+      and asked.required == options.required
+      and (any io.read_text(path, _) returned text {
+        path == calibration_file.path()
+          and calibration.decode(text) returns parsed
+          and identical(saved, parsed)
+      })
+      and (any io.read_text(path, _) returned text {
+        path == passes_file.path()
+          and passes.parse(text) returns parsed
+          and identical(checked, parsed)
+      })
+      and (any io.read_text(path, _) returned text {
+        path == options.rules.path()
+          and rules.parse(text) returns parsed
+          and identical(applied, parsed)
+      })
+  }
+
+  // Unless a file is bad or output is lost, it ends as the rules say, and its report agrees.
+  claim if succeeds or fails Failure.failed_verification or fails Failure.refused_to_verify {
+    any verification.of(checked, applied, saved, asked) returned _ {
+      judged = verification_rule.judged(checked, applied)
+      succeeds == verification_rule.is_passed(judged, saved, asked)
+        and (fails Failure.refused_to_verify) == verification_rule.is_refused(judged)
+        and io.printed() is some(printed)
+        and report.lists_exclusions(printed, checked, applied)
+        and (fails Failure.refused_to_verify
+          or printed.ends_with(if succeeds { "Verdict: pass\n" } else { "Verdict: fail\n" }))
+    }
+  }
 
   scale = read_calibration(calibration_file)
   all = read_input(passes_file, text => passes.parse(text))

@@ -242,6 +242,7 @@ pub fn after_screening(passes: [Pass], rules: [Rule], exclusions: [Exclusion], b
   proved require are_exclusions_of(exclusions, passes, rules)
 
   claim lists_exclusions(result, passes, rules)
+  claim result.ends_with(body)
 
   proof exclusions_list_every_breach(passes, rules, exclusions)
   heading = describe_screening(passes.size, rules.size, exclusions.size)

@@ -2,9 +2,10 @@
 import ./calibration { Calibration }
 import ./passes { Pass, load_span, temperature_span }
 import ./rules { Rule }
-import ./screening { Exclusion }
+import ./screening { Exclusion, are_exclusions_of, is_impossible }
 import ./span { Span }
 import ./variety
+import ./verification_rule
 
 pub const min_judged_passes = 12
 const rounding_slack = 1e-9  // so that 1.1 is within 10% of 1
@@ -42,6 +43,8 @@ pub fn percent(pass: Pass, scale: Calibration) -> F64 {
 }
 
 pub fn is_miss(pass: Pass, scale: Calibration, tolerance: Tolerance) -> Bool {
+  claim result == verification_rule.is_miss(pass, scale, tolerance)
+
   // An overflow can give NaN, which `>` would count as within.
   not (percent(pass, scale).abs() <= tolerance * (1.0 + rounding_slack))
 }
@@ -51,6 +54,8 @@ fn reaches_middle(value: F64, span: Span) -> Bool {
 }
 
 fn Group.has(self, pass: Pass, loads: Span, scale: Calibration) -> Bool {
+  claim result == verification_rule.is_in(pass, self, loads, scale)
+
   match self {
     :light => not reaches_middle(pass.load, loads)
     :heavy => reaches_middle(pass.load, loads)
@@ -60,12 +65,35 @@ fn Group.has(self, pass: Pass, loads: Span, scale: Calibration) -> Bool {
 }
 
 fn summarize(passes: [Pass], scale: Calibration, tolerance: Tolerance) -> Summary {
+  claim result.count == passes.size
+  claim result.misses == passes.count(pass => verification_rule.is_miss(pass, scale, tolerance))
+
   total = passes.sum(pass => percent(pass, scale))
   Summary {
     count: passes.size,
     misses: passes.count(pass => is_miss(pass, scale, tolerance)),
     mean_percent: if passes.is_empty() { none } else { total / F64(passes.size) },
   }
+}
+
+fn Group.summary(
+  self,
+  judged: [Pass],
+  loads: Span,
+  scale: Calibration,
+  tolerance: Tolerance,
+) -> Summary {
+  spec members = judged.filter(pass => verification_rule.is_in(pass, self, loads, scale))
+  claim result.count == members.size
+  claim result.has_too_many_misses() == verification_rule.is_off(members, scale, tolerance)
+
+  summarize(judged.filter(pass => @has(pass, loads, scale)), scale, tolerance)
+}
+
+fn Standard.needed(self, count: Size) -> Int {
+  claim 100 * (result - 1) < @required * count <= 100 * result
+
+  (@required * count).ceil_div(100)
 }
 
 pub fn Summary.within_tolerance(self) -> Int { @count - @misses }
@@ -78,6 +106,8 @@ pub fn Findings.is_passed(self) -> Bool {
 }
 
 fn gaps(judged: [Pass]) -> List<Gap> {
+  claim verification_rule.are_gaps_of(result, judged)
+
   var found = List<Gap>()
   if judged.size < min_judged_passes { found.push(:too_few(judged.size)) }
   if judged.is_empty() { return found }
@@ -88,6 +118,14 @@ fn gaps(judged: [Pass]) -> List<Gap> {
 }
 
 fn judge(take survivors: List<Pass>, scale: Calibration, standard: Standard) -> Outcome {
+  spec loaded = (old survivors).filter(pass => pass.load > 0.0)
+  claim match result {
+    :refused(named) =>
+      verification_rule.is_refused(loaded) and verification_rule.are_gaps_of(named, loaded)
+    :judged(findings) => not verification_rule.is_refused(loaded)
+      and findings.is_passed() == verification_rule.is_passed(loaded, scale, standard)
+  }
+
   judged = survivors.filter(pass => is_judged(pass))
   missing = gaps(judged)
   if not missing.is_empty() { return :refused(missing) }
@@ -98,17 +136,42 @@ fn judge(take survivors: List<Pass>, scale: Calibration, standard: Standard) -> 
     loads,
     temperatures: temperature_span(judged),
     all: summarize(judged, scale, standard.tolerance),
-    groups: Group.all.map(group => {
-      members = judged.filter(pass => group.has(pass, loads, scale))
-      (group, summarize(members, scale, standard.tolerance))
-    }),
-    needed: (standard.required * judged.size).ceil_div(100),
+    groups: Group.all.map(
+      group => (group, group.summary(judged, loads, scale, standard.tolerance))
+    ),
+    needed: standard.needed(judged.size),
   })
 }
 
 pub fn of(passes: [Pass], rules: [Rule], scale: Calibration, standard: Standard) -> Verification {
+  spec judged = verification_rule.judged(passes, rules)
+  claim are_exclusions_of(result.exclusions, passes, rules)
+  claim identical(result.outcome, judge(screening.survivors(passes, rules), scale, standard))
+  claim (result.outcome is :refused(_)) == verification_rule.is_refused(judged)
+  claim (result.outcome is :judged(findings) and findings.is_passed())
+    == verification_rule.is_passed(judged, scale, standard)
+
   Verification {
     exclusions: screening.exclusions(passes, rules),
     outcome: judge(screening.survivors(passes, rules), scale, standard),
+  }
+}
+
+// Adding a pass that breaks a rule, anywhere, changes no bit of the findings or of the refusal.
+pub proof fn an_excluded_pass_has_no_influence(
+  without: [Pass],
+  with_it: [Pass],
+  position: Size,
+  excluded: Pass,
+  rules: [Rule],
+  scale: Calibration,
+  standard: Standard,
+) {
+  require position <= without.size, is_impossible(excluded, rules)
+  require identical(with_it, without[..position] + [excluded] + without[position..])
+
+  claim if of(with_it, rules, scale, standard) returns after
+      and of(without, rules, scale, standard) returns before {
+    identical(after.outcome, before.outcome)
   }
 }

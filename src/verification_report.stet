@@ -75,6 +75,8 @@ fn groups_section(findings: Findings) -> Text {
 }
 
 fn verdict_section(findings: Findings, standard: Standard) -> Text {
+  claim result.ends_with(if findings.is_passed() { "Verdict: pass\n" } else { "Verdict: fail\n" })
+
   var text = "Within {standard.tolerance}%: {findings.all.within_tolerance().with_commas()} "
     + "of {count_passes(findings.all.count)}, "
     + "with {findings.needed.with_commas()} needed for {standard.required}%.\n"
@@ -96,6 +98,11 @@ pub fn of(
   found: Verification,
 ) -> Text {
   proved require are_exclusions_of(found.exclusions, passes, rules)
+
+  claim report.lists_exclusions(result, passes, rules)
+  claim if found.outcome is :judged(findings) {
+    result.ends_with(if findings.is_passed() { "Verdict: pass\n" } else { "Verdict: fail\n" })
+  }
 
   body = match found.outcome {
     :judged(findings) => [

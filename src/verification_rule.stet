@@ -1,0 +1,81 @@
+// README.md's rules for a verification, in the words that claims use, and with their own limits.
+//
+// They share two helpers with verification.stet: `load_span`, which has its own claim, and the
+// formula for a load, since an estimate is by definition what `apply` computes.
+import ./calibration { Calibration }
+import ./passes { Pass, load_span }
+import ./rules { Rule }
+import ./screening { is_impossible }
+import ./span { Span }
+import ./verification { Gap, Group, Standard }
+
+pub spec fn judged(passes: [Pass], rules: [Rule]) -> [Pass] {
+  passes.filter(pass => not is_impossible(pass, rules)).filter(pass => pass.load > 0.0)
+}
+
+pub spec fn is_miss(pass: Pass, scale: Calibration, tolerance: F64) -> Bool {
+  estimate = scale.coefficients.load(pass.reading, pass.temperature)
+  percent = 100.0 * (estimate - pass.load) / pass.load
+  limit = tolerance * (1.0 + 1e-9)
+  not percent.is_finite() or percent > limit or percent < -limit
+}
+
+spec fn is_in_upper_half(value: F64, span: Span) -> Bool {
+  midpoint = span.low / 2.0 + span.high / 2.0
+  value >= midpoint - 1e-9 * midpoint.abs()
+}
+
+pub spec fn is_in(pass: Pass, group: Group, loads: Span, scale: Calibration) -> Bool {
+  is_heavy = is_in_upper_half(pass.load, loads)
+  is_warm = is_in_upper_half(pass.temperature, scale.temperatures)
+  group == (if is_heavy { :heavy } else { :light })
+    or group == (if is_warm { :warm } else { :cold })
+}
+
+spec fn has_one_load(passes: [Pass]) -> Bool {
+  if passes.is_empty() { return false }
+
+  Span { low, high } = load_span(passes)
+  not (low < high and high - low >= 0.1 * high * (1.0 - 1e-9))
+}
+
+pub spec fn is_refused(passes: [Pass]) -> Bool { passes.size < 12 or has_one_load(passes) }
+
+// Do these gaps name each of too few passes and one load that's so, and no more?
+pub spec fn are_gaps_of(gaps: [Gap], passes: [Pass]) -> Bool {
+  gaps.size == Int(passes.size < 12) + Int(has_one_load(passes))
+    and (passes.size < 12) == gaps.any(gap => gap is :too_few(count) and count == passes.size)
+    and has_one_load(passes) == gaps.any(gap => gap is :one_load(_))
+}
+
+// Are there two or more misses, which are also at least half of these passes?
+pub spec fn is_off(passes: [Pass], scale: Calibration, tolerance: F64) -> Bool {
+  misses = passes.count(pass => is_miss(pass, scale, tolerance))
+  misses >= 2 and misses >= passes.size - misses
+}
+
+// Does the scale pass, if these are the judged passes?
+pub spec fn is_passed(passes: [Pass], scale: Calibration, standard: Standard) -> Bool {
+  if is_refused(passes) { return false }
+
+  loads = load_span(passes)
+  misses = passes.count(pass => is_miss(pass, scale, standard.tolerance))
+  100 * (passes.size - misses) >= standard.required * passes.size
+    and every group in [Group.light, :heavy, :cold, :warm] {
+      not is_off(passes.filter(pass => is_in(pass, group, loads, scale)), scale, standard.tolerance)
+    }
+}
+
+// However little is required, a scale that always misses isn't passed.
+pub proof fn a_useless_scale_never_passes(passes: [Pass], scale: Calibration, standard: Standard) {
+  require every pass in passes { is_miss(pass, scale, standard.tolerance) }
+
+  claim not is_passed(passes, scale, standard)
+}
+
+// However much is required, and however small a group is, a scale that never misses isn't failed.
+pub proof fn a_good_scale_never_fails(passes: [Pass], scale: Calibration, standard: Standard) {
+  require every pass in passes { not is_miss(pass, scale, standard.tolerance) }
+
+  claim is_refused(passes) or is_passed(passes, scale, standard)
+}
