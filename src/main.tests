@@ -1318,5 +1318,12 @@ test "excluded passes change nothing in a verification but their own list" with 
     expect without.exit_code == exit_code and with_them.exit_code == exit_code
     expect with_them.stdout.count("which breaks") == 30
     expect with_them.stdout.cut_text("\n\n").1 == without.stdout.cut_text("\n\n").1
+
+    // At the top of the file they renumber the table's rows, and change nothing after it.
+    write_file("passes.csv", header + excluded + rows.words().map(row => "{row}\n").join(""))
+    renumbered = run_command("{verify_command} --tolerance 5")
+    heading = if exit_code == 1 { "Refused" } else { "Judged" }
+    expect renumbered.exit_code == exit_code and renumbered.stdout.contains(heading)
+    expect renumbered.stdout.cut_text(heading).1 == without.stdout.cut_text(heading).1
   })
 }
