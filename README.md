@@ -4,7 +4,7 @@ Calibrates a roll-over truck scale for temperature. It drops test passes that br
 
     load = a + b * reading + c * temperature + d * reading * temperature
 
-to the rest by robust regression. If the passes can't support that fit, it refuses, and says which passes to add.
+to the rest by robust regression. If the passes can't support that fit, it refuses, and says which passes to add. It can also verify a saved calibration against fresh passes.
 
 ## Running it
 
@@ -12,10 +12,14 @@ to the rest by robust regression. If the passes can't support that fit, it refus
     cp tmp/main tmp/axlecal
     tmp/axlecal fit example/passes.csv --rules example/rules.txt --out tmp/scale.json
     tmp/axlecal apply tmp/scale.json example/readings.csv
+    tmp/axlecal verify tmp/scale.json example/fresh_passes.csv --rules example/rules.txt --tolerance 10
 
-`fit` lists each excluded pass with the rules that it broke, then the error and weight of each other pass, the coefficients and the remaining errors. `--out` saves the calibration as JSON. `apply` prints the readings as CSV, with an `estimated_load`, and a `warning` on any row outside the calibrated readings or temperatures.
+`fit` lists each excluded pass with the rules that it broke, then the error and weight of each other pass, the coefficients and the remaining errors. `--out` saves the calibration as JSON. `apply` prints the readings as CSV, with an `estimated_load`, and a `warning` on any row outside the calibrated readings or temperatures. `verify` says whether the scale meets a tolerance, and here ends with:
 
-The exit code is 0 for success, 1 for a refusal to fit, 2 for a mistake in the command or a file, and 3 if output couldn't be written.
+    Within 10%: 20 of 20 passes, with 19 needed for 95%.
+    Verdict: pass
+
+The exit code is 0 for success, 1 for a refusal to fit or to verify, 2 for a mistake in the command or a file, 3 if output couldn't be written, and 4 if the scale failed verification.
 
 `--out` replaces an existing file, and is saved before the report is printed. If the report is then lost, or the disk fails just after the file was replaced, the exit code is 3 and the message ends with `; the new calibration was saved to FILE`. If a failing disk can't be read to find out, it says `may have been saved`. Closing a pager early gives no message.
 
@@ -35,9 +39,31 @@ A rule compares `speed`, `acceleration`, `abs(speed)`, `abs(acceleration)` or `t
 
 **Give a lower and an upper limit for temperature,** as close as you can to the weather that the passes were run in. None is built in, and without them a stuck thermometer's readings can pass for real ones.
 
+## Verifying a calibration
+
+    verify CALIBRATION PASSES --rules FILE --tolerance PERCENT [--require PERCENT]
+
+**Use fresh passes.** The command can't tell them from the ones that were fitted, and a fit's own errors flatter it.
+
+`--tolerance` is above 0 and at most 100. `--require` is a whole number from 1 to 100, and is 95 if you leave it out.
+
+Passes are screened and their exclusions listed as for `fit`. Every other pass with a load above 0 is **judged**, however wild or far it is. Its percent is 100 × (estimate − load) / load, and it's a `miss` if that, unrounded, is beyond the tolerance either way, or is too large to compute (`overflow`). A pass outside the calibrated readings or temperatures is marked `extrapolated`, and still counts. One with a load of 0 is marked `empty`, and doesn't.
+
+To show where the scale is off, the report gives the count, misses and mean percent of all the judged passes, and of four groups:
+
+- `heavy` at or above the midpoint of the lightest and heaviest judged loads, and else `light`
+- `warm` at or above the midpoint of the calibration's temperature range, and else `cold`
+
+The scale passes if both of these hold:
+
+- At least `--require` percent of the judged passes, rounded up, are within the tolerance.
+- None of the four groups has two or more misses that are also at least half its passes. The report names each that does.
+
+The command refuses if fewer than 12 passes are judged, or if the lightest of them isn't at least 10% below the heaviest. One temperature, or lockstep, is fine. The tolerance, the midpoints and that 10% each allow one part in a billion for rounding. A million passes take about 2 seconds and 600 MB.
+
 ## Far temperatures
 
-A file can't always show whether a far temperature is real or a thermometer's glitch, so one rule decides. Among the passes that break none of your rules, a group is **far** if:
+A file can't always show whether a far temperature is real or a thermometer's glitch, so `fit` goes by one rule. Among the passes that break none of your rules, a group is **far** if:
 
 - it has at most three passes, and at most a fifth of them all, and
 - each of its passes lies further outside the others' temperature range than that range is wide. Exactly as far doesn't count.
@@ -52,7 +78,7 @@ The rule has a limit: more glitches than that, or nearer ones such as a slip int
 
 Run at least 18 passes: three or more loads, each twice at three or more temperatures. A fit needs 12 that break no rule and aren't far. Those that turn out wild, or isolated in another way, count toward the 12.
 
-The command also refuses if, after it has set aside far passes, wild ones and those that no others can check:
+`fit` also refuses if, after it has set aside far passes, wild ones and those that no others can check:
 
 - fewer than 8 are left
 - the lightest load is within 10% of the heaviest, or the temperatures span less than 5 °C
@@ -96,6 +122,10 @@ Run about as many heavy passes as light ones. If noise grows with the load, good
 - `--out` saves JSON that stands for the fit's exact coefficients, and for the ranges of just the passes with weight. If `fit` succeeds, it has been saved.
 - No other file is written. That one is written only after a successful fit, and after the system has said that it's neither input. So a refusal leaves your last calibration alone.
 - If `fit` fails after a save that succeeded, the message for that failure ends by saying where the calibration was saved. Printing it is only tested.
+- `verify` changes no file. It judges what it read from the three files that you named, by the tolerance and share that you gave.
+- It refuses, passes or fails the scale exactly as "Verifying a calibration" says, in floating point, counting every pass with a load above 0 that breaks no rule. Unless it refuses, the printed report ends with that verdict. The formula for an estimate, which `apply` shares, is taken as given.
+- A scale that misses on every judged pass never passes, and one that misses on none never fails.
+- A verification's report lists excluded passes just as a fit's does. Adding one, anywhere, changes nothing in the groups, the verdict or the refusal, with the same reservation about renumbered lines.
 
 **Checked on every run:** the passes that have weight in a fit meet the first four conditions under "Planning the passes", and each round of the regression trusts more than half of the passes that it's given. It's proved that no fit skips these checks, and that the check for variety applies just those four conditions, with those limits. That proof takes two calculations as given: grouping repeated passes, and how much noise is magnified at a corner. It says nothing about the passes that got no weight, so it doesn't show that your whole file was free of lockstep.
 
@@ -107,3 +137,5 @@ Run about as many heavy passes as light ones. If noise grows with the load, good
 - Which other passes are wild or isolated, the limits on the gain and the explained variance, and which gaps and passes a refusal names.
 - What's said when the save itself fails partway, and that no message speaks of a save that wasn't made.
 - That `--out` survives a crash, and that `apply` reads a calibration back exactly and gives the loads in the report.
+- The rest of a verification's report: its table and marks, the groups' rows and means, and which groups and gaps it names. The groups and the verdict are also compared with a model in whole numbers.
+- Reading `verify`'s options, and turning its outcome into an exit code.
