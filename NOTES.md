@@ -15,6 +15,8 @@ None.
 9. I never get a calibration from fewer than 12 passes that break no rule and aren't far, or with fewer than 8 that keep their weight.
 10. In a verification, every pass with a load above 0 that breaks no rule counts in the verdict, however wild. The scale passes exactly when there's no refusal, enough passes are within the tolerance, and no group has two or more misses that are at least half its passes.
 11. Verifying never changes a file.
+12. The table that `--table` saves has every pass exactly once, and agrees with the report on which were excluded and why.
+13. Asking for a table changes nothing in the fit or the refusal.
 
 ## Other rules that a user would notice
 - A pass is named by its line in the file, counting the header.
@@ -33,7 +35,7 @@ None.
 - If one pass that got no weight stretches the range by more than a tenth, as a mistyped load does, a refusal names that pass and says what the others lack. It doesn't ask for more passes out there.
 - A pass that's alone and far from the others in load or temperature is "isolated" and gets no weight, since nothing could show it to be wild.
 - Once far passes are out, up to a quarter of the passes, at the farthest temperatures, also count as isolated if they leave a corner open and the rest can be fitted without them. The calibrated range is then narrower. Lockstep is never cured this way.
-- The summary of errors covers the passes with weight. The table shows the error of every surviving pass.
+- The summary of errors covers the passes with weight. The report's table shows the error of every surviving pass.
 - Noise is taken to be constant, unless the passes clearly show that it grows with the load. Heavy passes then count for less in the fit, which the `weight` column doesn't show.
 - Passes of the empty scale don't set the noise if they're far quieter than the loaded ones. They still count in the fit.
 - If some readings repeat exactly, the display is taken to round, and a reading within two of its steps of the fit is never wild. A step is the least difference between two readings, if that's at most 2% of a high reading.
@@ -41,6 +43,9 @@ None.
 - A fit has to trust more than half of the passes, and its gain may not change sign or change more than threefold across the temperatures. If there's no such fit, not even with some passes as wild, the refusal says that the readings don't follow the loads.
 - It says the same if the readings move in lockstep with temperature while the loads seem not to (temperature leaves over 10 times as much of their variance unexplained). That points to mistyped loads.
 - A save that fails on a failing disk counts as made if the file then holds just the new calibration, even if the old one was the same.
+- By rule 5, `--table` may not name an input, the same file as `--out` (even a new one), or a file that holds a saved calibration. That's a mistake in the command, and nothing is saved.
+- The table is saved before the calibration. So if the table can't be saved, the old calibration stays, and if the calibration can't be, the table is already the new one.
+- A rule's wording in the table is the report's, so a tab or another control character shows as U+FFFD. Nothing is added to keep a spreadsheet from taking it for a formula.
 - `apply` prints nothing if any row is unreadable, or if the file already has an `estimated_load` or `warning` column.
 - `verify`'s allowance for rounding is a billionth of the tolerance, or of the midpoint's size. So a pass at a midpoint below 0 °C is warm too.
 - `verify` works out a percent in the order that its formula is written, and shows `overflow` if any step is too large. So does the mean of a group with such a pass, or whose percents are too large to add up. Any other percent is written out in full.
