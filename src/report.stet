@@ -17,6 +17,8 @@ fn describe_screening(pass_count: Int, rule_count: Int, excluded: Int) -> Text {
     + "and excluded {excluded.with_commas()}.\n"
 }
 
+pub fn describe_rule(rule: Rule) -> Text { printf.replace_control_chars(rule.wording) }
+
 fn describe_breach(pass: Pass, rule: Rule) -> Text {
   // It's one line, which names the pass and quotes the rule.
   claim result.starts_with("  line {pass.line}: ")
@@ -24,8 +26,7 @@ fn describe_breach(pass: Pass, rule: Rule) -> Text {
   claim result.bytes.count_of('\n') == 1
 
   value = "{rule.quantity.spelling} is {rule.quantity.of(pass)}"
-  wording = printf.replace_control_chars(rule.wording)
-  "  line {pass.line}: {value}, which breaks \"{wording}\"\n"
+  "  line {pass.line}: {value}, which breaks \"{describe_rule(rule)}\"\n"
 }
 
 spec fn breach_lines(pass: Pass, broken: [Rule]) -> [u8] {
@@ -153,20 +154,29 @@ fn format_load(value: F64, heaviest: F64) -> Text {
   (value.round_to(places) + 0.0).to_fixed(places)  // Adding 0 takes the sign off -0.
 }
 
-// The start of a table's row: the pass as it was logged, its computed load and its error.
-pub fn pass_cells(pass: Pass, fit: Coefficients, heaviest: F64) -> List<Text> {
+pub fn logged_cells(pass: Pass) -> List<Text> {
+  ["{pass.line}", "{pass.load}", "{pass.reading}", "{pass.temperature}"]
+}
+
+fn computed_cells(pass: Pass, fit: Coefficients, heaviest: F64) -> List<Text> {
   [
-    "{pass.line}",
-    "{pass.load}",
-    "{pass.reading}",
-    "{pass.temperature}",
     format_load(fit.load(pass.reading, pass.temperature), heaviest),
     format_load(fit.error(pass), heaviest),
   ]
 }
 
+// The start of a table's row: the pass as it was logged, its computed load and its error.
+pub fn pass_cells(pass: Pass, fit: Coefficients, heaviest: F64) -> List<Text> {
+  logged_cells(pass) + computed_cells(pass, fit, heaviest)
+}
+
+// A pass's fitted load, error and weight.
+pub fn fitted_cells(pass: Pass, weight: F64, fit: Coefficients, heaviest: F64) -> List<Text> {
+  computed_cells(pass, fit, heaviest) + [weight.to_fixed(2)]
+}
+
 fn pass_row(pass: Pass, weight: F64, fit: Coefficients, heaviest: F64) -> List<Text> {
-  pass_cells(pass, fit, heaviest) + [weight.to_fixed(2)]
+  logged_cells(pass) + fitted_cells(pass, weight, fit, heaviest)
 }
 
 fn passes_section(fit: Fit, heaviest: F64) -> Text {
@@ -226,8 +236,10 @@ fn errors_section(fit: Fit, heaviest: F64) -> Text {
   text
 }
 
+pub fn calibrated_loads(fit: Fit) -> Span { Span.of(fit.trusted, each => each.pass.load) }
+
 fn fit_section(fit: Fit) -> Text {
-  loads = Span.of(fit.trusted, each => each.pass.load)
+  loads = calibrated_loads(fit)
   temperatures = Span.of(fit.trusted, each => each.pass.temperature)
   range = "Calibrated for loads of {describe_span(loads)}, at {describe_span(temperatures)} °C:\n"
   [
