@@ -43,7 +43,7 @@ pub fn survivors(passes: [Pass], rules: [Rule]) -> List<Pass> {
   passes.filter(pass => is_possible(pass, rules))
 }
 
-fn broken_rules(pass: Pass, rules: [Rule]) -> List<Rule> {
+pub fn broken_rules(pass: Pass, rules: [Rule]) -> List<Rule> {
   claim identical(result, rules.filter(rule => breaks(pass, rule)))
 
   rules.filter(rule => not rule.allows(pass))
