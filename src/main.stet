@@ -6,6 +6,7 @@ import system
 import ./analysis
 import ./calibration { Calibration }
 import ./fitting
+import ./pass_table
 import ./passes
 import ./report
 import ./rules
@@ -36,7 +37,8 @@ type Command =
 
 data FitOptions {
   rules: cli.File,  // the rules for motion and temperature, one on each line, such as: speed > 0
-  out: cli.File?,   // where to save the calibration
+  out: cli.File?,  // where to save the calibration
+  table_file: cli.File?,  // where to save every pass, with its error and status, as CSV
 }
 
 data VerifyOptions {
@@ -46,7 +48,10 @@ data VerifyOptions {
 }
 
 Command is cli.Cli
-FitOptions is cli.Cli { rules as "--rules FILE", out as "-o --out FILE" }
+
+FitOptions is cli.Cli {
+  rules as "--rules FILE", out as "-o --out FILE", table_file as "--table FILE"
+}
 
 VerifyOptions is cli.Cli {
   rules as "--rules FILE", tolerance as "--tolerance PERCENT", required as "--require PERCENT"
@@ -111,6 +116,23 @@ fn reject_overwriting(out: cli.File, input: cli.File) {
   }
 }
 
+fn table_not_saved(failure: io.Error) -> Failure {
+  :write_failed("couldn't save the table: {failure.unquoted()}")
+}
+
+// Neither file has to exist yet. Paths that are within each other lead to the same place.
+fn reject_table_over(table_file: cli.File, other: cli.File) {
+  (path, other_path) = (table_file.path(), other.path())
+  is_same = (io.is_same_file(path, other_path)
+      or (io.is_within(path, other_path) and io.is_within(other_path, path))) catch e {
+    fail table_not_saved(e)
+  }
+
+  if is_same {
+    fail Failure.bad_input("--table would overwrite {other.text()}")
+  }
+}
+
 fn fit(passes_file: cli.File, options: FitOptions) {
   // There's one analysis, of the passes and the rules in the two files that were named.
   claim analysis.of.calls.size <= 1
@@ -166,10 +188,22 @@ fn fit(passes_file: cli.File, options: FitOptions) {
     reject_overwriting(out, options.rules)
   }
 
+  if options.table_file is some(table_file) {
+    reject_table_over(table_file, passes_file)
+    reject_table_over(table_file, options.rules)
+    if options.out is some(out) { reject_table_over(table_file, out) }
+  }
+
   found = analysis.of(all, pass_rules)
 
   // This is worded before the save, so that running out of memory here can't follow one.
   worded = report.of(all, pass_rules, found)
+
+  // The table is saved before the calibration, so that a failure here leaves the old one alone.
+  if options.table_file is some(table_file) {
+    contents = pass_table.of(all, pass_rules, found.outcome)
+    io.save(table_file.path(), contents) catch e { fail table_not_saved(e) }
+  }
 
   // Saving comes first, so that a pager that's closed early can't leave an old calibration there.
   var note = ""
