@@ -133,6 +133,17 @@ fn reject_table_over(table_file: cli.File, other: cli.File) {
   }
 }
 
+// This protects a calibration that --out doesn't name.
+fn reject_table_over_calibration(table_file: cli.File) {
+  found = io.stat(table_file.path()) catch e { fail table_not_saved(e) }
+  if found?.kind != :file { return }  // Reading a pipe could wait forever.
+
+  contents = io.read(table_file.path()) catch e { fail table_not_saved(e) }
+  text = contents.utf8() else return
+  _ = calibration.decode(text) catch _ { return }
+  fail Failure.bad_input("--table would overwrite the calibration in {table_file.text()}")
+}
+
 fn fit(passes_file: cli.File, options: FitOptions) {
   // There's one analysis, of the passes and the rules in the two files that were named.
   claim analysis.of.calls.size <= 1
@@ -192,6 +203,7 @@ fn fit(passes_file: cli.File, options: FitOptions) {
     reject_table_over(table_file, passes_file)
     reject_table_over(table_file, options.rules)
     if options.out is some(out) { reject_table_over(table_file, out) }
+    reject_table_over_calibration(table_file)
   }
 
   found = analysis.of(all, pass_rules)

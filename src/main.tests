@@ -1541,3 +1541,22 @@ test "the table never overwrites an input or --out, even a new one" with scenari
     expect read_file("scale.json") == before
   })
 }
+
+test "the table replaces any other file but a saved calibration" with scenarios {
+  with_tool(() => {
+    write_file("passes.csv", header + square_rows)
+    expect run_command("{fit_command} --out scale.json").exit_code == 0
+    before = read_file("scale.json")
+    write_file("passes.csv", header + each(square_rows, ""))
+    expect run_command("{fit_command} --table scale.json {each("", "--out new.json")}")
+      == bad_input("--table would overwrite the calibration in scale.json")
+    expect read_file("scale.json") == before and read_file("new.json") is none
+
+    others: List<List<u8>> = [[], [0xff, 0xfe], copy `{"site": 4}`.bytes]
+    for contents in others {
+      write_file("table.csv", contents)
+      expect run_command(table_command) == run_command(fit_command)
+      expect read_file("table.csv") is some(saved) and saved.starts_with("line,load,")
+    }
+  })
+}
