@@ -43,7 +43,7 @@ None.
 - A fit has to trust more than half of the passes, and its gain may not change sign or change more than threefold across the temperatures. If there's no such fit, not even with some passes as wild, the refusal says that the readings don't follow the loads.
 - It says the same if the readings move in lockstep with temperature while the loads seem not to (temperature leaves over 10 times as much of their variance unexplained). That points to mistyped loads.
 - A save that fails on a failing disk counts as made if the file then holds just the new calibration, even if the old one was the same.
-- By rule 5, `--table` may not name an input, the same file as `--out` (even a new one), or a file that holds a saved calibration. That's a mistake in the command, and nothing is saved.
+- By rule 5, `--table` may not name an input, the same file as `--out` (even a new one), or a file that holds a saved calibration. That's a mistake in the command, and nothing is saved. If two names only turn out to be one file once the table has created it, as with a link to a missing file, the table stays and the calibration isn't saved (exit 3).
 - The table is saved before the calibration. So if the table can't be saved, the old calibration stays, and if the calibration can't be, the table is already the new one.
 - A rule's wording in the table is the report's, so a tab or another control character shows as U+FFFD. Nothing is added to keep a spreadsheet from taking it for a formula.
 - `apply` prints nothing if any row is unreadable, or if the file already has an `estimated_load` or `warning` column.

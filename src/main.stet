@@ -144,6 +144,17 @@ fn reject_table_over_calibration(table_file: cli.File) {
   fail Failure.bad_input("--table would overwrite the calibration in {table_file.text()}")
 }
 
+// Two names for a new file, such as a link and its missing target, may only show once it exists.
+fn check_apart_from_table(out: cli.File, table_file: cli.File) {
+  is_same = io.is_same_file(out.path(), table_file.path()) catch e {
+    fail Failure.write_failed("couldn't save the calibration: {e.unquoted()}")
+  }
+
+  if is_same {
+    fail Failure.write_failed("couldn't save the calibration: {out.text()} holds the table")
+  }
+}
+
 fn fit(passes_file: cli.File, options: FitOptions) {
   // There's one analysis, of the passes and the rules in the two files that were named.
   claim analysis.of.calls.size <= 1
@@ -220,6 +231,7 @@ fn fit(passes_file: cli.File, options: FitOptions) {
   // Saving comes first, so that a pager that's closed early can't leave an old calibration there.
   var note = ""
   if found.outcome is :fitted(fitted) and options.out is some(out) {
+    if options.table_file is some(table_file) { check_apart_from_table(out, table_file) }
     contents = fitted.calibration().encode()
     io.save(out.path(), contents) catch e {
       fail Failure.write_failed(describe_failed_save(out, contents, e))

@@ -55,7 +55,14 @@ cmp scale.json before.json
 cp "$example/passes.csv" passes.csv
 ln -s passes.csv link.json
 expect_exit 2 "$PROGRAM" fit passes.csv --rules "$example/rules.txt" --out link.json
+expect_exit 2 "$PROGRAM" fit passes.csv --rules "$example/rules.txt" --table link.json
 cmp passes.csv "$example/passes.csv"
+
+# A link to a missing file can't make the calibration replace the table unnoticed.
+ln -s new.csv new.json
+expect_exit 3 "$PROGRAM" fit passes.csv --rules "$example/rules.txt" --table new.csv --out new.json
+expect_text err "couldn't save the calibration: new.json holds the table"
+expect_text new.csv broken_rules
 
 expect_exit 2 "$PROGRAM" fit missing.csv --rules rules.txt
 expect_text err 'no such file or folder'
