@@ -1560,3 +1560,55 @@ test "the table replaces any other file but a saved calibration" with scenarios 
     }
   })
 }
+
+test "whatever fails, the table is the old one or the new one" with scenarios {
+  set_time_limit(120s)
+  with_tool(() => {
+    write_file("passes.csv", header + square_rows)
+    write_file("table.csv", "the last table")
+    check_all_or_nothing(table_command)
+  })
+}
+
+test "whichever call fails, there's no report or new calibration without the table" with scenarios {
+  set_time_limit(120s)
+  with_tool(() => {
+    write_file("passes.csv", header + square_rows)
+    expect run_command("{fit_command} --out good.json --table good.csv").exit_code == 0
+    var calls = 0, unsaved_tables = 0
+    loop {
+      write_file("scale.json", "the last one")
+      write_file("table.csv", "the last table")
+      main_host().edit_disk(disk => disk.failing_calls = [calls])
+      ended = run_command("{table_command} --out scale.json")
+      has_failed = main_host().edit_disk(disk => replace(edit disk.failing_calls, []).is_empty())
+
+      has_table = read_file("table.csv") == read_file("good.csv")
+      has_calibration = read_file("scale.json") == read_file("good.json")
+      expect has_table or read_file("table.csv") == "the last table"
+      expect has_calibration or read_file("scale.json") == "the last one"
+      expect ended.stderr.ends_with("; the new calibration was saved to scale.json\n")
+        == (has_calibration and ended.exit_code != 0)
+      if has_calibration or ended.stdout != "" or ended.exit_code == 0 { expect has_table }
+      if ended.exit_code == 2 { expect not has_table }
+      if ended.stderr.contains("couldn't save the table") {
+        expect ended.exit_code == 3 and ended.stdout == "" and not has_calibration
+        unsaved_tables += 1
+      }
+
+      if not has_failed { break }
+      calls += 1
+    }
+
+    expect unsaved_tables > 0
+  })
+}
+
+test "the table is saved even if a pager is closed early" with scenarios {
+  with_tool(() => {
+    write_file("passes.csv", header + each(square_rows, ""))
+    paged = start_command(table_command)
+    paged.close_output()
+    expect paged.wait_for_exit(10s) == 141 and read_file("table.csv") is not none
+  })
+}

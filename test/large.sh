@@ -19,6 +19,16 @@ echo 'speed <= 130' > rules.txt
 grep -qF 'Checked 100,000 passes against 1 rule, and excluded 100.' report
 grep -qF '10,000 passes got no weight' report
 
+# The table has each line once, in order, and changes nothing else.
+"$PROGRAM" fit passes.csv --rules rules.txt --out again.json --table table.csv > again
+cmp report again
+cmp scale.json again.json
+awk -F, 'NR > 1 {
+    status = (NR - 1) % 1000 == 1 ? "excluded" : (NR - 1) % 10 == 0 ? "wild" : "used"
+    if ($1 != NR || $10 != status) { print; bad = 1 }
+  }
+  END { exit bad || NR != 100001 }' table.csv
+
 # The noise is at most 50, so any further error in a good row is the calibration's.
 "$PROGRAM" apply scale.json passes.csv > loads.csv
 awk -F, 'NR > 1 && (NR - 1) % 10 != 0 && ($6 - $1 > 53 || $1 - $6 > 53) { print; bad = 1 }
