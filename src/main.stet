@@ -16,9 +16,8 @@ import ./verification_report
 import ./verification_rule
 import ./weighing
 
-// A calibration is saved only when the passes were fitted, and in no other way is a file changed.
-// What's saved is JSON that stands for that fit's calibration, to the last bit.
-claim before io.save(_, saved, _) {
+// Were the passes fitted, and is this JSON that stands for that fit's calibration, to the last bit?
+spec fn is_the_calibration(saved: [u8]) -> Bool {
   last analysis.of(_, _) returned found
     and found.outcome is :fitted(fitted)
     and any scale: Calibration {
@@ -26,6 +25,12 @@ claim before io.save(_, saved, _) {
     }
 }
 
+spec fn is_the_table(saved: [u8]) -> Bool {
+  last pass_table.of(_, _, _) returned text and saved == text.bytes
+}
+
+// Nothing else is saved, and in no other way is a file changed.
+claim before io.save(_, saved, _) { is_the_calibration(saved) or is_the_table(saved) }
 claim never uses files except [files.read, io.save]
 
 // Calibrates a roll-over axle scale for temperature.
@@ -122,6 +127,12 @@ fn table_not_saved(failure: io.Error) -> Failure {
 
 // Neither file has to exist yet. Paths that are within each other lead to the same place.
 fn reject_table_over(table_file: cli.File, other: cli.File) {
+  claim if succeeds {
+    io.is_same_file(table_file.path(), other.path()) returned false
+  }
+
+  claim never fails Failure.refused
+
   (path, other_path) = (table_file.path(), other.path())
   is_same = (io.is_same_file(path, other_path)
       or (io.is_within(path, other_path) and io.is_within(other_path, path))) catch e {
@@ -135,6 +146,8 @@ fn reject_table_over(table_file: cli.File, other: cli.File) {
 
 // This protects a calibration that --out doesn't name.
 fn reject_table_over_calibration(table_file: cli.File) {
+  claim never fails Failure.refused
+
   found = io.stat(table_file.path()) catch e { fail table_not_saved(e) }
   if found?.kind != :file { return }  // Reading a pipe could wait forever.
 
@@ -146,6 +159,8 @@ fn reject_table_over_calibration(table_file: cli.File) {
 
 // Two names for a new file, such as a link and its missing target, may only show once it exists.
 fn check_apart_from_table(out: cli.File, table_file: cli.File) {
+  claim succeeds or fails Failure.write_failed(_)
+
   is_same = io.is_same_file(out.path(), table_file.path()) catch e {
     fail Failure.write_failed("couldn't save the calibration: {e.unquoted()}")
   }
@@ -171,13 +186,39 @@ fn fit(passes_file: cli.File, options: FitOptions) {
       })
   }
 
-  // Only --out is written, and only once it's known to be neither input.
+  // The table is of those passes and rules, and of what that analysis found.
+  claim before pass_table.of(listed, screened_by, outcome) {
+    any analysis.of(analyzed, applied) returned found {
+      identical(listed, analyzed)
+        and identical(screened_by, applied)
+        and identical(outcome, found.outcome)
+    }
+  }
+
+  // A file is only written once it's known to be neither input.
   claim before io.save(path, _, durable) {
-    options.out is some(out)
-      and path == out.path()
-      and durable
+    durable
       and io.is_same_file(path, passes_file.path()) returned false
       and io.is_same_file(path, options.rules.path()) returned false
+  }
+
+  // The calibration goes to --out, and the table to --table, once that's known not to be --out.
+  claim before io.save(path, saved, _) {
+    (options.out is some(out) and path == out.path() and is_the_calibration(saved))
+      or (options.table_file is some(table_file)
+        and path == table_file.path()
+        and is_the_table(saved)
+        and if options.out is some(out) { io.is_same_file(path, out.path()) returned false })
+  }
+
+  // A mistake in the command or a file saves nothing.
+  claim if fails Failure.bad_input(_) { io.save never called }
+
+  // If a table was asked for, no report is printed until it has been saved.
+  claim before print(_, _) {
+    if options.table_file is some(table_file) {
+      any io.save(path, saved, _) returned _ { path == table_file.path() and is_the_table(saved) }
+    }
   }
 
   // Success means that there was a fit, and that it was saved if that was asked for.
@@ -185,10 +226,13 @@ fn fit(passes_file: cli.File, options: FitOptions) {
     last analysis.of(_, _) returned found and found.outcome is :fitted(_)
   }
 
-  claim if succeeds and options.out is not none { io.save returned _ }
+  claim if succeeds and options.out is some(out) {
+    any io.save(path, saved, _) returned _ { path == out.path() and is_the_calibration(saved) }
+  }
 
-  // Any failure after a save says that it was made.
-  claim if io.save returned _ and options.out is some(out) {
+  // Any failure after a save, other than the table's, says that it was made.
+  claim if options.out is some(out)
+      and (any io.save(_, saved, _) returned _ { not is_the_table(saved) }) {
     succeeds
       or (fails Failure.write_failed(message)
         and message.ends_with("; the new calibration was saved to {out.text()}"))
