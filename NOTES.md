@@ -45,6 +45,7 @@ None.
 - A save that fails on a failing disk counts as made if the file then holds just the new calibration, even if the old one was the same.
 - By rule 5, `--table` may not name an input, the same file as `--out` (even a new one), or a file that holds a saved calibration. That's a mistake in the command, and nothing is saved. If two names only turn out to be one file once the table has created it, as with a link to a missing file, the table stays and the calibration isn't saved (exit 3).
 - The table is saved before the calibration. So if the table can't be saved, the old calibration stays, and if the calibration can't be, the table is already the new one.
+- An existing `--table` file that can't be read isn't replaced (exit 3), since it might be a calibration. A disk that fails just after the table was replaced also gives "couldn't save the table", though the whole new one may be there.
 - A rule's wording in the table is the report's, so a tab or another control character shows as U+FFFD. Nothing is added to keep a spreadsheet from taking it for a formula.
 - `apply` prints nothing if any row is unreadable, or if the file already has an `estimated_load` or `warning` column.
 - `verify`'s allowance for rounding is a billionth of the tolerance, or of the midpoint's size. So a pass at a midpoint below 0 °C is warm too.

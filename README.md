@@ -11,10 +11,11 @@ to the rest by robust regression. If the passes can't support that fit, it refus
     stet build
     cp tmp/main tmp/axlecal
     tmp/axlecal fit example/passes.csv --rules example/rules.txt --out tmp/scale.json
+    tmp/axlecal fit example/passes.csv --rules example/rules.txt --table tmp/table.csv
     tmp/axlecal apply tmp/scale.json example/readings.csv
     tmp/axlecal verify tmp/scale.json example/fresh_passes.csv --rules example/rules.txt --tolerance 10
 
-`fit` lists each excluded pass with the rules that it broke, then the error and weight of each other pass, the coefficients and the remaining errors. `--out` saves the calibration as JSON. `apply` prints the readings as CSV, with an `estimated_load`, and a `warning` on any row outside the calibrated readings or temperatures. `verify` says whether the scale meets a tolerance, and here ends with:
+`fit` lists each excluded pass with the rules that it broke, then the error and weight of each other pass, the coefficients and the remaining errors. `--out` saves the calibration as JSON, and `--table` saves the passes as CSV. `apply` prints the readings as CSV, with an `estimated_load`, and a `warning` on any row outside the calibrated readings or temperatures. `verify` says whether the scale meets a tolerance, and here ends with:
 
     Within 10%: 20 of 20 passes, with 19 needed for 95%.
     Verdict: pass
@@ -38,6 +39,25 @@ The exit code is 0 for success, 1 for a refusal to fit or to verify, 2 for a mis
 A rule compares `speed`, `acceleration`, `abs(speed)`, `abs(acceleration)` or `temperature` with a number, by `<`, `<=`, `>` or `>=`. `apply` doesn't use the rules.
 
 **Give a lower and an upper limit for temperature,** as close as you can to the weather that the passes were run in. None is built in, and without them a stuck thermometer's readings can pass for real ones.
+
+## A table for your spreadsheet
+
+`fit --table FILE` saves a row for every pass, in file order, with numbers written as in the report:
+
+    line,load,reading,temperature,speed,acceleration,fitted,error,weight,status,broken_rules
+
+| `status` | The pass | `fitted`, `error` and `weight` |
+|-|-|-|
+| `used` | has weight in the fit | as in the report |
+| `wild` or `isolated` | is marked so in the report | as in the report |
+| `excluded` | broke the rules in `broken_rules`, which are joined by `; ` | empty |
+| `unfitted` | broke no rule, but the fit was refused | empty |
+
+The table is saved whole or not at all, after a refusal too, and before the calibration and the report. If it can't be saved, the exit code is 3, there's no report, and your old calibration stays. A mistake in the command or a file saves no table.
+
+It replaces an existing file. But naming an input, the same file as `--out`, or a file that holds a saved calibration is a mistake (exit code 2).
+
+A spreadsheet may take a rule whose name starts with `=`, `+`, `-` or `@` for a formula, so start names with a letter.
 
 ## Verifying a calibration
 
@@ -120,8 +140,10 @@ Run about as many heavy passes as light ones. If noise grows with the load, good
 - The passes that are set aside as far are just those that the rule above names, in floating point with one part in a billion allowed for rounding. A fit records each as isolated.
 - Deleting a far group changes nothing in whether there's a fit, the reason for a refusal, the weights or the saved calibration.
 - `--out` saves JSON that stands for the fit's exact coefficients, and for the ranges of just the passes with weight. If `fit` succeeds, it has been saved.
-- No other file is written. That one is written only after a successful fit, and after the system has said that it's neither input. So a refusal leaves your last calibration alone.
-- If `fit` fails after a save that succeeded, the message for that failure ends by saying where the calibration was saved. Printing it is only tested.
+- After its header, the table has one row for each pass, in order. A row has its pass's line, says `excluded` exactly when the pass breaks a rule, and has just the rules that the report lists for it, in the same words and order. If you ask for a table, it's saved before the report is printed.
+- With or without `--table`, the report and the calibration come from one analysis of just the passes and the rules.
+- No file but `--out` and `--table` is written, and neither is after a mistake in the passes, the rules or those two names. Each is written only after the system has said that it's neither input, and the table only after it has said that it isn't `--out`. `--out` is written only after a successful fit, so a refusal leaves it alone.
+- If `fit` fails after the calibration was saved, the message for that failure ends by saying where. Printing it is only tested.
 - `verify` changes no file. It judges what it read from the three files that you named, by the tolerance and share that you gave.
 - It refuses, passes or fails the scale exactly as "Verifying a calibration" says, in floating point, counting every pass with a load above 0 that breaks no rule. Unless it refuses, the printed report ends with that verdict. The formula for an estimate, which `apply` shares, is taken as given.
 - A scale that misses on every judged pass never passes, and one that misses on none never fails.
@@ -137,5 +159,7 @@ Run about as many heavy passes as light ones. If noise grows with the load, good
 - Which other passes are wild or isolated, the limits on the gain and the explained variance, and which gaps and passes a refusal names.
 - What's said when the save itself fails partway, and that no message speaks of a save that wasn't made.
 - That `--out` survives a crash, and that `apply` reads a calibration back exactly and gives the loads in the report.
+- The rest of `--table`: its header, quoting, numbers and other statuses, that a fit has a result for every surviving pass, and that a crash leaves the old table or the new one.
+- That `--table` won't replace a calibration that `--out` doesn't name, or share a new file with `--out`.
 - The rest of a verification's report: its table and marks, the groups' rows and means, and which groups and gaps it names. The groups and the verdict are also compared with a model in whole numbers.
 - Reading `verify`'s options, and turning its outcome into an exit code.
