@@ -129,30 +129,44 @@ Run about as many heavy passes as light ones. If noise grows with the load, good
 
 ## What's proved, and what's tested
 
-**Proved,** for any passes and rules once they've been read, in any run that finishes:
-- `fit` analyzes the passes and rules that it read from the two files that you named. Turning their text into numbers and rules is only tested.
+The proofs hold for any passes and rules, in any run that finishes. They have three limits in common:
+- They don't say that the coefficients are right, or that good passes get a fit. Both are only tested.
+- They start from the numbers and rules that were read. Reading the files' text and the options is only tested, and so are the exit codes.
+- Where a pass is added or deleted below, the others keep their line numbers. That renumbering them makes no difference is only tested.
+
+**Proved of a fit:**
+- `fit` analyzes the passes and rules from the two files that you named.
 - A pass is excluded exactly when it breaks a rule. Every other pass goes to the fit unchanged.
 - The printed report, of a fit or a refusal, lists each excluded pass by its line, once for each rule that it broke, and quotes that rule. The list has nothing else. The rest of the report's wording and numbers are only tested.
-- Adding an excluded pass, anywhere, changes nothing in the fit or the refusal. That it doesn't matter if this renumbers the other lines is only tested.
-- Fewer than 12 passes that break no rule and aren't far are always refused, with their count, and with one load or one temperature as further gaps where that's so.
+- Adding an excluded pass, anywhere, changes nothing in the fit or the refusal.
+- Fewer than 12 passes that break no rule and aren't far are always refused. The refusal has their count, and says if they also have just one load or one temperature.
 - Surviving passes that all have the same load or the same temperature are never fitted.
-- A refusal for lack of variety has at least one thing to name.
-- The passes that are set aside as far are just those that the rule above names, in floating point with one part in a billion allowed for rounding. A fit records each as isolated.
+- A refusal for lack of variety names at least one thing that's missing.
+- The passes that are set aside as far are just those that "Far temperatures" describes, with one part in a billion allowed for rounding. A fit records each as isolated.
 - Deleting a far group changes nothing in whether there's a fit, the reason for a refusal, the weights or the saved calibration.
-- `--out` saves JSON that stands for the fit's exact coefficients, and for the ranges of just the passes with weight. If `fit` succeeds, it has been saved.
-- After its header, the table has one row for each pass, in order. A row has its pass's line, says `excluded` exactly when the pass breaks a rule, and has just the rules that the report lists for it, in the same words and order. If you ask for a table, it's saved before the report is printed.
-- With or without `--table`, the report and the calibration come from one analysis of just the passes and the rules.
-- No file but `--out` and `--table` is written, and neither is after a mistake in the passes, the rules or those two names. Each is written only after the system has said that it's neither input, and the table only after it has said that it isn't `--out`. `--out` is written only after a successful fit, so a refusal leaves it alone.
-- If `fit` fails after the calibration was saved, the message for that failure ends by saying where. Printing it is only tested.
-- `verify` changes no file. It judges what it read from the three files that you named, by the tolerance and share that you gave.
-- It refuses, passes or fails the scale exactly as "Verifying a calibration" says, in floating point, counting every pass with a load above 0 that breaks no rule. Unless it refuses, the printed report ends with that verdict. The formula for an estimate, which `apply` shares, is taken as given.
-- A scale that misses on every judged pass never passes, and one that misses on none never fails.
-- A verification's report lists excluded passes just as a fit's does. Adding one, anywhere, changes nothing in the groups, the verdict or the refusal, with the same reservation about renumbered lines.
 
-**Checked on every run:** the passes that have weight in a fit meet the first four conditions under "Planning the passes", and each round of the regression trusts more than half of the passes that it's given. It's proved that no fit skips these checks, and that the check for variety applies just those four conditions, with those limits. That proof takes two calculations as given: grouping repeated passes, and how much noise is magnified at a corner. It says nothing about the passes that got no weight, so it doesn't show that your whole file was free of lockstep.
+**Proved of the files that `fit` saves:**
+- `--out` gets the fit's exact coefficients, and the ranges of just the passes with weight. It's saved whenever `fit` succeeds, and never after a refusal.
+- If `fit` fails after saving the calibration, its message ends by saying where. Printing that message is only tested.
+- The table has one row for each pass, in order. A row has its pass's line, says `excluded` exactly when the pass breaks a rule, and has just the rules that the report lists for it, in the same words and order. Turning each row into a line of CSV is only tested.
+- If you ask for a table, it's saved before the report is printed.
+- Asking for a table doesn't change the report or the calibration, if you get them. It can still stop the run before that, with exit code 2 or 3.
+- No file but `--out` and `--table` is written. Neither is written until the system has said that it isn't one of the inputs.
+- The table doesn't replace an existing file that `--out` names.
+- A run that reports a mistake in the command or a file (exit code 2) has saved nothing. Some wrong names are found too late for that: if `--out` is in a missing folder, the table is saved and the exit code is 3.
+
+**Proved of a verification:**
+- `verify` changes no file. It judges what's in the three files that you named, by your `--tolerance` and `--require`.
+- It refuses, passes or fails the scale exactly as "Verifying a calibration" says, in floating point, counting every pass with a load above 0 that breaks no rule. Unless it refuses, the printed report ends with that verdict. The formula for an estimate, which `apply` shares, is only tested.
+- A scale that misses on every judged pass never passes, and one that misses on none never fails.
+- The report lists excluded passes just as a fit's does. Adding one, anywhere, changes nothing in the groups, the verdict or the refusal.
+
+**Checked on every run:**
+- There's no fit if the passes with weight are too few, span too little load or temperature, are in lockstep or leave a corner open. It's proved that no fit skips this check, and that it uses the limits under "Planning the passes". Passes that got no weight aren't covered, so a fit doesn't show that your whole file was free of lockstep.
+- Each round of the regression gives weight to more than half of the passes that it starts with.
 
 **Only tested:**
-- Those two calculations. The verdicts on lockstep and corners are compared with a model in exact arithmetic, and plans that no method could fit have to be refused.
+- Two calculations that the check above relies on: grouping repeated passes, and how much noise is magnified at a corner. The verdicts on lockstep and corners are compared with a model in exact arithmetic, and plans that no method could fit have to be refused.
 - That a file in lockstep is refused when its thermometer jitters.
 - That good passes are fitted at all, from 12 up, and accurately, against a made-up scale with known coefficients. That includes plans with most passes at one load, many passes of the empty scale, and displays that round.
 - Resistance to wild readings, and to mistyped loads and stray temperatures that aren't far. The last two are tried with low, high and load-dependent noise, and have the limits given above.
@@ -162,4 +176,3 @@ Run about as many heavy passes as light ones. If noise grows with the load, good
 - The rest of `--table`: its header, quoting, numbers and other statuses, that a fit has a result for every surviving pass, and that a crash leaves the old table or the new one.
 - That `--table` won't replace a calibration that `--out` doesn't name, or share a new file with `--out`.
 - The rest of a verification's report: its table and marks, the groups' rows and means, and which groups and gaps it names. The groups and the verdict are also compared with a model in whole numbers.
-- Reading `verify`'s options, and turning its outcome into an exit code.
