@@ -577,6 +577,45 @@ test "a plan that's nearly in lockstep is still fitted" {
   expect worst_error(fitted(passes).coefficients, passes) < 80.0
 }
 
+fn jittered(places: [(F64, F64)], jitter: F64, edit rng: random.Rng) -> List<(F64, F64)> {
+  places.map(((load, temperature)) => (load, temperature + jitter * (2.0 * rng.float() - 1.0)))
+}
+
+// Loads of 3,000 to 11,000 in step with temperatures of 0 to 30 °C.
+fn ramp(count: Size) -> List<(F64, F64)> {
+  List.filled_by(count, index => {
+    share = F64(index) / F64(count - 1)
+    (3000.0 + 8000.0 * share, 30.0 * share)
+  })
+}
+
+// One exact pass at each corner of the range. No pass need have been run there.
+fn corners_of(passes: [Pass]) -> List<Pass> {
+  loads = Span.of(passes, pass => pass.load)
+  temperatures = Span.of(passes, pass => pass.temperature)
+  at(grid([loads.low, loads.high], [temperatures.low, temperatures.high]))
+}
+
+test "plans near lockstep are fitted to within their random noise at every corner" {
+  set_time_limit(120s)
+  var rng = random.new(each(0..3))
+  recommended = places_in(:recommended, edit rng)
+  crowds = grid([3000.0], [0.0], 500) + grid([11_000.0], [30.0], 500)
+  two_days = grid([8000.0], [5.0], 150) + grid([11_000.0], [25.0], 150)
+  out_of_step = grid([11_000.0], [0.0], 2) + grid([3000.0], [30.0], 2)
+  (places, noise) = each(
+    (jittered(recommended + crowds, 2.0, edit rng), 150.0),
+    (jittered(recommended + crowds, 0.5, edit rng), 150.0),
+    (jittered(two_days, 4.0, edit rng), 400.0),
+    (ramp(300) + out_of_step, 300.0),
+    (ramp(1000) + out_of_step, 100.0),
+  )
+  passes = with_noise(at(places), noise, edit rng)
+  found = fitted(passes)
+  expect found.set_aside.is_empty()
+  expect worst_error(found.coefficients, corners_of(passes)) < 3.0 * noise
+}
+
 type Plan = recommended | two_by_two | anywhere | one_temperature | one_load | lockstep
 
 // Each plan has at least 12 passes, so that three more are at most a fifth of them all.

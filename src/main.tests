@@ -646,6 +646,44 @@ test "a mistyped load isn't taken for the load that's missing" with scenarios {
   })
 }
 
+// Two rows for each place, over a scale that reads in kilograms: `noise` low, and as much high.
+fn rows_in_pairs(places: [(F64, F64)], noise: F64) -> Text {
+  places
+    .flat_map(((load, temperature)) => {
+      [-noise, noise].map(error => "{load},{load + error},{temperature},50,0\n")
+    })
+    .join("")
+}
+
+// Expects a fit that marks just these lines, as wild, and returns its saved formula.
+fn fit_with_wild(rows: Str, lines: [Int]) -> calibration.Coefficients {
+  write_file("passes.csv", header + rows)
+  ended = run_command("{fit_command} --out scale.json")
+  expect ended.exit_code == 0
+  expect ended.stdout.lines().filter(line => line.starts_with("  line ")).join("\n")
+    == lines.map(line => "  line {line} is wild: it disagrees with the other passes").join("\n")
+  calibration.decode(read_file("scale.json") else panic("it was saved")).coefficients
+}
+
+test "one truck on a cool day and another on a warm one give a true calibration" with scenarios {
+  places =
+    grid([8000.0], [1.0, 3.0, 5.0, 7.0, 9.0]) + grid([11_000.0], [21.0, 23.0, 25.0, 27.0, 29.0])
+  with_tool(() => {
+    saved = fit_with_wild(rows_in_pairs(places, 300.0), [])
+    expect saved.load(11_000.0, 1.0).is_near(11_000.0, 150.0)
+  })
+}
+
+test "many more good passes at two corners don't spoil a good calibration" with scenarios {
+  places = grid([3000.0, 7000.0, 11_000.0], [0.0, 15.0, 30.0])
+    + grid([3000.0], [-2.0, -1.0, 0.0, 1.0, 2.0], 50)
+    + grid([11_000.0], [28.0, 29.0, 30.0, 31.0, 32.0], 50)
+  with_tool(() => {
+    saved = fit_with_wild(rows_in_pairs(places, 150.0), [])
+    expect saved.load(11_000.0, 0.0).is_near(11_000.0, 150.0)
+  })
+}
+
 fn refusal_for(rows: Str) -> Text {
   write_file("passes.csv", header + rows)
   ended = run_command(fit_command)
