@@ -616,6 +616,50 @@ test "plans near lockstep are fitted to within their random noise at every corne
   expect worst_error(found.coefficients, corners_of(passes)) < 3.0 * noise
 }
 
+type Unevenness = two_days | opposite_crowds | long_ramp | crowds_anywhere
+
+// Each place is given as shares of the ranges of load and temperature.
+fn uneven_shares(kind: Unevenness, edit rng: random.Rng) -> List<(F64, F64)> {
+  count = [10, 40, 150][rng.below(3)]
+  even = grid([0.0, 0.5, 1.0], [0.0, 0.5, 1.0])
+  match kind {
+    :two_days => {
+      day = grid([0.0], [0.0, 0.08, 0.16, 0.24, 0.32], count / 5)
+      day + day.map(((_, warm)) => (1.0, 1.0 - warm))
+    }
+    :opposite_crowds =>
+      even + jittered(grid([0.0], [0.0], count) + grid([1.0], [1.0], count), 0.07, edit rng)
+    :long_ramp => even + List.filled_by(count, at => (F64(at) / F64(count), F64(at) / F64(count)))
+    :crowds_anywhere => {
+      crowds = List.filled_by(3, _ => grid([rng.float()], [rng.float()], 1 + rng.below(40)))
+      even + jittered(crowds.flat_map(crowd => crowd), 0.07, edit rng)
+    }
+  }
+}
+
+// Each place is run twice, once `noise` low and once as much high. That noise cancels exactly, so
+// any error in the calibration is bias.
+test "however unevenly good passes are spread, their noise doesn't bias the calibration" {
+  set_time_limit(120s)
+  var rng = random.new(each(0..20))
+  kind = each(Unevenness.all)
+  (lightest, is_falling) = ([3000.0, 5000.0, 8000.0][rng.below(3)], rng.below(2) == 0)
+  range = 11_000.0 - lightest
+  noise = [0.001, 0.01, 0.03, 0.06][rng.below(4)] * range
+  places = uneven_shares(kind, edit rng).flat_map(((heavy, warm)) => {
+    List.filled(2, (lightest + range * heavy, 30.0 * if is_falling { 1.0 - warm } else { warm }))
+  })
+
+  passes = at(places).map(pass => {
+    error = if pass.line % 2 == 0 { -noise } else { noise }
+    Pass { ..pass, reading: Finite(true_reading(pass.load + error, pass.temperature)) }
+  })
+
+  found = fitted(passes)
+  expect found.set_aside.is_empty()
+  expect worst_error(found.coefficients, corners_of(passes)) < 0.5 * noise
+}
+
 type Plan = recommended | two_by_two | anywhere | one_temperature | one_load | lockstep
 
 // Each plan has at least 12 passes, so that three more are at most a fifth of them all.
