@@ -109,6 +109,8 @@ Run at least 18 passes: three or more loads, each twice at three or more tempera
 
 The method is an MM-estimator. It starts from 1,000 exact fits through four passes each, measures the noise on the majority that agrees best, and refines the fits with Tukey's bisquare weights. 100,000 passes take a few seconds, and a million take about half a minute and 1 GB.
 
+In an uneven plan, such as one truck on a cool day and another on a warm one, noise would bias a plain regression of load on reading. `fit` notices that and minimizes the errors in the readings instead, which takes about twice as long. Random error is still magnified at a corner that's far from any pass.
+
 In a small file, telling noise from wild readings is uncertain. This is how many of 1,000 simulated files got a **wrong fit / a refusal**:
 
 | Passes | Loads × temperatures | No wild reading | One 15% high | Two 15% high | Three 15% high | Two dropouts | Three dropouts |
@@ -169,6 +171,7 @@ The proofs hold for any passes and rules, in any run that finishes. They have th
 - Two calculations that the check above relies on: grouping repeated passes, and how much noise is magnified at a corner. The verdicts on lockstep and corners are compared with a model in exact arithmetic, and plans that no method could fit have to be refused.
 - That a file in lockstep is refused when its thermometer jitters.
 - That good passes are fitted at all, from 12 up, and accurately, against a made-up scale with known coefficients. That includes plans with most passes at one load, many passes of the empty scale, and displays that round.
+- That noise doesn't bias the calibration, in plans near lockstep or with crowds of repeats.
 - Resistance to wild readings, and to mistyped loads and stray temperatures that aren't far. The last two are tried with low, high and load-dependent noise, and have the limits given above.
 - Which other passes are wild or isolated, the limits on the gain and the explained variance, and which gaps and passes a refusal names.
 - What's said when the save itself fails partway, and that no message speaks of a save that wasn't made.

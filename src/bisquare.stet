@@ -1,23 +1,27 @@
 // Weighs passes by Tukey's bisquare, which gives no weight at all beyond a cutoff.
 import ./calibration { Coefficients }
 import ./least_squares { Equations, Point, Surface }
-import ./passes { Pass }
+import ./passes { Pass, load_span, temperature_span }
 
 const max_polish_steps = 50
+const max_bias = 0.25  // in standard deviations of the noise
 
 pub data Weighted { pass: Pass, weight: F64 }
 
 // The misfit at which a pass counts as wild. It's `size` times the noise's shape at that load.
-// `is_bunched` says that most of the loads are close together, which changes how a fit is polished.
-pub data Cutoff { size: F64, shape: Shape, is_bunched: Bool }
+pub data Cutoff { size: F64, shape: Shape, method: Method }
+
+// Which errors a fit is polished to minimize: those in the loads by `regress`, or those in the
+// readings by `correct`.
+pub type Method = loads | readings
 
 // How a scale's noise depends on the load. Both shapes are 1 at a typical load.
 pub type Shape = constant | proportional(typical_load: F64)
 
-pub fn Shape.at(self, pass: Pass) -> F64 {
+pub fn Shape.at(self, load: F64) -> F64 {
   match self {
     :constant => 1.0
-    :proportional(typical_load) => 0.1 + 0.9 * pass.load / typical_load  // An empty scale has some.
+    :proportional(typical_load) => 0.1 + 0.9 * load / typical_load  // An empty scale has some.
   }
 }
 
@@ -26,7 +30,7 @@ pub fn Shape.at(self, pass: Pass) -> F64 {
 // fit has no gain, so here it's infinitely bad, and the small term keeps it so when its error is 0.
 pub fn Shape.misfit(self, fit: Coefficients, pass: Pass) -> F64 {
   error = fit.error(pass).abs() + 1e-12 * pass.load
-  distance = error / (fit.gain(pass.temperature).abs() * @at(pass))
+  distance = error / (fit.gain(pass.temperature).abs() * @at(pass.load))
   if distance.is_nan() { F64.infinity() } else { distance }
 }
 
@@ -60,7 +64,7 @@ fn Weighted.point(self, shape: Shape) -> Point {
     x: @pass.reading,
     t: @pass.temperature,
     y: @pass.load,
-    weight: @weight / shape.at(@pass).powi(2),
+    weight: @weight / shape.at(@pass.load).powi(2),
   }
 }
 
@@ -70,9 +74,10 @@ pub fn regress(passes: [Weighted], shape: Shape) -> Coefficients {
   Coefficients { intercept: a, reading: b, temperature: c, product: d }
 }
 
-// In a bunch of passes, noise makes the readings differ while the load doesn't, so `regress` finds
-// too low a gain, and misses the other loads. This regresses a fit's errors on the readings that it
-// expects, which have no noise, and takes the result off the fit (a Gauss-Newton step).
+// Noise makes readings differ while the load doesn't, so `regress` finds too low a gain. That
+// matters if most passes share a load, or if temperature tells their loads almost as well as
+// readings do. This regresses a fit's errors on the readings that it expects, which have no noise,
+// and takes the result off the fit (a Gauss-Newton step).
 pub fn correct(fit: Coefficients, passes: [Weighted], shape: Shape) -> Coefficients {
   points = passes.map(each => {
     error = fit.error(each.pass)
@@ -95,7 +100,11 @@ pub fn Cutoff.polish(self, start: Coefficients, passes: [Pass]) -> Coefficients 
   for _ in 0..max_polish_steps {
     kept = @trusted(fit, passes)
     if kept.is_empty() { break }
-    next = if @is_bunched { correct(fit, kept, @shape) } else { regress(kept, @shape) }
+    next = match @method {
+      :loads => regress(kept, @shape)
+      :readings => correct(fit, kept, @shape)
+    }
+
     last = replace(edit fit, next)
     if kept.all(each => @distance(fit, each.pass).is_near(@distance(last, each.pass), 1e-6)) {
       break
@@ -103,4 +112,26 @@ pub fn Cutoff.polish(self, start: Coefficients, passes: [Pass]) -> Coefficients 
   }
 
   fit
+}
+
+// The weighted root mean square of a fit's errors in load, at a typical load.
+fn deviation(fit: Coefficients, passes: [Weighted], shape: Shape) -> F64 {
+  squares = passes.sum(each => each.point(shape).weight * fit.error(each.pass).powi(2))
+  (squares / passes.sum(each => each.weight)).sqrt()
+}
+
+// Would `correct` move this fit much, anywhere in the passes' range? It moves most at a corner.
+// Bias inflates the cutoff and can mistake its shape, so the limit comes from the fit's own errors,
+// and is the lower of those for that shape and for constant noise.
+pub fn Cutoff.is_biased(self, fit: Coefficients, passes: [Pass]) -> Bool {
+  kept = @trusted(fit, passes)
+  corrected = correct(fit, kept, @shape)
+  (loads, temperatures) = (load_span(passes), temperature_span(passes))
+  [loads.low, loads.high].any(load => {
+    noise = min(deviation(fit, kept, @shape) * @shape.at(load), deviation(fit, kept, :constant))
+    [temperatures.low, temperatures.high].any(temperature => {
+      weighed = fit.load(corrected.reading_for(load, temperature), temperature)
+      not weighed.is_near(load, max_bias * noise)
+    })
+  })
 }

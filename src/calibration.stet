@@ -13,6 +13,11 @@ pub fn Coefficients.load(self, reading: F64, temperature: F64) -> F64 {
   @intercept + @temperature * temperature + @gain(temperature) * reading
 }
 
+// The reading that would be weighed as this load.
+pub fn Coefficients.reading_for(self, load: F64, temperature: F64) -> F64 {
+  (load - @load(0.0, temperature)) / @gain(temperature)
+}
+
 // Positive if the pass would be weighed as too heavy.
 pub fn Coefficients.error(self, pass: Pass) -> F64 {
   @load(pass.reading, pass.temperature) - pass.load

@@ -113,12 +113,17 @@ fn Field.refusal(self, passes: [Pass]) -> Refusal {
 }
 
 // Do the readings say much more about the load than its mean does?
-fn explains_loads(coefficients: Coefficients, passes: [Pass]) -> Bool {
+fn explains_loads(consensus: robust.Consensus) -> Bool {
+  passes = consensus.trusted.map(each => each.pass)
   count = F64(passes.size)
   mean = passes.sum(pass => F64(pass.load)) / count
   variance = passes.sum(pass => (pass.load - mean).powi(2)) / (count - 1.0)
-  unexplained = passes.sum(pass => coefficients.error(pass).powi(2)) / (count - F64(term_count))
-  unexplained / variance <= max_unexplained
+  unexplained =
+    passes.sum(pass => consensus.coefficients.error(pass).powi(2)) / (count - F64(term_count))
+
+  // Taking the bias out of a fit adds its errors to the variance of the fitted loads.
+  total = if consensus.was_biased { variance + unexplained } else { variance }
+  unexplained / total <= max_unexplained
 }
 
 // The share of the values' variance that a straight line in temperature leaves unexplained.
@@ -183,7 +188,7 @@ fn judge(passes: [Pass]) -> Outcome {
   while field.remaining.size >= variety.min_trusted_passes {
     consensus = robust.fit(field.remaining) else break
     trusted = consensus.trusted.map(each => each.pass)
-    is_informative = explains_loads(consensus.coefficients, trusted)
+    is_informative = explains_loads(consensus)
     if not consensus.disputed.is_empty() {
       if not is_informative or not is_worth_settling(consensus, field.remaining) { break }
       return :refused(Refusal {

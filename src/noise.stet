@@ -1,6 +1,6 @@
 // Measures a scale's ordinary noise, without letting wild readings inflate it.
 import sorted
-import ./bisquare { Cutoff, Shape }
+import ./bisquare { Cutoff, Method, Shape }
 import ./calibration { Coefficients }
 import ./least_squares { term_count }
 import ./passes { Pass }
@@ -64,12 +64,12 @@ fn display_step(passes: [Pass]) -> F64 {
 fn min_cutoff(passes: [Pass], shape: Shape) -> F64 {
   middle = median(passes.map(pass => F64(pass.reading)))
   spread = median(passes.map(pass => (pass.reading - middle).abs()))
-  quietest = Span.of(passes, pass => shape.at(pass)).low
+  quietest = Span.of(passes, pass => shape.at(pass.load)).low
   rounding = max(min_cutoff_steps * display_step(passes) / quietest, 1e-9 * middle.abs())
   max(min_cutoff_share * spread, rounding)
 }
 
-fn are_loads_bunched(passes: [Pass]) -> Bool {
+pub fn are_loads_bunched(passes: [Pass]) -> Bool {
   loads = passes.map(pass => F64(pass.load)).sorted()
   width = bunch_width * (loads[loads.size - 1] - loads[0])
   count = (bunch_share * F64(loads.size)).ceil().to_int() else panic("it's at most the size")
@@ -85,7 +85,7 @@ fn cutoff_size(deviation: F64, pass_count: Int) -> F64 {
 }
 
 // Starts from the guess that comes closest to a majority, and then refits and remeasures in turn.
-fn estimate(guesses: [Coefficients], passes: [Pass], shape: Shape, is_bunched: Bool) -> Estimate {
+fn estimate(guesses: [Coefficients], passes: [Pass], shape: Shape, method: Method) -> Estimate {
   // Any four passes fit exactly, so a majority has to be a majority of the rest.
   majority = (passes.size + term_count + 1) / 2
   reaches =
@@ -97,7 +97,7 @@ fn estimate(guesses: [Coefficients], passes: [Pass], shape: Shape, is_bunched: B
   var cutoff = Cutoff {
     size: max(least, first_width * deviations_per_median * reaches[best]),
     shape,
-    is_bunched,
+    method,
   }
 
   for _ in 0..rounds {
@@ -114,7 +114,7 @@ fn estimate(guesses: [Coefficients], passes: [Pass], shape: Shape, is_bunched: B
   Estimate {
     fit,
     cutoff,
-    surprise: misfits + passes.sum(pass => (cutoff.size * shape.at(pass)).ln()),
+    surprise: misfits + passes.sum(pass => (cutoff.size * shape.at(pass.load)).ln()),
   }
 }
 
@@ -123,18 +123,18 @@ fn best_estimate(
   guesses: [Coefficients],
   sample: [Pass],
   typical_load: F64,
-  is_bunched: Bool,
+  method: Method,
 ) -> Estimate {
-  constant = estimate(guesses, sample, :constant, is_bunched)
-  proportional = estimate(guesses, sample, :proportional(typical_load), is_bunched)
+  constant = estimate(guesses, sample, :constant, method)
+  proportional = estimate(guesses, sample, :proportional(typical_load), method)
   if not proportional.beats(constant) { return constant }
 
-  // A bunch is a majority by itself, so `constant` may have lost only by starting from a guess that
+  // A crowd is a majority by itself, so `constant` may have lost only by starting from a guess that
   // missed the other loads. It gets another start, from the passes that `proportional` trusts.
   kept = proportional.cutoff.trusted(proportional.fit, sample)
-  if is_bunched and not kept.is_empty() {
+  if method == :readings and not kept.is_empty() {
     start = bisquare.correct(proportional.fit, kept, :constant)
-    retried = estimate([start], sample, :constant, is_bunched)
+    retried = estimate([start], sample, :constant, method)
     if not proportional.beats(retried) { return retried }
   }
 
@@ -155,22 +155,19 @@ fn Estimate.typical_misfit(self, passes: [Pass]) -> F64 {
   median(passes.map(pass => @cutoff.shape.misfit(@fit, pass)))
 }
 
-pub fn find_cutoff(guesses: [Coefficients], passes: [Pass]) -> Cutoff {
+pub fn find_cutoff(guesses: [Coefficients], passes: [Pass], method: Method) -> Cutoff {
   require passes.size > term_count
 
-  is_bunched = are_loads_bunched(passes)
   loaded = passes.filter(pass => pass.load > 0.0)
-  if loaded.size <= term_count {
-    return estimate(guesses, passes, :constant, is_bunched).cutoff
-  }
+  if loaded.size <= term_count { return estimate(guesses, passes, :constant, method).cutoff }
 
   typical_load = median(loaded.map(pass => F64(pass.load)))
   empty = without_repeats(passes.filter(pass => pass.load == 0.0))
-  found = best_estimate(guesses, empty + loaded, typical_load, is_bunched)
+  found = best_estimate(guesses, empty + loaded, typical_load, method)
 
   // Empty passes that drift or flicker hide the noise too, if they're far quieter than the rest.
   if empty.size > 2 and found.typical_misfit(empty) < quiet_share * found.typical_misfit(loaded) {
-    return best_estimate(guesses, anchors(empty) + loaded, typical_load, is_bunched).cutoff
+    return best_estimate(guesses, anchors(empty) + loaded, typical_load, method).cutoff
   }
 
   found.cutoff

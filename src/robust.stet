@@ -4,7 +4,7 @@
 // starts from exact fits through four passes at a time, finds the noise from the one that suits a
 // majority best, and then polishes the guesses by least squares with Tukey's bisquare weights.
 import random
-import ./bisquare { Cutoff, Weighted }
+import ./bisquare { Cutoff, Method, Weighted }
 import ./calibration { Coefficients }
 import ./conditions
 import ./least_squares { term_count }
@@ -28,8 +28,14 @@ const tie = 0.5
 const close_call = 2.5
 
 // A fit, and the passes that have any weight in it. If a different fit is about as well supported,
-// `disputed` has the passes that just one of the two trusts.
-pub data Consensus { coefficients: Coefficients, trusted: List<Weighted>, disputed: List<Pass> }
+// `disputed` has the passes that just one of the two trusts. `was_biased` says that minimizing the
+// errors in the loads was tried, and wouldn't do.
+pub data Consensus {
+  coefficients: Coefficients,
+  trusted: List<Weighted>,
+  disputed: List<Pass>,
+  was_biased: Bool = false,
+}
 
 type Candidate { coefficients: Coefficients, cost: F64 }
 
@@ -118,19 +124,40 @@ fn disputed(ranked: [Candidate], passes: [Pass], cutoff: Cutoff) -> List<Pass> {
   })
 }
 
-// Returns none if no believable fit suits most of the passes.
-pub fn fit(passes: [Pass]) -> Consensus? {
+// Bias can also make every fit unbelievable. But where variety is missing, no method can do better.
+fn may_be_biased(ranked: [Candidate], passes: [Pass], cutoff: Cutoff) -> Bool {
+  best = ranked.first() else return variety.gaps(passes).is_empty()
+  if not cutoff.is_biased(best.coefficients, passes) { return false }
+  trusted = cutoff.trusted(best.coefficients, passes).map(each => each.pass)
+  variety.gaps(passes).is_empty() or variety.gaps(trusted).is_empty()
+}
+
+fn search(starts: [Coefficients], passes: [Pass], method: Method) -> Consensus? {
   require passes.size > term_count
 
   claim if result is some(found) { 2 * found.trusted.size > passes.size }
 
-  starts = guesses(passes)
-  cutoff = noise.find_cutoff(starts, passes)
+  cutoff = noise.find_cutoff(starts, passes, method)
   ranked = candidates(starts, passes, cutoff)
+
+  // Bias spoils the cutoff and the choice of wild passes too, so the whole search starts again.
+  if method == :loads and may_be_biased(ranked, passes, cutoff) {
+    return Consensus { ..(try search(starts, passes, :readings)), was_biased: true }
+  }
+
   best = try ranked.first()
   Consensus {
     coefficients: best.coefficients,
     trusted: cutoff.trusted(best.coefficients, passes),
     disputed: disputed(ranked, passes, cutoff),
   }
+}
+
+// Returns none if no believable fit suits most of the passes.
+pub fn fit(passes: [Pass]) -> Consensus? {
+  require passes.size > term_count
+
+  claim if result is some(found) { 2 * found.trusted.size > passes.size }
+
+  search(guesses(passes), passes, if noise.are_loads_bunched(passes) { :readings } else { :loads })
 }
