@@ -1125,6 +1125,144 @@ test "a refusal to verify names each gap" with scenarios {
   })
 }
 
+test "a mistyped load doesn't hide bad heavy passes among the light ones" with scenarios {
+  rows = """
+    3000,6214,4,50,0 3000,6049,9,50,0 3000,6176,18,50,0 3000,5970,26,50,0
+    3000,6262,4,50,0 3000,5996,9,50,0 3000,6071,18,50,0 3000,5941,26,50,0
+    3000,6232,4,50,0 3000,6026,9,50,0 3000,6164,18,50,0 3000,5958,26,50,0
+    11000,17933,9,50,0 11000,17190,26,50,0 30000,6077,18,50,0
+    """
+  with_scale(rows, () => {
+    expect run_command("{verify_command} --tolerance 5 --require 80") == CommandResult {
+      exit_code: 4,
+      stdout: """
+        Checked 15 passes against 4 rules, and excluded 0.
+
+        line   load  reading  temperature  estimate     error  percent
+           2   3000     6214            4    3023.9      23.9     0.80
+           3   3000     6049            9    2960.9     -39.1    -1.30
+           4   3000     6176           18    3063.2      63.2     2.11
+           5   3000     5970           26    2988.2     -11.8    -0.39
+           6   3000     6262            4    3048.0      48.0     1.60
+           7   3000     5996            9    2934.0     -66.0    -2.20
+           8   3000     6071           18    3008.8       8.8     0.29
+           9   3000     5941           26    2973.0     -27.0    -0.90
+          10   3000     6232            4    3032.9      32.9     1.10
+          11   3000     6026            9    2949.2     -50.8    -1.69
+          12   3000     6164           18    3057.0      57.0     1.90
+          13   3000     5958           26    2981.9     -18.1    -0.60
+          14  11000    17933            9    9009.9   -1990.1   -18.09  miss
+          15  11000    17190           26    8889.9   -2110.1   -19.18  miss
+          16  30000     6077           18    3011.9  -26988.1   -89.96  miss
+
+        Judged 15 passes with loads of 3000 to 30000, at 4 to 26 °C:
+        group  passes  misses  mean percent
+          all      15       3         -8.44
+        light      12       0          0.06
+        heavy       3       3        -42.41
+         cold       7       1         -2.83
+         warm       8       2        -13.34
+
+        Within 5%: 12 of 15 passes, with 12 needed for 80%.
+        Too many heavy passes missed: 3 of 3.
+        Verdict: fail
+
+        """,
+      stderr: failed_verification,
+    }
+  })
+}
+
+test "a mistyped load doesn't supply a verification's second load" with scenarios {
+  rows = """
+    3000,6214,4,50,0 3000,6049,9,50,0 3000,6176,18,50,0 3000,5970,26,50,0
+    3000,6262,4,50,0 3000,5996,9,50,0 3000,6071,18,50,0 3000,5941,26,50,0
+    3000,6232,4,50,0 3000,6026,9,50,0 3000,6164,18,50,0 3000,5958,26,50,0
+    3000,6214,4,50,0 3000,6049,9,50,0 3000,6176,18,50,0 3000,5970,26,50,0
+    3000,6262,4,50,0 3000,5996,9,50,0 3000,6071,18,50,0 30000,6015,26,50,0
+    """
+  with_scale(rows, () => {
+    expect run_command("{verify_command} --tolerance 5") == CommandResult {
+      exit_code: 1,
+      stdout: """
+        Checked 20 passes against 4 rules, and excluded 0.
+
+        Refused to verify.
+          Apart from the lightest and the heaviest, the passes have practically one load (3000).
+          Check those two loads, or add at least two passes with another load.
+
+        """,
+      stderr: refused_verification,
+    }
+  })
+}
+
+test "the second lightest and second heaviest loads may be exactly 10% apart" with scenarios {
+  rows = """
+    10000,20212,4,50,0 10000,19624,9,50,0 10000,19976,18,50,0 10000,19227,26,50,0
+    10000,20376,4,50,0 10000,19443,9,50,0 10000,19624,18,50,0 10000,19126,26,50,0
+    10000,20274,4,50,0 10000,19547,9,50,0 9000,18053,9,50,0 9000,17213,26,50,0
+    1000,19647,18,50,0
+    """
+  with_scale(rows, () => {
+    expect run_command("{verify_command} --tolerance 5 --require 90") == CommandResult {
+      exit_code: 0,
+      stdout: """
+        Checked 13 passes against 4 rules, and excluded 0.
+
+        line   load  reading  temperature  estimate   error  percent
+           2  10000    20212            4   10078.8    78.8     0.79
+           3  10000    19624            9    9870.6  -129.4    -1.29
+           4  10000    19976           18   10211.6   211.6     2.12
+           5  10000    19227           26    9961.4   -38.6    -0.39
+           6  10000    20376            4   10161.5   161.5     1.62
+           7  10000    19443            9    9778.5  -221.5    -2.22
+           8  10000    19624           18   10029.2    29.2     0.29
+           9  10000    19126           26    9908.3   -91.7    -0.92
+          10  10000    20274            4   10110.1   110.1     1.10
+          11  10000    19547            9    9831.4  -168.6    -1.69
+          12   9000    18053            9    9071.0    71.0     0.79
+          13   9000    17213           26    8902.0   -98.0    -1.09
+          14   1000    19647           18   10041.1  9041.1   904.11  miss
+
+        Judged 13 passes with loads of 1000 to 10000, at 4 to 26 °C:
+        group  passes  misses  mean percent
+          all      13       1         69.48
+        light       3       1        301.27
+        heavy      10       0         -0.06
+         cold       7       0         -0.13
+         warm       6       1        150.69
+
+        Within 5%: 12 of 13 passes, with 12 needed for 90%.
+        Verdict: pass
+
+        """,
+    }
+  })
+}
+
+test "a refusal of too few passes doesn't go on to their second load" with scenarios {
+  rows = """
+    3000,6214,4,50,0 3000,6049,9,50,0 3000,6176,18,50,0 3000,5970,26,50,0
+    3000,6262,4,50,0 3000,5996,9,50,0 3000,6071,18,50,0 3000,5941,26,50,0
+    3000,6232,4,50,0 3000,6026,9,50,0 30000,6015,26,50,0
+    """
+  with_scale(rows, () => {
+    expect run_command("{verify_command} --tolerance 5") == CommandResult {
+      exit_code: 1,
+      stdout: """
+        Checked 11 passes against 4 rules, and excluded 0.
+
+        Refused to verify.
+          There are too few passes with a load: 11.
+          Add passes, to have at least 12.
+
+        """,
+      stderr: refused_verification,
+    }
+  })
+}
+
 // Twelve passes that the scale in `with_scale` weighs exactly.
 const exact_rows: Text = "3000,6200,0,50,0 11000,22200,0,50,0 ".repeat(6)
 
