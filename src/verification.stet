@@ -126,6 +126,12 @@ fn judge(take survivors: List<Pass>, scale: Calibration, standard: Standard) -> 
       and findings.is_passed() == verification_rule.is_passed(loaded, scale, standard)
   }
 
+  // One pass alone never supplies the second load, or makes up the light or the heavy group.
+  claim if result is :judged(findings) {
+    verification_rule.has_two_loads_twice(loaded)
+      and verification_rule.has_no_lone_group(findings, loaded)
+  }
+
   judged = survivors.filter(pass => is_judged(pass))
   missing = gaps(judged)
   if not missing.is_empty() { return :refused(missing) }

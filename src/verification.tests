@@ -97,6 +97,17 @@ test "a pass at a midpoint is heavy or warm, however the decimals round" {
   }
 }
 
+test "one load, however it's mistyped, neither supplies a second load nor hides a bad group" (
+  typed: Load,
+) {
+  typo = [weighed(typed, 3000.0)]
+  expect judge(exact(20, 3000.0) + typo, plain_scale, usual) is :refused(_)
+
+  (good, bad) = each((3000.0, 11_000.0), (11_000.0, 3000.0))
+  passes = exact(100, good) + List.filled(2, weighed(bad, 0.8 * bad)) + typo
+  expect not findings_of(passes).is_passed()
+}
+
 // A pass for the model, which is exact. Its load and temperature are in tenths.
 data Drawn { load: Int, percent: Int, temperature: Int }
 

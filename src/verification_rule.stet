@@ -7,7 +7,7 @@ import ./passes { Pass, load_span }
 import ./rules { Rule }
 import ./screening { is_impossible }
 import ./span { Span }
-import ./verification { Gap, Group, Standard }
+import ./verification { Findings, Gap, Group, Standard }
 
 pub spec fn judged(passes: [Pass], rules: [Rule]) -> [Pass] {
   passes.filter(pass => not is_impossible(pass, rules)).filter(pass => pass.load > 0.0)
@@ -32,11 +32,15 @@ pub spec fn is_in(pass: Pass, group: Group, loads: Span, scale: Calibration) -> 
     or group == (if is_warm { :warm } else { :cold })
 }
 
+spec fn are_apart(low: F64, high: F64) -> Bool {
+  low < high and high - low >= 0.1 * high * (1.0 - 1e-9)
+}
+
 spec fn has_one_load(passes: [Pass]) -> Bool {
   if passes.is_empty() { return false }
 
   Span { low, high } = load_span(passes)
-  not (low < high and high - low >= 0.1 * high * (1.0 - 1e-9))
+  not are_apart(low, high)
 }
 
 pub spec fn is_refused(passes: [Pass]) -> Bool { passes.size < 12 or has_one_load(passes) }
@@ -64,6 +68,27 @@ pub spec fn is_passed(passes: [Pass], scale: Calibration, standard: Standard) ->
     and every group in [Group.light, :heavy, :cold, :warm] {
       not is_off(passes.filter(pass => is_in(pass, group, loads, scale)), scale, standard.tolerance)
     }
+}
+
+// Are two passes at least 10% lighter than two others? Then no pass alone supplies a second load.
+pub spec fn has_two_loads_twice(passes: [Pass]) -> Bool {
+  any light in passes {
+    any heavy in passes {
+      are_apart(light.load, heavy.load)
+        and passes.count(pass => pass.load <= light.load) >= 2
+        and passes.count(pass => pass.load >= heavy.load) >= 2
+    }
+  }
+}
+
+// Do the light and the heavy group each have two passes or more? The prover only follows the
+// rounding of a midpoint for loads in this range.
+pub spec fn has_no_lone_group(findings: Findings, passes: [Pass]) -> Bool {
+  if (every pass in passes { 1e-30 <= pass.load <= 1e30 }) {
+    every each in findings.groups {
+      if each.0 is :light | :heavy { each.1.count >= 2 }
+    }
+  }
 }
 
 // However little is required, a scale that always misses isn't passed.
