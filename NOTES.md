@@ -18,6 +18,7 @@ None.
 12. The table that `--table` saves has every pass exactly once, and agrees with the report on which were excluded and why.
 13. Asking for a table changes nothing in the fit or the refusal.
 14. However unevenly good passes are spread, their noise doesn't bias my calibration by more than that noise.
+15. One pass alone never supplies a verification's second load, or makes up its heavy or light group.
 
 ## Other rules that a user would notice
 - A pass is named by its line in the file, counting the header.

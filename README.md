@@ -71,7 +71,7 @@ Passes are screened and their exclusions listed as for `fit`. Every other pass w
 
 To show where the scale is off, the report gives the count, misses and mean percent of all the judged passes, and of four groups:
 
-- `heavy` at or above the midpoint of the lightest and heaviest judged loads, and else `light`
+- `heavy` at or above the midpoint of the second lightest and second heaviest judged loads, counting repeats, and else `light`
 - `warm` at or above the midpoint of the calibration's temperature range, and else `cold`
 
 The scale passes if both of these hold:
@@ -79,7 +79,9 @@ The scale passes if both of these hold:
 - At least `--require` percent of the judged passes, rounded up, are within the tolerance.
 - None of the four groups has two or more misses that are also at least half its passes. The report names each that does.
 
-The command refuses if fewer than 12 passes are judged, or if the lightest of them isn't at least 10% below the heaviest. One temperature, or lockstep, is fine. The tolerance, the midpoints and that 10% each allow one part in a billion for rounding. A million passes take about 2 seconds and 600 MB.
+The command refuses if fewer than 12 passes are judged, or if the lightest of them isn't at least 10% below the heaviest. If neither is so, it also refuses unless the second lightest is at least 10% below the second heaviest. One temperature, or lockstep, is fine. The tolerance, the midpoints and both 10% limits each allow one part in a billion for rounding. A million passes take about 2 seconds and 600 MB.
+
+So one mistyped load can't supply a second load or make up a group. **Two such typos can still mislead it** in both ways, so check the range of loads on the "Judged" line, which covers every judged pass.
 
 ## Far temperatures
 
@@ -160,6 +162,7 @@ The proofs hold for any passes and rules, in any run that finishes. They have th
 **Proved of a verification:**
 - `verify` changes no file. It judges what's in the three files that you named, by your `--tolerance` and `--require`.
 - It refuses, passes or fails the scale exactly as "Verifying a calibration" says, in floating point, counting every pass with a load above 0 that breaks no rule. Unless it refuses, the printed report ends with that verdict. The formula for an estimate, which `apply` shares, is only tested.
+- There's no verdict unless two judged passes are at least 10% lighter than two others. The light and the heavy group then have at least two passes each, if the loads are between 10⁻³⁰ and 10³⁰.
 - A scale that misses on every judged pass never passes, and one that misses on none never fails.
 - The report lists excluded passes just as a fit's does. Adding one, anywhere, changes nothing in the groups, the verdict or the refusal.
 

@@ -31,7 +31,8 @@ pub data Findings {
   needed: Int,
 }
 
-pub type Gap = too_few(Int) | one_load(Span)
+// The inner loads are all but the lightest and the heaviest.
+pub type Gap = too_few(Int) | one_load(Span) | one_inner_load(Span)
 pub type Outcome = judged(Findings) | refused(List<Gap>)
 pub data Verification { exclusions: List<Exclusion>, outcome: Outcome }
 
@@ -105,6 +106,16 @@ pub fn Findings.is_passed(self) -> Bool {
     and not @groups.any(((_, summary)) => summary.has_too_many_misses())
 }
 
+// From the second lightest load to the second heaviest, so that one mistyped load can't stretch it.
+fn inner_loads(judged: [Pass]) -> Span {
+  require judged.size >= 2
+
+  claim identical(result, verification_rule.inner_loads(judged))
+
+  loads = judged.map(pass => F64(pass.load)).sorted()
+  Span { low: loads[1], high: loads[loads.size - 2] }
+}
+
 fn gaps(judged: [Pass]) -> List<Gap> {
   claim verification_rule.are_gaps_of(result, judged)
 
@@ -114,6 +125,10 @@ fn gaps(judged: [Pass]) -> List<Gap> {
 
   loads = load_span(judged)
   if variety.is_one_load(loads) { found.push(:one_load(loads)) }
+  if not found.is_empty() { return found }
+
+  inner = inner_loads(judged)
+  if variety.is_one_load(inner) { found.push(:one_inner_load(inner)) }
   found
 }
 
@@ -136,15 +151,19 @@ fn judge(take survivors: List<Pass>, scale: Calibration, standard: Standard) -> 
   missing = gaps(judged)
   if not missing.is_empty() { return :refused(missing) }
 
-  loads = load_span(judged)
+  proof verification_rule.no_pass_stands_alone(judged, scale)
+  inner = inner_loads(judged)
+  groups = Group.all.map(group => (group, group.summary(judged, inner, scale, standard.tolerance)))
+  prove if verification_rule.has_sane_loads(judged) { groups[0].1.count >= 2 }
+  prove if verification_rule.has_sane_loads(judged) { groups[1].1.count >= 2 }
+  prove identical(judged, loaded)
+  prove groups.size == 4 and groups[2].0 == :cold and groups[3].0 == :warm
   :judged(Findings {
     survivors,
-    loads,
+    loads: load_span(judged),
     temperatures: temperature_span(judged),
     all: summarize(judged, scale, standard.tolerance),
-    groups: Group.all.map(
-      group => (group, group.summary(judged, loads, scale, standard.tolerance))
-    ),
+    groups,
     needed: standard.needed(judged.size),
   })
 }

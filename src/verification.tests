@@ -63,8 +63,11 @@ test "a refusal names each gap, and empty passes close none" {
 }
 
 test "loads that are exactly 10% apart are enough" {
-  expect findings_of(exact(11, 0.9) + exact(1, 1.0)).is_passed()
+  expect findings_of(exact(10, 0.9) + exact(2, 1.0)).is_passed()
   expect gaps(exact(11, 0.901) + exact(1, 1.0)) is [:one_load(_)]
+  expect gaps(exact(11, 0.9) + exact(1, 1.0)) == [:one_inner_load(Span { low: 0.9, high: 0.9 })]
+  expect gaps(exact(1, 0.5) + exact(9, 0.901) + exact(1, 1.0) + exact(1, 2.0))
+    == [:one_inner_load(Span { low: 0.901, high: 1.0 })]
 }
 
 test "the number that's needed is rounded up, exactly" {
@@ -75,13 +78,13 @@ test "the number that's needed is rounded up, exactly" {
     (12, 1, 1),
     (12, 100, 12),
   ] {
-    passes = exact(count - 1, 100.0) + exact(1, 200.0)
+    passes = exact(count - 2, 100.0) + exact(2, 200.0)
     expect findings_of(passes, Standard { ..usual, required }).needed == needed
   }
 }
 
 test "many good light passes don't hide bad heavy ones" {
-  for (good, bad, is_passed) in [(0, 1, true), (0, 2, false), (2, 2, false), (3, 2, true)] {
+  for (good, bad, is_passed) in [(1, 1, true), (0, 2, false), (2, 2, false), (3, 2, true)] {
     passes = exact(100, 100.0) + exact(good, 900.0) + List.filled(bad, weighed(900.0, 700.0))
     expect findings_of(passes).is_passed() == is_passed
   }
@@ -140,14 +143,21 @@ test "the groups and the verdict agree with a model in whole numbers" (seed: u64
   judged = drawn.filter(one => one.load > 0)
   loads = judged.map(one => one.load).sorted()
   if judged.size < 12 or 10 * loads[0] > 9 * loads[loads.size - 1] {
-    expect outcome is :refused(_)
+    expect outcome is :refused(named) and not named.any(gap => gap is :one_inner_load(_))
+    return
+  }
+
+  (low, high) = (loads[1], loads[loads.size - 2])
+  if 10 * low > 9 * high {
+    inner = Span { low: F64(low) / 10.0, high: F64(high) / 10.0 }
+    expect outcome == :refused([:one_inner_load(inner)])
     return
   }
 
   :judged(findings) = outcome else panic("the passes were refused")
   groups = [
-    judged.filter(one => 2 * one.load < loads[0] + loads[loads.size - 1]),
-    judged.filter(one => 2 * one.load >= loads[0] + loads[loads.size - 1]),
+    judged.filter(one => 2 * one.load < low + high),
+    judged.filter(one => 2 * one.load >= low + high),
     judged.filter(one => 2 * one.temperature < coldest + warmest),
     judged.filter(one => 2 * one.temperature >= coldest + warmest),
   ]

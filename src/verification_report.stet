@@ -19,6 +19,10 @@ fn explain_gap(gap: Gap) -> List<Text> {
       "The passes have practically one load ({describe_span(loads)}), so other loads are unchecked.",
       "Add passes with another load. The lightest has to be at least {100.0 * variety.min_load_share}% below the heaviest.",
     ]
+    :one_inner_load(loads) => [
+      "Apart from the lightest and the heaviest, the passes have practically one load ({describe_span(loads)}).",
+      "Check those two loads, or add at least two passes with another load.",
+    ]
   }
 }
 

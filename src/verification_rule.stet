@@ -43,13 +43,31 @@ spec fn has_one_load(passes: [Pass]) -> Bool {
   not are_apart(low, high)
 }
 
-pub spec fn is_refused(passes: [Pass]) -> Bool { passes.size < 12 or has_one_load(passes) }
+// The second lightest load and the second heaviest, counting repeats.
+pub spec fn inner_loads(passes: [Pass]) -> Span {
+  require passes.size >= 2
 
-// Do these gaps name each of too few passes and one load that's so, and no more?
+  in_order = passes.map(pass => F64(pass.load)).sorted()
+  Span { low: in_order[1], high: in_order[passes.size - 2] }
+}
+
+// This is only asked of passes that aren't refused for another reason.
+spec fn has_one_inner_load(passes: [Pass]) -> Bool {
+  passes.size >= 12
+    and not has_one_load(passes)
+    and not are_apart(inner_loads(passes).low, inner_loads(passes).high)
+}
+
+pub spec fn is_refused(passes: [Pass]) -> Bool {
+  passes.size < 12 or has_one_load(passes) or has_one_inner_load(passes)
+}
+
+// Do these gaps name each of too few passes, one load and one inner load that's so, and no more?
 pub spec fn are_gaps_of(gaps: [Gap], passes: [Pass]) -> Bool {
-  gaps.size == Int(passes.size < 12) + Int(has_one_load(passes))
+  gaps.size == Int(passes.size < 12) + Int(has_one_load(passes)) + Int(has_one_inner_load(passes))
     and (passes.size < 12) == gaps.any(gap => gap is :too_few(count) and count == passes.size)
     and has_one_load(passes) == gaps.any(gap => gap is :one_load(_))
+    and has_one_inner_load(passes) == gaps.any(gap => gap is :one_inner_load(_))
 }
 
 // Are there two or more misses, which are also at least half of these passes?
@@ -62,7 +80,7 @@ pub spec fn is_off(passes: [Pass], scale: Calibration, tolerance: F64) -> Bool {
 pub spec fn is_passed(passes: [Pass], scale: Calibration, standard: Standard) -> Bool {
   if is_refused(passes) { return false }
 
-  loads = load_span(passes)
+  loads = inner_loads(passes)
   misses = passes.count(pass => is_miss(pass, scale, standard.tolerance))
   100 * (passes.size - misses) >= standard.required * passes.size
     and every group in [Group.light, :heavy, :cold, :warm] {
@@ -81,14 +99,56 @@ pub spec fn has_two_loads_twice(passes: [Pass]) -> Bool {
   }
 }
 
-// Do the light and the heavy group each have two passes or more? The prover only follows the
-// rounding of a midpoint for loads in this range.
+// The prover only follows the rounding of a midpoint for loads in this range.
+pub spec fn has_sane_loads(passes: [Pass]) -> Bool {
+  every pass in passes { 1e-30 <= pass.load <= 1e30 }
+}
+
+// Do the light and the heavy group each have two passes or more?
 pub spec fn has_no_lone_group(findings: Findings, passes: [Pass]) -> Bool {
-  if (every pass in passes { 1e-30 <= pass.load <= 1e30 }) {
+  if has_sane_loads(passes) {
     every each in findings.groups {
       if each.0 is :light | :heavy { each.1.count >= 2 }
     }
   }
+}
+
+// Two passes are at or beyond each end of the inner loads.
+pub proof fn inner_loads_are_backed(passes: [Pass]) {
+  require passes.size >= 2
+
+  spec inner = inner_loads(passes)
+  claim any pass in passes { identical(F64(pass.load), inner.low) }
+  claim any pass in passes { identical(F64(pass.load), inner.high) }
+  claim passes.count(pass => pass.load <= inner.low) >= 2
+  claim passes.count(pass => pass.load >= inner.high) >= 2
+
+  spec in_order = passes.map(pass => F64(pass.load)).sorted()
+  prove in_order[..2].count(load => load <= inner.low) == 2
+  prove in_order.count(load => load <= inner.low) >= 2
+  prove in_order[passes.size - 2..].count(load => load >= inner.high) == 2
+  prove in_order.count(load => load >= inner.high) >= 2
+}
+
+proof fn a_midpoint_divides(loads: Span) {
+  require 1e-30 <= loads.low <= 1e30, 1e-30 <= loads.high <= 1e30, are_apart(loads.low, loads.high)
+
+  claim not is_in_upper_half(loads.low, loads) and is_in_upper_half(loads.high, loads)
+}
+
+pub proof fn no_pass_stands_alone(passes: [Pass], scale: Calibration) {
+  require not is_refused(passes)
+
+  spec inner = inner_loads(passes)
+  claim has_two_loads_twice(passes)
+  claim if has_sane_loads(passes) {
+    every group in [Group.light, :heavy] {
+      passes.filter(pass => is_in(pass, group, inner, scale)).size >= 2
+    }
+  }
+
+  inner_loads_are_backed(passes)
+  if has_sane_loads(passes) { a_midpoint_divides(inner) }
 }
 
 // However little is required, a scale that always misses isn't passed.
