@@ -1788,3 +1788,47 @@ test "the table is saved even if a pager is closed early" with scenarios {
     expect paged.wait_for_exit(10s) == 141 and read_file("table.csv") is not none
   })
 }
+
+// `--out` is in a missing folder, so only the table is saved.
+fn expect_table(rows: Str, expected: Str) {
+  with_tool(() => {
+    write_file("passes.csv", header + rows)
+    ended = run_command("{table_command} --out no_such_folder/scale.json")
+    expect ended.exit_code == 3 and ended.stdout == ""
+    expect ended.stderr.contains("couldn't save the calibration")
+    expect read_file("table.csv") == expected
+  })
+}
+
+test "a dropout is wild beside a large zero offset" with scenarios {
+  rows = logged("""
+    3000,1000000,0  3000,1006000,15  3000,1006000,30
+    7000,1014000,0  7000,1014000,15  7000,1014000,30
+    11000,1022000,0  11000,1022000,15  11000,1022000,30
+    3000,1006000,0  3000,1006000,15  3000,1006000,30
+    7000,1014000,0  7000,1014000,15  7000,1014000,30
+    11000,1022000,0  11000,1022000,15  11000,1022000,30
+    """)
+  expect_table(rows, """
+    line,load,reading,temperature,speed,acceleration,fitted,error,weight,status,broken_rules
+    2,3000,1000000,0,50,0,0.0,-3000.0,0.00,wild,
+    3,3000,1006000,15,50,0,3000.0,0.0,1.00,used,
+    4,3000,1006000,30,50,0,3000.0,0.0,1.00,used,
+    5,7000,1014000,0,50,0,7000.0,0.0,1.00,used,
+    6,7000,1014000,15,50,0,7000.0,0.0,1.00,used,
+    7,7000,1014000,30,50,0,7000.0,0.0,1.00,used,
+    8,11000,1022000,0,50,0,11000.0,0.0,1.00,used,
+    9,11000,1022000,15,50,0,11000.0,0.0,1.00,used,
+    10,11000,1022000,30,50,0,11000.0,0.0,1.00,used,
+    11,3000,1006000,0,50,0,3000.0,0.0,1.00,used,
+    12,3000,1006000,15,50,0,3000.0,0.0,1.00,used,
+    13,3000,1006000,30,50,0,3000.0,0.0,1.00,used,
+    14,7000,1014000,0,50,0,7000.0,0.0,1.00,used,
+    15,7000,1014000,15,50,0,7000.0,0.0,1.00,used,
+    16,7000,1014000,30,50,0,7000.0,0.0,1.00,used,
+    17,11000,1022000,0,50,0,11000.0,0.0,1.00,used,
+    18,11000,1022000,15,50,0,11000.0,0.0,1.00,used,
+    19,11000,1022000,30,50,0,11000.0,0.0,1.00,used,
+
+    """)
+}
