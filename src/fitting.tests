@@ -357,6 +357,41 @@ test "empty passes, however many and however quiet, don't make the loaded ones w
   expect good_set_aside <= 1
 }
 
+// A scale that rounds to `step`, and may be too steady to show any noise or drift.
+fn rounding_scale(step: F64, edit rng: random.Rng) -> List<Pass> {
+  loads = [[3000.0, 7000.0, 11_000.0], [10_000.0, 11_000.0, 12_000.0], [3010.0, 8470.0, 11_130.0]]
+  places = grid(loads[rng.below(3)], [0.0, 7.0, 15.5, 22.0, 30.0], 1 + rng.below(2))
+  (drift, noise) = ([0.0, 0.1, 1.0, 3.5][rng.below(4)], [0.0, 0.1, 0.2][rng.below(3)] * step)
+  at(places).map(pass => {
+    weighed = pass.load + drift * pass.temperature + noise * rng.normal()
+    Pass { ..pass, reading: Finite(step * (weighed / step).round()) }
+  })
+}
+
+test "adding a constant to every reading changes neither the wild passes nor the fitted loads" {
+  set_time_limit(120s)
+  var rng = random.new(each(0..80))
+  step = [1.0, 10.0, 50.0, 200.0][rng.below(4)]
+  var passes = rounding_scale(step, edit rng)
+  for _ in 0..rng.below(3) {
+    edit pass = passes[rng.below(passes.size)]
+    pass.reading = Finite([0.0, pass.reading + 2.0 * step, pass.reading + 400.0][rng.below(3)])
+  }
+
+  offset = [1e6, 8_388_600.0, -7000.0, 12_345.678, 1e10][rng.below(5)]
+  moved = passes.map(pass => Pass { ..pass, reading: Finite(pass.reading + offset) })
+  match fit(passes) {
+    :fitted(before) => {
+      after = fitted(moved)
+      expect doubts(after.set_aside) == doubts(before.set_aside)
+      for index, pass in passes {
+        expect after.coefficients.error(moved[index]).is_near(before.coefficients.error(pass), 0.01)
+      }
+    }
+    :refused(before) => expect doubts(refused(moved).without) == doubts(before.without)
+  }
+}
+
 type Layout = five_by_four | two_loads | scattered
 type Fault = dropout | saturated | doubled | random_jump
 
