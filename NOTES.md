@@ -19,6 +19,7 @@ None.
 13. Asking for a table changes nothing in the fit or the refusal.
 14. However unevenly good passes are spread, their noise doesn't bias my calibration by more than that noise.
 15. One pass alone never supplies a verification's second load, or makes up its heavy or light group.
+16. Adding one constant to every reading changes neither which passes are wild nor, beyond rounding, any fitted load.
 
 ## Other rules that a user would notice
 - A pass is named by its line in the file, counting the header.
@@ -40,7 +41,7 @@ None.
 - The summary of errors covers the passes with weight. The report's table shows the error of every surviving pass.
 - Noise is taken to be constant, unless the passes clearly show that it grows with the load. Heavy passes then count for less in the fit, which the `weight` column doesn't show.
 - Passes of the empty scale don't set the noise if they're far quieter than the loaded ones. They still count in the fit.
-- If some readings repeat exactly, the display is taken to round, and a reading within two of its steps of the fit is never wild. A step is the least difference between two readings, if that's at most 2% of a high reading.
+- If some readings repeat exactly, the display is taken to round, and a reading less than two of its steps from the fit is never wild. A step is the least difference between two readings, if that weighs at most 2% of the fourth heaviest load.
 - The fit minimizes the errors in the loads, unless noise would bias that. It minimizes those in the readings if at least 60% of the loads lie within a fifth of their range, or if the two ways differ by more than a quarter of the noise at any corner of the range. The remaining errors are then a little larger.
 - A fit has to trust more than half of the passes, and its gain may not change sign or change more than threefold across the temperatures. If there's no such fit, not even with some passes as wild, the refusal says that the readings don't follow the loads.
 - It says the same if the readings move in lockstep with temperature while the loads seem not to (temperature leaves over 10 times as much of their variance unexplained). That points to mistyped loads.

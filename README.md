@@ -175,6 +175,7 @@ The proofs hold for any passes and rules, in any run that finishes. They have th
 - That a file in lockstep is refused when its thermometer jitters.
 - That good passes are fitted at all, from 12 up, and accurately, against a made-up scale with known coefficients. That includes plans with most passes at one load, many passes of the empty scale, and displays that round.
 - That noise doesn't bias the calibration, in plans near lockstep or with crowds of repeats.
+- That adding a constant to every reading changes neither the wild passes nor the fitted loads, while the readings have at most 14 digits.
 - Resistance to wild readings, and to mistyped loads and stray temperatures that aren't far. The last two are tried with low, high and load-dependent noise, and have the limits given above.
 - Which other passes are wild or isolated, the limits on the gain and the explained variance, and which gaps and passes a refusal names.
 - What's said when the save itself fails partway, and that no message speaks of a save that wasn't made.

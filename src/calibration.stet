@@ -18,6 +18,15 @@ pub fn Coefficients.reading_for(self, load: F64, temperature: F64) -> F64 {
   (load - @load(0.0, temperature)) / @gain(temperature)
 }
 
+// The same formula, for readings that are all this much higher.
+pub fn Coefficients.with_offset(self, offset: F64) -> Coefficients {
+  Coefficients {
+    ..self,
+    intercept: @intercept - @reading * offset,
+    temperature: @temperature - @product * offset,
+  }
+}
+
 // Positive if the pass would be weighed as too heavy.
 pub fn Coefficients.error(self, pass: Pass) -> F64 {
   @load(pass.reading, pass.temperature) - pass.load

@@ -4,6 +4,7 @@ import ./bisquare { Cutoff, Method, Shape }
 import ./calibration { Coefficients }
 import ./least_squares { term_count }
 import ./passes { Pass }
+import ./rounding
 import ./span { Span }
 
 const rounds = 8
@@ -23,10 +24,8 @@ const small_sample_widening = 4.0
 // No cutoff is below this share of the readings' spread, or exact data would make rounding wild.
 const min_cutoff_share = 0.02
 
-// A display that rounds can repeat one reading exactly, but the next one up isn't wild for that.
-// So no cutoff is below this many of its steps. A step is at most this share of a high reading.
-const min_cutoff_steps = 2.0
-const max_step_share = 0.02
+// Nor is any below this share of the least gap between readings, since their spread may be 0.
+const min_gap_share = 1e-6
 
 // Noise is taken to be constant unless the other shape has this much more log-likelihood.
 const min_evidence = 2.5
@@ -39,6 +38,9 @@ const quiet_share = 1.0 / 3.0
 const bunch_share = 0.6
 const bunch_width = 0.2
 
+// How fits are polished, and the misfit in readings that's allowed for a display's rounding.
+pub data Approach { method: Method, allowance: F64 = 0.0 }
+
 // `surprise` is the negative log-likelihood of the passes, give or take a constant.
 type Estimate { fit: Coefficients, cutoff: Cutoff, surprise: F64 }
 
@@ -49,24 +51,14 @@ fn nth_smallest(take values: List<F64>, rank: Int) -> F64 {
   values[rank]
 }
 
-fn median(take values: List<F64>) -> F64 { nth_smallest(values, values.size / 2) }
+pub fn median(take values: List<F64>) -> F64 { nth_smallest(values, values.size / 2) }
 
-// The least difference between two readings, if they look rounded, or else 0.
-fn display_step(passes: [Pass]) -> F64 {
-  var readings = passes.map(pass => F64(pass.reading)).sorted()
-  high = nth_smallest(readings.map(reading => reading.abs()), passes.size - 4)  // 3 may be wild.
-  readings.dedup()
-  if readings.size == passes.size { return 0.0 }  // Rounding hides no noise unless readings repeat.
-  step = List.filled_by(readings.size - 1, at => readings[at + 1] - readings[at]).min() else 0.0
-  if step <= max_step_share * high { step } else { 0.0 }
-}
-
-fn min_cutoff(passes: [Pass], shape: Shape) -> F64 {
+fn min_cutoff(passes: [Pass], shape: Shape, allowance: F64) -> F64 {
   middle = median(passes.map(pass => F64(pass.reading)))
   spread = median(passes.map(pass => (pass.reading - middle).abs()))
+  least_gap = rounding.gaps(passes).min() else 0.0
   quietest = Span.of(passes, pass => shape.at(pass.load)).low
-  rounding = max(min_cutoff_steps * display_step(passes) / quietest, 1e-9 * middle.abs())
-  max(min_cutoff_share * spread, rounding)
+  max(min_cutoff_share * spread, max(min_gap_share * least_gap, allowance / quietest))
 }
 
 pub fn are_loads_bunched(passes: [Pass]) -> Bool {
@@ -85,19 +77,19 @@ fn cutoff_size(deviation: F64, pass_count: Int) -> F64 {
 }
 
 // Starts from the guess that comes closest to a majority, and then refits and remeasures in turn.
-fn estimate(guesses: [Coefficients], passes: [Pass], shape: Shape, method: Method) -> Estimate {
+fn estimate(guesses: [Coefficients], passes: [Pass], shape: Shape, approach: Approach) -> Estimate {
   // Any four passes fit exactly, so a majority has to be a majority of the rest.
   majority = (passes.size + term_count + 1) / 2
   reaches =
     guesses.map(guess => nth_smallest(passes.map(pass => shape.misfit(guess, pass)), majority - 1))
   best = reaches.find_min_by(reach => reach) else panic("there are guesses")
 
-  least = min_cutoff(passes, shape)
+  least = min_cutoff(passes, shape, approach.allowance)
   var fit = guesses[best]
   var cutoff = Cutoff {
     size: max(least, first_width * deviations_per_median * reaches[best]),
     shape,
-    method,
+    method: approach.method,
   }
 
   for _ in 0..rounds {
@@ -123,18 +115,18 @@ fn best_estimate(
   guesses: [Coefficients],
   sample: [Pass],
   typical_load: F64,
-  method: Method,
+  approach: Approach,
 ) -> Estimate {
-  constant = estimate(guesses, sample, :constant, method)
-  proportional = estimate(guesses, sample, :proportional(typical_load), method)
+  constant = estimate(guesses, sample, :constant, approach)
+  proportional = estimate(guesses, sample, :proportional(typical_load), approach)
   if not proportional.beats(constant) { return constant }
 
   // A crowd is a majority by itself, so `constant` may have lost only by starting from a guess that
   // missed the other loads. It gets another start, from the passes that `proportional` trusts.
   kept = proportional.cutoff.trusted(proportional.fit, sample)
-  if method == :readings and not kept.is_empty() {
+  if approach.method == :readings and not kept.is_empty() {
     start = bisquare.correct(proportional.fit, kept, :constant)
-    retried = estimate([start], sample, :constant, method)
+    retried = estimate([start], sample, :constant, approach)
     if not proportional.beats(retried) { return retried }
   }
 
@@ -155,19 +147,19 @@ fn Estimate.typical_misfit(self, passes: [Pass]) -> F64 {
   median(passes.map(pass => @cutoff.shape.misfit(@fit, pass)))
 }
 
-pub fn find_cutoff(guesses: [Coefficients], passes: [Pass], method: Method) -> Cutoff {
+pub fn find_cutoff(guesses: [Coefficients], passes: [Pass], approach: Approach) -> Cutoff {
   require passes.size > term_count
 
   loaded = passes.filter(pass => pass.load > 0.0)
-  if loaded.size <= term_count { return estimate(guesses, passes, :constant, method).cutoff }
+  if loaded.size <= term_count { return estimate(guesses, passes, :constant, approach).cutoff }
 
   typical_load = median(loaded.map(pass => F64(pass.load)))
   empty = without_repeats(passes.filter(pass => pass.load == 0.0))
-  found = best_estimate(guesses, empty + loaded, typical_load, method)
+  found = best_estimate(guesses, empty + loaded, typical_load, approach)
 
   // Empty passes that drift or flicker hide the noise too, if they're far quieter than the rest.
   if empty.size > 2 and found.typical_misfit(empty) < quiet_share * found.typical_misfit(loaded) {
-    return best_estimate(guesses, anchors(empty) + loaded, typical_load, method).cutoff
+    return best_estimate(guesses, anchors(empty) + loaded, typical_load, approach).cutoff
   }
 
   found.cutoff

@@ -4,14 +4,17 @@
 // starts from exact fits through four passes at a time, finds the noise from the one that suits a
 // majority best, and then polishes the guesses by least squares with Tukey's bisquare weights.
 import random
-import ./bisquare { Cutoff, Method, Weighted }
+import ./bisquare { Cutoff, Weighted }
 import ./calibration { Coefficients }
 import ./conditions
 import ./least_squares { term_count }
-import ./noise
+import ./noise { Approach }
 import ./passes { Pass }
+import ./rounding
+import ./sheet { Finite }
 import ./span { Span }
 import ./variety
+import ./zero
 
 const guess_count = 1000
 
@@ -132,20 +135,27 @@ fn may_be_biased(ranked: [Candidate], passes: [Pass], cutoff: Cutoff) -> Bool {
   variety.gaps(passes).is_empty() or variety.gaps(trusted).is_empty()
 }
 
-fn search(starts: [Coefficients], passes: [Pass], method: Method) -> Consensus? {
+// Bias and rounding only show once there's a fit. Either spoils the cutoff and the choice of wild
+// passes too, so the whole search starts again, at most once for each.
+fn search(starts: [Coefficients], passes: [Pass], approach: Approach) -> Consensus? {
   require passes.size > term_count
 
   claim if result is some(found) { 2 * found.trusted.size > passes.size }
 
-  cutoff = noise.find_cutoff(starts, passes, method)
+  cutoff = noise.find_cutoff(starts, passes, approach)
   ranked = candidates(starts, passes, cutoff)
-
-  // Bias spoils the cutoff and the choice of wild passes too, so the whole search starts again.
-  if method == :loads and may_be_biased(ranked, passes, cutoff) {
-    return Consensus { ..(try search(starts, passes, :readings)), was_biased: true }
+  if approach.method == :loads and may_be_biased(ranked, passes, cutoff) {
+    unbiased = try search(starts, passes, Approach { ..approach, method: :readings })
+    return Consensus { ..unbiased, was_biased: true }
   }
 
   best = try ranked.first()
+  allowance = rounding.allowance(best.coefficients, passes)
+  is_too_narrow = passes.any(pass => cutoff.size * cutoff.shape.at(pass.load) < allowance)
+  if approach.allowance == 0.0 and is_too_narrow {
+    return search(starts, passes, Approach { ..approach, allowance })
+  }
+
   Consensus {
     coefficients: best.coefficients,
     trusted: cutoff.trusted(best.coefficients, passes),
@@ -153,11 +163,26 @@ fn search(starts: [Coefficients], passes: [Pass], method: Method) -> Consensus? 
   }
 }
 
-// Returns none if no believable fit suits most of the passes.
+// Returns none if no believable fit suits most of the passes, which have to be on different lines.
 pub fn fit(passes: [Pass]) -> Consensus? {
   require passes.size > term_count
 
   claim if result is some(found) { 2 * found.trusted.size > passes.size }
 
-  search(guesses(passes), passes, if noise.are_loads_bunched(passes) { :readings } else { :loads })
+  approach = Approach { method: if noise.are_loads_bunched(passes) { :readings } else { :loads } }
+  offset = zero.of(passes) else return search(guesses(passes), passes, approach)
+  zeroed = passes.map(pass => zero.subtract(pass, offset))
+  found = try search(guesses(zeroed), zeroed, approach)
+
+  readings = Map.of(passes, pass => (pass.line, pass.reading))
+  Consensus {
+    ..found,
+    coefficients: found.coefficients.with_offset(offset),
+    trusted: found.trusted.map(each => Weighted { ..each, pass: as_logged(each.pass, readings) }),
+    disputed: found.disputed.map(pass => as_logged(pass, readings)),
+  }
+}
+
+fn as_logged(pass: Pass, readings: Map<Int, Finite>) -> Pass {
+  Pass { ..pass, reading: readings[pass.line] }
 }

@@ -1,5 +1,4 @@
 import ./made_up { at, grid, with_noise, worst_error }
-import ./sheet { Finite }
 
 fn five_by_four() -> List<Pass> {
   at(grid([2000.0, 4000.0, 6000.0, 9000.0, 12_000.0], [-5.0, 8.0, 21.0, 35.0]))
