@@ -684,6 +684,22 @@ test "many more good passes at two corners don't spoil a good calibration" with 
   })
 }
 
+test "on a quiet scale, a plainly wild reading gets no weight" with scenarios {
+  rows = rows_in_pairs(grid([2000.0, 20_000.0, 40_000.0], [0.0, 15.0, 30.0]), 2.0)
+  with_tool(() => {
+    saved = fit_with_wild(rows.replace("2000,2002,0,", "2000,2180,0,"), [3])
+    expect saved.load(2000.0, 0.0).is_near(2000.0, 4.0)
+
+    both = rows.replace("2000,2002,0,", "2000,2300,0,").replace("2000,1998,0,", "2000,2300,0,")
+    expect fit_with_wild(both, [2, 3]).load(2000.0, 0.0).is_near(2000.0, 4.0)
+
+    lighter = rows_in_pairs(grid([3000.0, 7000.0, 11_000.0], [0.0, 15.0, 30.0]), 2.0)
+    expect fit_with_wild(lighter.replace("3000,3002,0,", "3000,3050,0,"), [3])
+      .load(3000.0, 0.0)
+      .is_near(3000.0, 4.0)
+  })
+}
+
 fn refusal_for(rows: Str) -> Text {
   write_file("passes.csv", header + rows)
   ended = run_command(fit_command)
@@ -1829,6 +1845,39 @@ test "a dropout is wild beside a large zero offset" with scenarios {
     17,11000,1022000,0,50,0,11000.0,0.0,1.00,used,
     18,11000,1022000,15,50,0,11000.0,0.0,1.00,used,
     19,11000,1022000,30,50,0,11000.0,0.0,1.00,used,
+
+    """)
+}
+
+test "on a scale with no noise, a reading that's 9% high is wild" with scenarios {
+  rows = logged("""
+    2000,2180,0  2000,2001,1  2000,2015,15
+    2000,2016,16  2000,2029,29  2000,2030,30
+    20000,20000,0  20000,20001,1  20000,20015,15
+    20000,20016,16  20000,20029,29  20000,20030,30
+    40000,40000,0  40000,40001,1  40000,40015,15
+    40000,40016,16  40000,40029,29  40000,40030,30
+    """)
+  expect_table(rows, """
+    line,load,reading,temperature,speed,acceleration,fitted,error,weight,status,broken_rules
+    2,2000,2180,0,50,0,2180.0,180.0,0.00,wild,
+    3,2000,2001,1,50,0,2000.0,0.0,1.00,used,
+    4,2000,2015,15,50,0,2000.0,0.0,1.00,used,
+    5,2000,2016,16,50,0,2000.0,0.0,1.00,used,
+    6,2000,2029,29,50,0,2000.0,0.0,1.00,used,
+    7,2000,2030,30,50,0,2000.0,0.0,1.00,used,
+    8,20000,20000,0,50,0,20000.0,0.0,1.00,used,
+    9,20000,20001,1,50,0,20000.0,0.0,1.00,used,
+    10,20000,20015,15,50,0,20000.0,0.0,1.00,used,
+    11,20000,20016,16,50,0,20000.0,0.0,1.00,used,
+    12,20000,20029,29,50,0,20000.0,0.0,1.00,used,
+    13,20000,20030,30,50,0,20000.0,0.0,1.00,used,
+    14,40000,40000,0,50,0,40000.0,0.0,1.00,used,
+    15,40000,40001,1,50,0,40000.0,0.0,1.00,used,
+    16,40000,40015,15,50,0,40000.0,0.0,1.00,used,
+    17,40000,40016,16,50,0,40000.0,0.0,1.00,used,
+    18,40000,40029,29,50,0,40000.0,0.0,1.00,used,
+    19,40000,40030,30,50,0,40000.0,0.0,1.00,used,
 
     """)
 }
