@@ -368,6 +368,53 @@ fn rounding_scale(step: F64, edit rng: random.Rng) -> List<Pass> {
   })
 }
 
+test "mere rounding makes no pass wild, whether or not any readings repeat" {
+  set_time_limit(120s)
+  var rng = random.new(each(0..80))
+  passes = rounding_scale([1.0, 10.0, 50.0, 200.0][rng.below(4)], edit rng)
+  unit = [1.0, 0.001, 2.20462][rng.below(3)]
+  found = fitted(passes.map(pass => Pass { ..pass, reading: Finite(unit * pass.reading) }))
+  expect found.set_aside.is_empty()
+}
+
+test "one reading that's rounded isn't wild for all the others being exact" {
+  step = each(0.1, 1.0, 20.0, 200.0)
+  var passes = at(grid([3000.0, 7000.0, 11_000.0], [0.0, 3.0, 10.0, 20.0, 30.0]))
+  passes[each(0, 7, 14)].temperature = 15.5
+  for edit pass in passes {
+    pass.reading = Finite(pass.load + step * pass.temperature.round())
+  }
+
+  expect fitted(passes).set_aside.is_empty()
+}
+
+test "a quiet scale's passes aren't wild for a slight curve that a third of them show" {
+  var rng = random.new(each(0..5))
+  var passes = with_noise(at(places_in(:recommended, edit rng)), 1.0, edit rng)
+  for edit pass in passes[6..12] { pass.reading = Finite(pass.reading + 40.0) }
+  expect fitted(passes).set_aside.is_empty()
+}
+
+test "a few readings that are off by many times the noise are wild, however quiet the scale is" {
+  set_time_limit(120s)
+  var rng = random.new(each(0..20))
+  noise = each(0.05, 0.5, 2.0, 10.0)
+  loads = [[2000.0, 20_000.0, 40_000.0], [3000.0, 5000.0, 8000.0, 11_000.0]][rng.below(2)]
+  exact = at(grid(loads, [0.0, 15.0, 30.0], 2))
+  var passes = with_noise(exact, noise, edit rng)
+  rng.shuffle(edit passes)
+  wild_count = 1 + rng.below(3)
+  for edit pass in passes[..wild_count] {
+    error = ((40.0 + 100.0 * rng.float()) * noise).copysign(rng.normal())
+    pass.reading = Finite(true_reading(pass.load + error, pass.temperature))
+  }
+
+  found = fitted(passes)
+  expect doubts(found.set_aside)
+    == passes[..wild_count].map(pass => pass.line).sorted().map(line => (line, Doubt.wild))
+  expect worst_error(found.coefficients, exact) < 4.0 * noise
+}
+
 test "adding a constant to every reading changes neither the wild passes nor the fitted loads" {
   set_time_limit(120s)
   var rng = random.new(each(0..80))
