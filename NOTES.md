@@ -41,7 +41,8 @@ None.
 - The summary of errors covers the passes with weight. The report's table shows the error of every surviving pass.
 - Noise is taken to be constant, unless the passes clearly show that it grows with the load. Heavy passes then count for less in the fit, which the `weight` column doesn't show.
 - Passes of the empty scale don't set the noise if they're far quieter than the loaded ones. They still count in the fit.
-- If some readings repeat exactly, the display is taken to round, and a reading less than two of its steps from the fit is never wild. A step is the least difference between two readings, if that weighs at most 2% of the fourth heaviest load.
+- A reading within 2% of the readings' spread (their median distance from the median) isn't usually wild. That gives way if four fifths of the passes agree far more closely, and it would hide a wild pass or make a good one wild.
+- README.md's limit for rounding takes "a heavy load" to be the fourth heaviest. Readings more than 4% of it from the fit don't count toward a common step, and no step is finer than 5 millionths of it.
 - The fit minimizes the errors in the loads, unless noise would bias that. It minimizes those in the readings if at least 60% of the loads lie within a fifth of their range, or if the two ways differ by more than a quarter of the noise at any corner of the range. The remaining errors are then a little larger.
 - A fit has to trust more than half of the passes, and its gain may not change sign or change more than threefold across the temperatures. If there's no such fit, not even with some passes as wild, the refusal says that the readings don't follow the loads.
 - It says the same if the readings move in lockstep with temperature while the loads seem not to (temperature leaves over 10 times as much of their variance unexplained). That points to mistyped loads.

@@ -127,6 +127,10 @@ In a small file, telling noise from wild readings is uncertain. This is how many
 
 The loads were 3,000 to 11,000 kg, at 0 to 30 °C. The noise was 20 kg, 50 kg or 1% of the load, in a third of the files each. A fit counts as wrong if it's off by more than 4 times the noise (that at 7,000 kg, for lighter loads) at any load and temperature that was run. With one or two wild readings, the worst was off by about 1,500 kg. Three in 12 passes are more than the few that the method is meant to resist, and can give any error.
 
+On a quiet scale, a reading is wild once it's off by about 10 to 25 times the noise, if at most a fifth of the passes are. The more of them there are, the further off they have to be.
+
+**Rounding has one limit: a reading that's less than two steps of the display from the fit is never wild.** If some readings repeat, a step is the least difference between two readings. If none do, it's the greatest that divides all their differences. It can't weigh more than 2% of a heavy load, and a file that shows no such step is allowed 1%. So on a scale so steady that each load always reads the same, one reading that's up to 2% of a heavy load off passes for the next step, and keeps its weight. Steps between one temperature's reading and the next can hide one in the same way.
+
 Several wild readings can pass for noise, so check the report's remaining errors. And no method can tell drift from a fault that shifts most passes alike where nothing else checks them, as at a corner of a plan with two loads and two temperatures.
 
 Run about as many heavy passes as light ones. If noise grows with the load, good files with many light passes and only six heavy ones are refused about 1 time in 10, and with four heavy ones up to 1 time in 4.
@@ -176,6 +180,7 @@ The proofs hold for any passes and rules, in any run that finishes. They have th
 - That good passes are fitted at all, from 12 up, and accurately, against a made-up scale with known coefficients. That includes plans with most passes at one load, many passes of the empty scale, and displays that round.
 - That noise doesn't bias the calibration, in plans near lockstep or with crowds of repeats.
 - That adding a constant to every reading changes neither the wild passes nor the fitted loads, while the readings have at most 14 digits.
+- That mere rounding makes no pass wild, and that a quiet scale's wild readings are found.
 - Resistance to wild readings, and to mistyped loads and stray temperatures that aren't far. The last two are tried with low, high and load-dependent noise, and have the limits given above.
 - Which other passes are wild or isolated, the limits on the gain and the explained variance, and which gaps and passes a refusal names.
 - What's said when the save itself fails partway, and that no message speaks of a save that wasn't made.

@@ -427,15 +427,10 @@ test "adding a constant to every reading changes neither the wild passes nor the
 
   offset = [1e6, 8_388_600.0, -7000.0, 12_345.678, 1e10][rng.below(5)]
   moved = passes.map(pass => Pass { ..pass, reading: Finite(pass.reading + offset) })
-  match fit(passes) {
-    :fitted(before) => {
-      after = fitted(moved)
-      expect doubts(after.set_aside) == doubts(before.set_aside)
-      for index, pass in passes {
-        expect after.coefficients.error(moved[index]).is_near(before.coefficients.error(pass), 0.01)
-      }
-    }
-    :refused(before) => expect doubts(refused(moved).without) == doubts(before.without)
+  (before, after) = (fitted(passes), fitted(moved))
+  expect doubts(after.set_aside) == doubts(before.set_aside)
+  for index, pass in passes {
+    expect after.coefficients.error(moved[index]).is_near(before.coefficients.error(pass), 0.01)
   }
 }
 

@@ -21,10 +21,16 @@ const first_width = 2.5
 // In simulations of 8 to 40 passes, less made good passes wild, and more let wild ones in.
 const small_sample_widening = 4.0
 
-// No cutoff is below this share of the readings' spread, or exact data would make rounding wild.
+// No cutoff is usually below this share of the readings' spread, so that a lucky majority or a
+// slight curve doesn't make the other passes wild.
 const min_cutoff_share = 0.02
 
-// Nor is any below this share of the least gap between readings, since their spread may be 0.
+// That gives way on a scale that's quiet in all but one pass in this many. It shelters a wild pass
+// if that's within this many of its cutoffs, since the fit can move to meet it.
+const passes_per_wild = 5
+const shelter = 3.0
+
+// Nor is any cutoff below this share of the least gap between readings, since the noise may be 0.
 const min_gap_share = 1e-6
 
 // Noise is taken to be constant unless the other shape has this much more log-likelihood.
@@ -53,12 +59,15 @@ fn nth_smallest(take values: List<F64>, rank: Int) -> F64 {
 
 pub fn median(take values: List<F64>) -> F64 { nth_smallest(values, values.size / 2) }
 
-fn min_cutoff(passes: [Pass], shape: Shape, allowance: F64) -> F64 {
+fn usual_floor(passes: [Pass]) -> F64 {
   middle = median(passes.map(pass => F64(pass.reading)))
-  spread = median(passes.map(pass => (pass.reading - middle).abs()))
+  min_cutoff_share * median(passes.map(pass => (pass.reading - middle).abs()))
+}
+
+fn rounding_floor(passes: [Pass], shape: Shape, allowance: F64) -> F64 {
   least_gap = rounding.gaps(passes).min() else 0.0
   quietest = Span.of(passes, pass => shape.at(pass.load)).low
-  max(min_cutoff_share * spread, max(min_gap_share * least_gap, allowance / quietest))
+  max(min_gap_share * least_gap, allowance / quietest)
 }
 
 pub fn are_loads_bunched(passes: [Pass]) -> Bool {
@@ -76,18 +85,40 @@ fn cutoff_size(deviation: F64, pass_count: Int) -> F64 {
   bisquare_width * deviation * (1.0 + small_sample_widening / F64(pass_count - term_count))
 }
 
-// Starts from the guess that comes closest to a majority, and then refits and remeasures in turn.
-fn estimate(guesses: [Coefficients], passes: [Pass], shape: Shape, approach: Approach) -> Estimate {
-  // Any four passes fit exactly, so a majority has to be a majority of the rest.
-  majority = (passes.size + term_count + 1) / 2
-  reaches =
-    guesses.map(guess => nth_smallest(passes.map(pass => shape.misfit(guess, pass)), majority - 1))
-  best = reaches.find_min_by(reach => reach) else panic("there are guesses")
+// Any four passes fit exactly, so a majority has to be a majority of the rest.
+fn majority(passes: [Pass]) -> Int { (passes.size + term_count + 1) / 2 }
 
-  least = min_cutoff(passes, shape, approach.allowance)
-  var fit = guesses[best]
+// The misfit that this many of the passes are within.
+fn reach(fit: Coefficients, passes: [Pass], shape: Shape, count: Int) -> F64 {
+  nth_smallest(passes.map(pass => shape.misfit(fit, pass)), count - 1)
+}
+
+// The guess that comes closest to a majority, and how close that is. No cutoff is below `floor`.
+type Start { fit: Coefficients, shape: Shape, reach: F64, floor: F64 }
+
+// The floor is the usual one, or less if some guess comes far closer than that to nearly all
+// passes.
+fn Start.new(guesses: [Coefficients], passes: [Pass], shape: Shape) -> Start {
+  reaches = guesses.map(guess => reach(guess, passes, shape, majority(passes)))
+  best = reaches.find_min_by(each => each) else panic("there are guesses")
+
+  nearly_all = passes.size - passes.size / passes_per_wild
+  var floor = usual_floor(passes)
+  for index, guess in guesses {
+    if cutoff_size(reaches[index], passes.size) >= floor { continue }  // It can't do better.
+    floor = min(floor, cutoff_size(reach(guess, passes, shape, nearly_all), passes.size))
+  }
+
+  Start { fit: guesses[best], shape, reach: reaches[best], floor }
+}
+
+// Refits and remeasures in turn.
+fn estimate(start: Start, passes: [Pass], approach: Approach) -> Estimate {
+  shape = start.shape
+  least = max(start.floor, rounding_floor(passes, shape, approach.allowance))
+  var fit = start.fit
   var cutoff = Cutoff {
-    size: max(least, first_width * deviations_per_median * reaches[best]),
+    size: max(least, first_width * deviations_per_median * start.reach),
     shape,
     method: approach.method,
   }
@@ -95,7 +126,7 @@ fn estimate(guesses: [Coefficients], passes: [Pass], shape: Shape, approach: App
   for _ in 0..rounds {
     fit = cutoff.polish(fit, passes)
     kept = cutoff.trusted(fit, passes)
-    if kept.size < majority { break }
+    if kept.size < majority(passes) { break }
     squares = kept.sum(each => each.weight * shape.misfit(fit, each.pass).powi(2))
     freedom = kept.sum(each => each.weight) * F64(kept.size - term_count) / F64(kept.size)
     cutoff.size =
@@ -111,26 +142,48 @@ fn estimate(guesses: [Coefficients], passes: [Pass], shape: Shape, approach: App
 }
 
 // Many scales are noisier under heavy loads. One cutoff for all would call those passes wild.
-fn best_estimate(
-  guesses: [Coefficients],
-  sample: [Pass],
-  typical_load: F64,
-  approach: Approach,
-) -> Estimate {
-  constant = estimate(guesses, sample, :constant, approach)
-  proportional = estimate(guesses, sample, :proportional(typical_load), approach)
+fn better_shape(flat: Start, sloped: Start, sample: [Pass], approach: Approach) -> Estimate {
+  constant = estimate(flat, sample, approach)
+  proportional = estimate(sloped, sample, approach)
   if not proportional.beats(constant) { return constant }
 
   // A crowd is a majority by itself, so `constant` may have lost only by starting from a guess that
   // missed the other loads. It gets another start, from the passes that `proportional` trusts.
   kept = proportional.cutoff.trusted(proportional.fit, sample)
   if approach.method == :readings and not kept.is_empty() {
-    start = bisquare.correct(proportional.fit, kept, :constant)
-    retried = estimate([start], sample, :constant, approach)
+    fit = bisquare.correct(proportional.fit, kept, :constant)
+    start = Start { ..flat, fit, reach: reach(fit, sample, :constant, majority(sample)) }
+    retried = estimate(start, sample, approach)
     if not proportional.beats(retried) { return retried }
   }
 
   proportional
+}
+
+// Does this estimate shelter a pass that the `strict` one finds wild, or disown one that it trusts?
+fn Estimate.misjudges(self, pass: Pass, strict: Estimate) -> Bool {
+  if strict.cutoff.trusts(strict.fit, pass) {
+    not @cutoff.trusts(@fit, pass)
+  } else {
+    @cutoff.distance(strict.fit, pass) < shelter
+  }
+}
+
+// Keeps the usual floor, unless the scale is so quiet that the floor would misjudge some pass.
+fn best_estimate(
+  guesses: [Coefficients],
+  sample: [Pass],
+  typical_load: F64,
+  approach: Approach,
+) -> Estimate {
+  flat = Start(guesses, sample, :constant)
+  sloped = Start(guesses, sample, :proportional(typical_load))
+  floor = usual_floor(sample)
+  usual = better_shape(Start { ..flat, floor }, Start { ..sloped, floor }, sample, approach)
+  if flat.floor == floor and sloped.floor == floor { return usual }
+
+  strict = better_shape(flat, sloped, sample, approach)
+  if sample.any(pass => usual.misjudges(pass, strict)) { strict } else { usual }
 }
 
 // The first and the last of some empty passes are enough to anchor a fit.
@@ -151,7 +204,9 @@ pub fn find_cutoff(guesses: [Coefficients], passes: [Pass], approach: Approach) 
   require passes.size > term_count
 
   loaded = passes.filter(pass => pass.load > 0.0)
-  if loaded.size <= term_count { return estimate(guesses, passes, :constant, approach).cutoff }
+  if loaded.size <= term_count {
+    return estimate(Start(guesses, passes, :constant), passes, approach).cutoff
+  }
 
   typical_load = median(loaded.map(pass => F64(pass.load)))
   empty = without_repeats(passes.filter(pass => pass.load == 0.0))

@@ -8,8 +8,10 @@ import ./passes { Pass }
 // under 2, so that floating point doesn't decide about a reading that's two steps off.
 const allowed_steps = 2.0 - 1e-6
 
-// As a share of a heavy load, with some slack for the fit's gain.
+// As shares of a heavy load. The coarsest has some slack for the fit's gain, and the finest covers
+// readings that were cut to six digits.
 const coarsest_step = 0.02 * (1.0 + 1e-6)
+const finest_step = 5e-6
 
 const sound_digits = 14.0  // of the 16 or so that an F64 has
 
@@ -31,15 +33,37 @@ pub fn has_repeats(passes: [Pass]) -> Bool {
   gaps(passes).size + 1 < passes.size
 }
 
-// In units of reading. The fit only has to be right about the scale's gain.
+// The greatest step that divides every difference between the readings, if they differ.
+fn common_step(passes: [Pass]) -> F64? {
+  scale = digit_scale(try passes.map(pass => pass.reading.abs()).max())
+  var step = 0
+  for pass in passes {
+    step = step.gcd(try ((pass.reading - passes[0].reading).abs() * scale).round().to_int())
+  }
+
+  if step > 0 { F64(step) / scale } else { none }
+}
+
+// In units of reading. The fit only has to be roughly right.
 pub fn allowance(fit: Coefficients, passes: [Pass]) -> F64 {
   require passes.size >= 4
 
   heavy = passes.sorted_by(pass => pass.load)[passes.size - 4]  // 3 may be mistyped.
-  coarsest = coarsest_step * heavy.load / fit.gain(heavy.temperature).abs()
-  if has_repeats(passes) and gaps(passes).min() is some(least) and least <= coarsest {
-    return allowed_steps * least
-  }
+  full_scale = heavy.load / fit.gain(heavy.temperature).abs()
+  coarsest = coarsest_step * full_scale
 
-  0.0
+  // A fault's reading needn't be on a step, so those that no step could explain are left out.
+  near = passes.filter(pass => fit.error(pass).abs() <= allowed_steps * coarsest_step * heavy.load)
+
+  // Readings that were converted and rounded again have no common step, but their repeats show one.
+  least_gap = if has_repeats(passes) { gaps(passes).min() } else { none }
+  step =
+    [common_step(near), least_gap].filter_map(each => each).filter(each => each <= coarsest).max()
+
+  // With none to go by, the display could have the coarsest step, and be off by half of it.
+  if step is some(found) {
+    allowed_steps * max(found, finest_step * full_scale)
+  } else {
+    coarsest / 2.0
+  }
 }
