@@ -45,7 +45,8 @@ const bunch_share = 0.6
 const bunch_width = 0.2
 
 // How fits are polished, and the misfit in readings that's allowed for a display's rounding.
-pub data Approach { method: Method, allowance: F64 = 0.0 }
+// `is_widened` says that the allowance came from a fit.
+pub data Approach { method: Method, allowance: F64, is_widened: Bool = false }
 
 // `surprise` is the negative log-likelihood of the passes, give or take a constant.
 type Estimate { fit: Coefficients, cutoff: Cutoff, surprise: F64 }

@@ -135,8 +135,8 @@ fn may_be_biased(ranked: [Candidate], passes: [Pass], cutoff: Cutoff) -> Bool {
   variety.gaps(passes).is_empty() or variety.gaps(trusted).is_empty()
 }
 
-// Bias and rounding only show once there's a fit. Either spoils the cutoff and the choice of wild
-// passes too, so the whole search starts again, at most once for each.
+// Bias and some rounding only show once there's a fit. Either spoils the cutoff and the choice of
+// wild passes too, so the whole search starts again, at most once for each.
 fn search(starts: [Coefficients], passes: [Pass], approach: Approach) -> Consensus? {
   require passes.size > term_count
 
@@ -152,8 +152,8 @@ fn search(starts: [Coefficients], passes: [Pass], approach: Approach) -> Consens
   best = try ranked.first()
   allowance = rounding.allowance(best.coefficients, passes)
   is_too_narrow = passes.any(pass => cutoff.size * cutoff.shape.at(pass.load) < allowance)
-  if approach.allowance == 0.0 and is_too_narrow {
-    return search(starts, passes, Approach { ..approach, allowance })
+  if not approach.is_widened and allowance > approach.allowance and is_too_narrow {
+    return search(starts, passes, Approach { ..approach, allowance, is_widened: true })
   }
 
   Consensus {
@@ -163,16 +163,24 @@ fn search(starts: [Coefficients], passes: [Pass], approach: Approach) -> Consens
   }
 }
 
+fn first_approach(passes: [Pass]) -> Approach {
+  require passes.size > term_count
+
+  Approach {
+    method: if noise.are_loads_bunched(passes) { :readings } else { :loads },
+    allowance: rounding.plain_allowance(passes),
+  }
+}
+
 // Returns none if no believable fit suits most of the passes, which have to be on different lines.
 pub fn fit(passes: [Pass]) -> Consensus? {
   require passes.size > term_count
 
   claim if result is some(found) { 2 * found.trusted.size > passes.size }
 
-  approach = Approach { method: if noise.are_loads_bunched(passes) { :readings } else { :loads } }
-  offset = zero.of(passes) else return search(guesses(passes), passes, approach)
+  offset = zero.of(passes) else return search(guesses(passes), passes, first_approach(passes))
   zeroed = passes.map(pass => zero.subtract(pass, offset))
-  found = try search(guesses(zeroed), zeroed, approach)
+  found = try search(guesses(zeroed), zeroed, first_approach(zeroed))
 
   readings = Map.of(passes, pass => (pass.line, pass.reading))
   Consensus {

@@ -33,6 +33,13 @@ pub fn has_repeats(passes: [Pass]) -> Bool {
   gaps(passes).size + 1 < passes.size
 }
 
+// Readings that were converted and rounded again have no common step, but their repeats show one.
+fn least_step(passes: [Pass]) -> F64? {
+  require not passes.is_empty()
+
+  if has_repeats(passes) { gaps(passes).min() } else { none }
+}
+
 // The greatest step that divides every difference between the readings, if they differ.
 fn common_step(passes: [Pass]) -> F64? {
   scale = digit_scale(try passes.map(pass => pass.reading.abs()).max())
@@ -42,6 +49,20 @@ fn common_step(passes: [Pass]) -> F64? {
   }
 
   if step > 0 { F64(step) / scale } else { none }
+}
+
+// The allowance that's plain without a fit, since the step is small beside most readings' range.
+pub fn plain_allowance(passes: [Pass]) -> F64 {
+  require passes.size >= 4
+
+  readings = passes.map(pass => F64(pass.reading)).sorted()
+  wild = max(3, passes.size / 10)
+  range = readings[passes.size - 1 - wild] - readings[wild]
+  if least_step(passes) is some(step) and step <= coarsest_step * range {
+    allowed_steps * step
+  } else {
+    0.0
+  }
 }
 
 // In units of reading. The fit only has to be roughly right.
@@ -55,10 +76,10 @@ pub fn allowance(fit: Coefficients, passes: [Pass]) -> F64 {
   // A fault's reading needn't be on a step, so those that no step could explain are left out.
   near = passes.filter(pass => fit.error(pass).abs() <= allowed_steps * coarsest_step * heavy.load)
 
-  // Readings that were converted and rounded again have no common step, but their repeats show one.
-  least_gap = if has_repeats(passes) { gaps(passes).min() } else { none }
-  step =
-    [common_step(near), least_gap].filter_map(each => each).filter(each => each <= coarsest).max()
+  step = [common_step(near), least_step(passes)]
+    .filter_map(each => each)
+    .filter(each => each <= coarsest)
+    .max()
 
   // With none to go by, the display could have the coarsest step, and be off by half of it.
   if step is some(found) {
