@@ -716,18 +716,8 @@ fn uneven_shares(kind: Unevenness, edit rng: random.Rng) -> List<(F64, F64)> {
 
 // Each place is run twice, once `noise` low and once as much high. That noise cancels exactly, so
 // any error in the calibration is bias.
-test "however unevenly good passes are spread, their noise doesn't bias the calibration" {
-  set_time_limit(120s)
-  var rng = random.new(each(0..20))
-  kind = each(Unevenness.all)
-  (lightest, is_falling) = ([3000.0, 5000.0, 8000.0][rng.below(3)], rng.below(2) == 0)
-  range = 11_000.0 - lightest
-  noise = [0.001, 0.01, 0.03, 0.06][rng.below(4)] * range
-  places = uneven_shares(kind, edit rng).flat_map(((heavy, warm)) => {
-    List.filled(2, (lightest + range * heavy, 30.0 * if is_falling { 1.0 - warm } else { warm }))
-  })
-
-  passes = at(places).map(pass => {
+fn expect_no_bias(places: [(F64, F64)], noise: F64) {
+  passes = at(places.flat_map(place => List.filled(2, place))).map(pass => {
     error = if pass.line % 2 == 0 { -noise } else { noise }
     Pass { ..pass, reading: Finite(true_reading(pass.load + error, pass.temperature)) }
   })
@@ -735,6 +725,30 @@ test "however unevenly good passes are spread, their noise doesn't bias the cali
   found = fitted(passes)
   expect found.set_aside.is_empty()
   expect worst_error(found.coefficients, corners_of(passes)) < 0.5 * noise
+}
+
+test "a ramp over a wide range of loads isn't fitted through just its high readings" {
+  count = each(22, 34, 54, 94)
+  places = List.filled_by(count, step => {
+    share = F64(step) / F64(count - 1)
+    ((2000.0 + 38_000.0 * share).round(), (30.0 * share).round_to(1))
+  })
+
+  expect_no_bias(places + grid([2000.0, 40_000.0], [0.0, 30.0]), each(50.0, 150.0))
+}
+
+test "however unevenly good passes are spread, their noise doesn't bias the calibration" {
+  set_time_limit(120s)
+  var rng = random.new(each(0..20))
+  kind = each(Unevenness.all)
+  (lightest, is_falling) = ([500.0, 3000.0, 5000.0, 8000.0][rng.below(4)], rng.below(2) == 0)
+  range = 11_000.0 - lightest
+  noise = [0.001, 0.01, 0.03, 0.06][rng.below(4)] * range
+  places = uneven_shares(kind, edit rng).map(((heavy, warm)) => {
+    (lightest + range * heavy, 30.0 * if is_falling { 1.0 - warm } else { warm })
+  })
+
+  expect_no_bias(places, noise)
 }
 
 type Plan = recommended | two_by_two | anywhere | one_temperature | one_load | lockstep
