@@ -6,6 +6,7 @@ import ./least_squares { term_count }
 import ./passes { Pass }
 import ./rounding
 import ./span { Span }
+import ./variety
 
 const rounds = 8
 
@@ -148,10 +149,12 @@ fn better_shape(flat: Start, sloped: Start, sample: [Pass], approach: Approach) 
   proportional = estimate(sloped, sample, approach)
   if not proportional.beats(constant) { return constant }
 
-  // A crowd is a majority by itself, so `constant` may have lost only by starting from a guess that
-  // missed the other loads. It gets another start, from the passes that `proportional` trusts.
+  // A crowd or a ramp is a majority by itself, so `constant` may have lost only by starting from a
+  // guess that missed the other passes. It gets another start, from the passes that `proportional`
+  // trusts.
   kept = proportional.cutoff.trusted(proportional.fit, sample)
-  if approach.method == :readings and not kept.is_empty() {
+  is_uneven = approach.method == :readings or variety.leans_to_lockstep(sample)
+  if is_uneven and not kept.is_empty() {
     fit = bisquare.correct(proportional.fit, kept, :constant)
     start = Start { ..flat, fit, reach: reach(fit, sample, :constant, majority(sample)) }
     retried = estimate(start, sample, approach)

@@ -14,6 +14,7 @@ pub const min_load_share = 0.1        // how much of the heaviest load the loads
 pub const min_temperature_span = 5.0  // in °C
 const rounding_slack = 1e-9           // so that 3.2 and 8.2 count as 5 apart
 const max_correlation = 0.98
+const leaning_correlation = 0.4
 
 // A pass that's further than this share of the range from a diagonal isn't just jitter.
 const max_jitter_share = 1.0 / 3.0
@@ -65,6 +66,12 @@ fn correlation(points: [Point]) -> F64 {
   }
 
   together / loads.sqrt() / temperatures.sqrt()
+}
+
+// Do load and temperature move together enough that a majority of the passes might be in lockstep?
+pub fn leans_to_lockstep(passes: [Pass]) -> Bool {
+  correlation(passes.map(pass => Point { x: pass.load, t: pass.temperature })).abs()
+    > leaning_correlation
 }
 
 // Rounding mustn't put a plan that's exactly at a limit beyond it in one unit, and not in another.
