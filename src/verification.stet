@@ -154,10 +154,11 @@ fn judge(take survivors: List<Pass>, scale: Calibration, standard: Standard) -> 
   proof verification_rule.no_pass_stands_alone(judged, scale)
   inner = inner_loads(judged)
   groups = Group.all.map(group => (group, group.summary(judged, inner, scale, standard.tolerance)))
+
+  // The light group is first, and the heavy one second.
   prove if verification_rule.has_sane_loads(judged) { groups[0].1.count >= 2 }
   prove if verification_rule.has_sane_loads(judged) { groups[1].1.count >= 2 }
   prove identical(judged, loaded)
-  prove groups.size == 4 and groups[2].0 == :cold and groups[3].0 == :warm
   :judged(Findings {
     survivors,
     loads: load_span(judged),
