@@ -1,5 +1,6 @@
 #!/bin/sh
-# Fits 100,000 passes, of which a tenth are wild, and applies and verifies on the same file.
+# Fits 100,000 passes, of which a tenth are wild, and applies and verifies on the same file. Then
+# fits as many from an uneven plan.
 set -eu
 
 awk 'BEGIN {
@@ -38,3 +39,18 @@ awk -F, 'NR > 1 && (NR - 1) % 10 != 0 && ($6 - $1 > 53 || $1 - $6 > 53) { print;
 "$PROGRAM" verify scale.json passes.csv --rules rules.txt --tolerance 5 --require 89 > report
 grep -qF 'Within 5%: 89,900 of 99,900 passes, with 88,911 needed for 89%.' report
 [ "$(grep -c 'miss, extrapolated$' report)" = 10000 ]
+
+# One truck on a cool day and another on a warm one, with a large zero offset and much noise.
+awk 'BEGIN {
+  srand(2)
+  print "load,reading,temperature,speed,acceleration"
+  for (i = 1; i <= 100000; i++) {
+    load = i % 2 ? 8000 : 11000
+    print load "," 1000000 + load + int(1001 * rand()) - 500 "," (i % 2 ? 1 : 21) + int(9 * rand()) ",50,0"
+  }
+}' > days.csv
+"$PROGRAM" fit days.csv --rules rules.txt --out days.json > report
+grep -qF 'of the 100,000 passes with weight' report
+printf 'reading,temperature\n1011000,1\n' > cold.csv
+"$PROGRAM" apply days.json cold.csv > loads.csv
+awk -F, 'NR == 2 { is_near = $3 > 10900 && $3 < 11100 } END { exit !is_near }' loads.csv
