@@ -1,5 +1,7 @@
 # Reviews
 
+Mended since: the first review's bugs 1 and 2, the second's bugs 1 to 3, and its gap about one mistyped load in `verify`. The rest are open.
+
 ## 2027-01-07, of commit 9c1d687
 
 ### What I tried
