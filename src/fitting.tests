@@ -1,5 +1,5 @@
 import random
-import ./made_up { at, grid, true_reading, with_noise, worst_error }
+import ./made_up { Plan, at, grid, places_in, recommended, true_reading, with_noise, worst_error }
 import ./passes { Load }
 import ./sheet { Finite }
 import ./variety { Corner }
@@ -390,7 +390,7 @@ test "one reading that's rounded isn't wild for all the others being exact" {
 
 test "a quiet scale's passes aren't wild for a slight curve that a third of them show" {
   var rng = random.new(each(0..5))
-  var passes = with_noise(at(places_in(:recommended, edit rng)), 1.0, edit rng)
+  var passes = with_noise(at(recommended), 1.0, edit rng)
   for edit pass in passes[6..12] { pass.reading = Finite(pass.reading + 40.0) }
   expect fitted(passes).set_aside.is_empty()
 }
@@ -434,16 +434,7 @@ test "adding a constant to every reading changes neither the wild passes nor the
   }
 }
 
-type Layout = five_by_four | two_loads | scattered
 type Fault = dropout | saturated | doubled | random_jump
-
-fn places_for(layout: Layout, edit rng: random.Rng) -> List<(F64, F64)> {
-  match layout {
-    :five_by_four => grid([2000.0, 4000.0, 6000.0, 9000.0, 12_000.0], [-5.0, 8.0, 21.0, 35.0])
-    :two_loads => grid([2000.0, 12_000.0], [0.0, 10.0, 20.0, 30.0], 4)
-    :scattered => List.filled_by(40, _ => (2000.0 + 10_000.0 * rng.float(), 30.0 * rng.float()))
-  }
-}
 
 fn spoiled(reading: F64, fault: Fault, edit rng: random.Rng) -> F64 {
   match fault {
@@ -457,7 +448,8 @@ fn spoiled(reading: F64, fault: Fault, edit rng: random.Rng) -> F64 {
 test "with a fifth of the readings wild, the calibration is still within 4 deviations of the truth" {
   set_time_limit(120s)
   var rng = random.new(each(0..8))
-  var passes = with_noise(at(places_for(each(Layout.all), edit rng)), 50.0, edit rng)
+  plan = each(Plan.five_by_four, Plan.two_loads, Plan.scattered)
+  var passes = with_noise(at(places_in(plan, edit rng)), 50.0, edit rng)
   rng.shuffle(edit passes)
   fault = each(Fault.all)
   wild_count = passes.size / 5
@@ -480,15 +472,10 @@ table Noise   | constant: F64 | share: F64 {
 
 fn Noise.at(self, load: F64) -> F64 { @constant + @share * load }
 
-// The recommended plan if there's no layout. The passes are shuffled, so any may be the first few.
-fn noisy_passes(layout: Layout?, noise: Noise, edit rng: random.Rng) -> List<Pass> {
-  places = if layout is some(chosen) {
-    places_for(chosen, edit rng)
-  } else {
-    places_in(:recommended, edit rng)
-  }
-
-  var passes = at(places).flat_map(pass => with_noise([pass], noise.at(pass.load), edit rng))
+// The passes are shuffled, so any may be the first few.
+fn noisy_passes(plan: Plan, noise: Noise, edit rng: random.Rng) -> List<Pass> {
+  var passes = at(places_in(plan, edit rng))
+    .flat_map(pass => with_noise([pass], noise.at(pass.load), edit rng))
   rng.shuffle(edit passes)
   passes
 }
@@ -500,6 +487,8 @@ fn is_accurate(found: Fit, truth: [Pass], noise: Noise) -> Bool {
     pass => worst_error(found.coefficients, [pass]) < 4.0 * noise.at(max(pass.load, 7000.0))
   )
 }
+
+const good_plans: List<Plan> = [:recommended, :five_by_four, :two_loads, :scattered]
 
 type Typo = extra_digit | missing_digit | zero | pounds | other_truck
 
@@ -515,12 +504,11 @@ fn mistyped(load: F64, typo: Typo) -> F64 {
 
 test "up to three mistyped loads get no weight and don't spoil a fit, whatever the noise" {
   set_time_limit(120s)
-  (layout, noise) =
-    (each(none, some(Layout.five_by_four), some(:two_loads), some(:scattered)), each(Noise.all))
+  (plan, noise) = (each(good_plans), each(Noise.all))
   var rng = random.new(1)
   for typo in Typo.all {
     for count in 1..=3 {
-      truth = noisy_passes(layout, noise, edit rng)
+      truth = noisy_passes(plan, noise, edit rng)
       var passes = copy truth
       for edit pass in passes[..count] { pass.load = Load(mistyped(pass.load, typo)) }
       found = fitted(passes)
@@ -546,12 +534,11 @@ fn slipped(temperature: F64, slip: Slip) -> F64 {
 // Such a pass may keep its weight, since a few degrees can change a reading by less than the noise.
 test "up to three stray temperatures that aren't far don't spoil a fit, but for one known draw" {
   set_time_limit(120s)
-  (layout, noise) =
-    (each(none, some(Layout.five_by_four), some(:two_loads), some(:scattered)), each(Noise.all))
+  (plan, noise) = (each(good_plans), each(Noise.all))
   var rng = random.new(1)
   for slip in Slip.all {
     for count in 1..=3 {
-      truth = noisy_passes(layout, noise, edit rng)
+      truth = noisy_passes(plan, noise, edit rng)
       var passes = copy truth
       for edit pass in passes[..count] {
         pass.temperature = Finite(slipped(pass.temperature, slip))
@@ -559,7 +546,7 @@ test "up to three stray temperatures that aren't far don't spoil a fit, but for 
 
       // This is README.md's limit. The draw logs three heavy passes at -25 °C, among them both of
       // the warm ones, so they pass for real and leave an error of 4.1 deviations.
-      is_known_miss = layout is none and noise == :high and slip == :too_cold and count == 3
+      is_known_miss = plan == :recommended and noise == :high and slip == :too_cold and count == 3
       found = fitted(passes)
       expect is_accurate(found, truth, noise) != is_known_miss
       if is_known_miss { expect worst_error(found.coefficients, truth) < 620.0 }
@@ -572,8 +559,7 @@ test "mistyped loads never supply a second load" {
   (noise, typo) = (each(Noise.all), each(Typo.all))
   var rng = random.new(1)
   for count in 1..=4 {
-    var passes = with_noise(at(places_in(:one_load, edit rng)), noise.at(5000.0), edit rng)
-    rng.shuffle(edit passes)
+    var passes = noisy_passes(:one_load, noise, edit rng)
     for edit pass in passes[..count] { pass.load = Load(mistyped(pass.load, typo)) }
     expect fit(passes) is :refused(_)
   }
@@ -585,9 +571,7 @@ test "mistyped loads never supply the variety that lockstep lacks" {
   var rng = random.new(count + 10 * Int(noise))
   for _ in 0..12 {
     for typo in Typo.all {
-      var passes = at(places_in(:lockstep, edit rng))
-        .flat_map(pass => with_noise([pass], noise.at(pass.load), edit rng))
-      rng.shuffle(edit passes)
+      var passes = noisy_passes(:lockstep, noise, edit rng)
       for edit pass in passes[..count] { pass.load = Load(mistyped(pass.load, typo)) }
       expect fit(passes) is :refused(_)
     }
@@ -638,7 +622,7 @@ test "the corner that a plan lacks is the one that's named, with or without a mi
 
 test "a scale may drift by four times the range of its loads, and readings may fall with load" {
   (sign, drift) = (each(1.0, -1.0), each(1.0, -1.0) * 4.0 * 8000.0 / 30.0)
-  passes = at(grid([3000.0, 7000.0, 11_000.0], [0.0, 15.0, 30.0], 2))
+  passes = at(recommended)
     .map(pass => Pass { ..pass, reading: Finite(sign * (pass.load + drift * pass.temperature)) })
   found = fitted(passes)
   expect passes.all(pass => found.coefficients.error(pass).abs() < 1e-6)
@@ -676,7 +660,6 @@ fn corners_of(passes: [Pass]) -> List<Pass> {
 test "plans near lockstep are fitted to within their random noise at every corner" {
   set_time_limit(120s)
   var rng = random.new(each(0..3))
-  recommended = places_in(:recommended, edit rng)
   crowds = grid([3000.0], [0.0], 500) + grid([11_000.0], [30.0], 500)
   two_days = grid([8000.0], [5.0], 150) + grid([11_000.0], [25.0], 150)
   out_of_step = grid([11_000.0], [0.0], 2) + grid([3000.0], [30.0], 2)
@@ -749,20 +732,6 @@ test "however unevenly good passes are spread, their noise doesn't bias the cali
   })
 
   expect_no_bias(places, noise)
-}
-
-type Plan = recommended | two_by_two | anywhere | one_temperature | one_load | lockstep
-
-// Each plan has at least 12 passes, so that three more are at most a fifth of them all.
-fn places_in(plan: Plan, edit rng: random.Rng) -> List<(F64, F64)> {
-  match plan {
-    :recommended => grid([3000.0, 7000.0, 11_000.0], [0.0, 15.0, 30.0], 2)
-    :two_by_two => grid([2000.0, 12_000.0], [10.0, 20.0], 3)
-    :anywhere => places_for(:scattered, edit rng)
-    :one_temperature => grid([3000.0, 7000.0, 11_000.0], [15.0], 4)
-    :one_load => grid([5000.0], [0.0, 15.0, 30.0], 4)
-    :lockstep => List.filled_by(12, step => (2000.0 + 800.0 * F64(step), 2.0 * F64(step)))
-  }
 }
 
 // A pass that's logged further outside the range than the range is wide. Its reading suits that

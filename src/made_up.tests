@@ -31,6 +31,37 @@ pub fn grid(loads: [F64], temperatures: [F64], repeats: Size = 1) -> List<(F64, 
   )
 }
 
+// The plan that README.md recommends.
+pub const recommended: List<(F64, F64)> = grid([3000.0, 7000.0, 11_000.0], [0.0, 15.0, 30.0], 2)
+
+pub const five_by_four: List<(F64, F64)> =
+  grid([2000.0, 4000.0, 6000.0, 9000.0, 12_000.0], [-5.0, 8.0, 21.0, 35.0])
+
+// For tests that try several plans. Each has at least 12 passes, so that three more are at most a
+// fifth of them all. The last three lack variety.
+pub type Plan =
+  | recommended
+  | five_by_four
+  | two_loads
+  | two_by_two
+  | scattered
+  | one_temperature
+  | one_load
+  | lockstep
+
+pub fn places_in(plan: Plan, edit rng: random.Rng) -> List<(F64, F64)> {
+  match plan {
+    :recommended => recommended
+    :five_by_four => five_by_four
+    :two_loads => grid([2000.0, 12_000.0], [0.0, 10.0, 20.0, 30.0], 4)
+    :two_by_two => grid([2000.0, 12_000.0], [10.0, 20.0], 3)
+    :scattered => List.filled_by(40, _ => (2000.0 + 10_000.0 * rng.float(), 30.0 * rng.float()))
+    :one_temperature => grid([3000.0, 7000.0, 11_000.0], [15.0], 4)
+    :one_load => grid([5000.0], [0.0, 15.0, 30.0], 4)
+    :lockstep => List.filled_by(12, step => (2000.0 + 800.0 * F64(step), 2.0 * F64(step)))
+  }
+}
+
 // Adds normal noise to the readings. Its standard deviation is `noise`, in units of load.
 pub fn with_noise(passes: [Pass], noise: F64, edit rng: random.Rng) -> List<Pass> {
   passes.map(pass => {

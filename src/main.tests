@@ -4,7 +4,7 @@ import server/scenarios {
   CommandResult, check_all_or_nothing, read_file, main_host, run_command, start_command, write_file,
 }
 import ./calibration
-import ./made_up { at, grid, true_reading, with_noise }
+import ./made_up { at, grid, recommended, true_reading, with_noise }
 import ./span { Span }
 
 const header = "load,reading,temperature,speed,acceleration\n"
@@ -123,7 +123,7 @@ test "excluded rows anywhere in a file are listed, and change no byte of the sav
     with scenarios {
   set_time_limit(120s)
   var rng = random.new(each(0..6))
-  passes = with_noise(at(grid([3000.0, 7000.0, 11_000.0], [0.0, 15.0, 30.0], 2)), 50.0, edit rng)
+  passes = with_noise(at(recommended), 50.0, edit rng)
   var all: Text = header, possible: Text = header, list = "", line = 1, excluded = 0
   for pass in passes {
     // Each pass is tried until it breaks no rule. A failed try reads a little high.
@@ -264,8 +264,7 @@ fn number(text: Str) -> F64 { text.to_float() else panic("{text} isn't a number"
 test "the report, the saved file and apply agree on every pass" with scenarios {
   set_time_limit(120s)
   var rng = random.new(each(0..4))
-  var passes =
-    with_noise(at(grid([3000.0, 7000.0, 11_000.0], [0.0, 15.0, 30.0], 2)), 50.0, edit rng)
+  var passes = with_noise(at(recommended), 50.0, edit rng)
   rng.shuffle(edit passes)
   passes[5].reading = 65_535.0
   passes[11].temperature = -127.0

@@ -1,6 +1,6 @@
 import random
 import ./analysis
-import ./made_up { at, grid, with_noise }
+import ./made_up { at, recommended, with_noise }
 
 fn table_of(all: [Pass], rules_text: Str) -> Text {
   applied = rules.parse(rules_text)
@@ -43,7 +43,7 @@ fn row_from_report(pass: Pass, printed: Str) -> List<Text> {
 
 // A good plan in any order and any unit, which may be cut short, with a few faulty passes.
 fn faulty_passes(edit rng: random.Rng) -> List<Pass> {
-  var all = with_noise(at(grid([3000.0, 7000.0, 11_000.0], [0.0, 15.0, 30.0], 2)), 20.0, edit rng)
+  var all = with_noise(at(recommended), 20.0, edit rng)
   rng.shuffle(edit all)
   if rng.below(4) == 0 { all.truncate(rng.below(all.size)) }
   unit = [1.0, 0.001, 1000.0][rng.below(3)]

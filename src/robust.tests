@@ -1,8 +1,4 @@
-import ./made_up { at, grid, with_noise, worst_error }
-
-fn five_by_four() -> List<Pass> {
-  at(grid([2000.0, 4000.0, 6000.0, 9000.0, 12_000.0], [-5.0, 8.0, 21.0, 35.0]))
-}
+import ./made_up { at, five_by_four, grid, with_noise, worst_error }
 
 fn fitted(passes: [Pass]) -> Consensus { fit(passes) else panic("there should be a fit") }
 
@@ -13,7 +9,7 @@ fn wild_lines(consensus: Consensus, passes: [Pass]) -> List<Int> {
 }
 
 test "exact passes give the true coefficients" {
-  consensus = fitted(five_by_four())
+  consensus = fitted(at(five_by_four))
   found = consensus.coefficients
   expect found.intercept.is_near(-150.0, 1e-7) and found.reading.is_near(0.5, 1e-11)
   expect found.temperature.is_near(-4.0, 1e-8) and found.product.is_near(0.001, 1e-12)
@@ -21,7 +17,7 @@ test "exact passes give the true coefficients" {
 }
 
 test "wild readings of any size get no weight, even if they agree" {
-  var passes = five_by_four()
+  var passes = at(five_by_four)
   wild = each(0.0, -5000.0, 65_535.0, 9.9e37, F64.max_value())
   for index in [0, 6, 13, 18, 19] { passes[index].reading = Finite(wild) }
   consensus = fitted(passes)
@@ -51,5 +47,5 @@ test "a few cold passes count beside many warm ones, and a wild one among them d
 
 test "a sensor that's stuck gives no fit" {
   reading: Finite = Finite(each(0.0, 777.0))
-  expect fit(five_by_four().map(pass => Pass { ..pass, reading })) is none
+  expect fit(at(five_by_four).map(pass => Pass { ..pass, reading })) is none
 }
