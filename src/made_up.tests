@@ -1,4 +1,4 @@
-// Passes over a made-up scale whose true calibration is known.
+// Passes for tests. Most are over a made-up scale whose true calibration is known.
 import random
 import ./calibration { Coefficients }
 import ./passes { Load, Pass }
@@ -68,6 +68,32 @@ pub fn with_noise(passes: [Pass], noise: F64, edit rng: random.Rng) -> List<Pass
     Pass {
       ..pass,
       reading: Finite(true_reading(pass.load + noise * rng.normal(), pass.temperature)),
+    }
+  })
+}
+
+// Two passes at each place, over a scale that reads in kilograms: `noise` low, and as much high.
+pub fn in_pairs(places: [(F64, F64)], noise: F64) -> List<Pass> {
+  at(places.flat_map(place => List.filled(2, place))).map(pass => {
+    Pass { ..pass, reading: Finite(pass.load + if pass.line % 2 == 0 { -noise } else { noise }) }
+  })
+}
+
+pub fn number(text: Str) -> F64 { text.to_float() else panic("{text} isn't a number") }
+
+// Passes as a technician logged them. Each word is load,reading,temperature,speed,acceleration, and
+// may leave out the last two.
+pub fn logged(list: Str) -> List<Pass> {
+  words = list.words().list()
+  List.filled_by(words.size, index => {
+    cells = words[index].split(',').map(cell => number(cell))
+    Pass {
+      line: index + 2,
+      load: Load(cells[0]),
+      reading: Finite(cells[1]),
+      temperature: Finite(cells[2]),
+      speed: Finite(cells.get(3) else 50.0),
+      acceleration: Finite(cells.get(4) else 0.0),
     }
   })
 }

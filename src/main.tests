@@ -4,10 +4,11 @@ import server/scenarios {
   CommandResult, check_all_or_nothing, read_file, main_host, run_command, start_command, write_file,
 }
 import ./calibration
-import ./made_up { at, grid, recommended, true_reading, with_noise }
+import ./made_up { at, grid, in_pairs, logged, number, recommended, true_reading, with_noise }
+import ./passes { Pass }
+import ./sheet { Finite }
 import ./span { Span }
 
-const header = "load,reading,temperature,speed,acceleration\n"
 const rules_text = "forward: speed > 0\nspeed <= 130\nabs(acceleration) <= 3\n"
 const fit_command = "fit passes.csv --rules rules.txt"
 
@@ -15,8 +16,51 @@ fn with_tool(scene: fn()) {
   scenarios.run(main, autostart: false, files: [("rules.txt", rules_text)], scene)
 }
 
-fn rows_at(places: [(F64, F64)]) -> Text {
-  at(places).map(pass => "{pass.load},{pass.reading},{pass.temperature},40,0\n").join("")
+fn csv_of(passes: [Pass]) -> Text {
+  rows = passes.map(
+    pass => "{pass.load},{pass.reading},{pass.temperature},{pass.speed},{pass.acceleration}\n"
+  )
+  "load,reading,temperature,speed,acceleration\n" + rows.join("")
+}
+
+fn write_passes(passes: [Pass]) { write_file("passes.csv", csv_of(passes)) }
+
+fn saved_calibration() -> Calibration {
+  calibration.decode(read_file("scale.json") else panic("it was saved"))
+}
+
+fn no_weight_line(line: Int, is_wild: Bool) -> Text {
+  if is_wild {
+    return "  line {line} is wild: it disagrees with the other passes"
+  }
+
+  "  line {line} is isolated: it's too far from the other passes to be checked"
+}
+
+// Expects a fit with this many breaches of the rules, in which just these lines get no weight.
+// It's saved to scale.json, and this returns its report.
+fn report_of_fit(
+  passes: [Pass],
+  wild: [Int] = [],
+  isolated: [Int] = [],
+  breaches: Int = 0,
+) -> Text {
+  write_passes(passes)
+  ended = run_command("{fit_command} --out scale.json")
+  expect ended.exit_code == 0 and ended.stdout.count("which breaks") == breaches
+
+  expected = (wild + isolated).sorted().map(line => no_weight_line(line, is_wild: wild.has(line)))
+  named = ended.stdout.lines().filter(line => line.starts_with("  line "))
+  expect named[breaches..].join("\n") == expected.join("\n")
+  ended.stdout
+}
+
+// Expects a refusal to fit, and returns the lines that explain it.
+fn refusal_for(passes: [Pass]) -> Text {
+  write_passes(passes)
+  ended = run_command(fit_command)
+  expect ended.exit_code == 1
+  ended.stdout.cut_text("\n\nRefused to fit.\n").1 else panic("it was refused")
 }
 
 fn bad_input(message: Str) -> CommandResult {
@@ -25,7 +69,7 @@ fn bad_input(message: Str) -> CommandResult {
 
 test "an excluded pass is listed with each rule that it broke" with scenarios {
   with_tool(() => {
-    write_file("passes.csv", "{header}1,1,1,130,3\n1,1,1,0,0\n1,1,1,212,-3.5\n")
+    write_passes(logged("1,1,1,130,3  1,1,1,0,0  1,1,1,212,-3.5"))
     expect run_command(fit_command).stdout.starts_with("""
       Checked 3 passes against 3 rules, and excluded 2.
         line 3: speed is 0, which breaks "forward: speed > 0"
@@ -37,7 +81,7 @@ test "an excluded pass is listed with each rule that it broke" with scenarios {
 
 test "the rules have to be given, and readable" with scenarios {
   with_tool(() => {
-    write_file("passes.csv", header)
+    write_passes([])
     expect run_command("fit passes.csv").exit_code == 2
     write_file("rules.txt", "speed > 0\n{each("not too fast", "abs(temperature) <= 60")}\n")
     expect run_command(fit_command) == bad_input(
@@ -50,33 +94,22 @@ test "the rules have to be given, and readable" with scenarios {
 test "a missing or damaged file of passes is named" with scenarios {
   with_tool(() => {
     expect run_command(fit_command) == bad_input("passes.csv: no such file or folder")
-    write_file("passes.csv", "{header}2000,4100,warm,40,0\n")
+    write_file("passes.csv", csv_of([]) + "2000,4100,warm,40,0\n")
     expect run_command(fit_command)
       == bad_input("passes.csv: line 2: temperature has to be a number, but is \"warm\"")
   })
 }
 
-// Readings are twice the load, and off by 20 either way.
-const square_rows = """
-  2000,4020,0,40,0
-  2000,3980,0,40,0
-  2000,4020,30,40,0
-  2000,3980,30,40,0
-  2000,65535,30,40,0
-  9000,18020,0,40,0
-  9000,17980,0,40,0
-  9000,18020,30,40,0
-  9000,17980,30,40,0
-  2000,4020,15,40,0
-  2000,3980,15,40,0
-  9000,18020,15,40,0
-  9000,17980,15,40,0
-
-  """
+// Readings are twice the load, and off by 20 either way. The one on line 6 is wild.
+const steady_passes: List<Pass> = logged("""
+  2000,4020,0  2000,3980,0  2000,4020,30  2000,3980,30  2000,65535,30
+  9000,18020,0  9000,17980,0  9000,18020,30  9000,17980,30
+  2000,4020,15  2000,3980,15  9000,18020,15  9000,17980,15
+  """)
 
 test "a fit reports each pass, the coefficients and the remaining errors" with scenarios {
   with_tool(() => {
-    write_file("passes.csv", header + square_rows)
+    write_passes(steady_passes)
     ended = run_command(fit_command)
     expect ended.exit_code == 0 and ended.stderr == ""
     for part in [
@@ -94,9 +127,9 @@ test "a fit reports each pass, the coefficients and the remaining errors" with s
 
 test "excluded passes change nothing after their own list, even as a majority" with scenarios {
   with_tool(() => {
-    write_file("passes.csv", header + square_rows)
+    write_passes(steady_passes)
     without = run_command(fit_command).stdout
-    write_file("passes.csv", header + square_rows + "5000,12000,15,200,0\n".repeat(30))
+    write_passes(steady_passes + logged("5000,12000,15,200,0 ".repeat(30)))
     with_them = run_command(fit_command).stdout
     expect with_them.starts_with("Checked 43 passes against 3 rules, and excluded 30.")
     expect with_them.cut_text("\n\n").1 == without.cut_text("\n\n").1
@@ -108,7 +141,7 @@ const speeds = [-5, 0, 1, 130, 131]
 const accelerations = [-4, -3, 0, 3, 4]
 
 // What the report should say of a pass under `rules_text`.
-fn breaches(line: Int, speed: Int, acceleration: Int) -> Text {
+fn breach_lines(line: Int, speed: Int, acceleration: Int) -> Text {
   [
     (speed <= 0, "speed is {speed}", "forward: speed > 0"),
     (speed > 130, "speed is {speed}", "speed <= 130"),
@@ -124,31 +157,30 @@ test "excluded rows anywhere in a file are listed, and change no byte of the sav
   set_time_limit(120s)
   var rng = random.new(each(0..6))
   passes = with_noise(at(recommended), 50.0, edit rng)
-  var all: Text = header, possible: Text = header, list = "", line = 1, excluded = 0
+  var all = List<Pass>(), possible = List<Pass>(), list = ""
   for pass in passes {
     // Each pass is tried until it breaks no rule. A failed try reads a little high.
     loop {
-      line += 1
       (speed, acceleration) = (speeds[rng.below(5)], accelerations[rng.below(5)])
-      broken = breaches(line, speed, acceleration)
-      reading = if broken.is_empty() { pass.reading } else { pass.reading + 100.0 }
-      row = "{pass.load},{reading},{pass.temperature},{speed},{acceleration}\n"
-      all.add(row)
+      tried = Pass { ..pass, speed: Finite(F64(speed)), acceleration: Finite(F64(acceleration)) }
+      broken = breach_lines(all.size + 2, speed, acceleration)
       if broken.is_empty() {
-        possible.add(row)
+        all.push(tried)
+        possible.push(tried)
         break
       }
 
+      all.push(Pass { ..tried, reading: Finite(pass.reading + 100.0) })
       list.add(broken)
-      excluded += 1
     }
   }
 
+  excluded = all.size - possible.size
   with_tool(() => {
-    write_file("passes.csv", all)
+    write_passes(all)
     expect run_command("{fit_command} --out with.json").stdout
-      .starts_with("Checked {line - 1} passes against 3 rules, and excluded {excluded}.\n{list}\n")
-    write_file("passes.csv", possible)
+      .starts_with("Checked {all.size} passes against 3 rules, and excluded {excluded}.\n{list}\n")
+    write_passes(possible)
     expect run_command("{fit_command} --out without.json").exit_code == 0
     expect read_file("with.json") == read_file("without.json")
   })
@@ -156,8 +188,7 @@ test "excluded rows anywhere in a file are listed, and change no byte of the sav
 
 test "a refusal lists the exclusions, and says what's missing without them" with scenarios {
   with_tool(() => {
-    rows = rows_at(grid([5000.0], [0.0, 30.0], 6))
-    write_file("passes.csv", "{header}9000,18000,0,-5,0\n{rows}")
+    write_passes(logged("9000,18000,0,-5,0") + at(grid([5000.0], [0.0, 30.0], 6)))
     expect run_command(fit_command) == CommandResult {
       exit_code: 1,
       stdout: """
@@ -176,38 +207,31 @@ test "a refusal lists the exclusions, and says what's missing without them" with
 
 test "each kind of refusal says what to do" with scenarios {
   square = grid([2000.0, 9000.0], [0.0, 30.0], 4)
-  (rows, advice) = each(
-    (rows_at([]), "Add passes, to have at least 12."),
+  (passes, advice) = each(
+    (at([]), "Add passes, to have at least 12."),
+    (at(grid([2000.0, 9000.0], [20.0], 5)), "at least 12.\n  The passes have practically one temp"),
+    (at(grid([2000.0, 9000.0], [20.0], 6)), "at least 5 °C colder or warmer"),
+    (at(square[..4] + square[12..] + square[12..]), "heavy loads when it's cold"),
+    (at(square[4..12] + square[4..12]), "light loads when it's cold"),
+    (at(square[..12]), "two passes near load 9000 at 30 °C."),
     (
-      rows_at(grid([2000.0, 9000.0], [20.0], 5)),
-      "at least 12.\n  The passes have practically one temp",
-    ),
-    (rows_at(grid([2000.0, 9000.0], [20.0], 6)), "at least 5 °C colder or warmer"),
-    (rows_at(square[..4] + square[12..] + square[12..]), "heavy loads when it's cold"),
-    (rows_at(square[4..12] + square[4..12]), "light loads when it's cold"),
-    (rows_at(square[..12]), "two passes near load 9000 at 30 °C."),
-    (
-      rows_at(square[..12]) + "9000,17000,30,40,0\n",
+      at(square[..12]) + logged("9000,17000,30"),
       "line 14 (load 9000, reading 17000, 30 °C) is isolated",
     ),
     (
-      rows_at(square[..13]) + "9000,14000,30,40,0\n",
+      at(square[..13]) + logged("9000,14000,30"),
       "line 15 (load 9000, reading 14000, 30 °C)\n  Repeat them",
     ),
-    (square.map(((load, t)) => "{load},777,{t},40,0\n").join(""), "Check the sensor"),
+    (at(square).map(pass => Pass { ..pass, reading: 777.0 }), "Check the sensor"),
   )
-  with_tool(() => {
-    write_file("passes.csv", header + rows)
-    ended = run_command(fit_command)
-    expect ended.exit_code == 1 and ended.stdout.contains(advice)
-  })
+  with_tool(() => { expect refusal_for(passes).contains(advice) })
 }
 
 test "the saved calibration is the fit, and its ranges leave out wild readings" with scenarios {
   with_tool(() => {
-    write_file("passes.csv", header + square_rows)
+    write_passes(steady_passes)
     expect run_command("{fit_command} --out scale.json") == run_command(fit_command)
-    saved = calibration.decode(read_file("scale.json") else panic("it was saved"))
+    saved = saved_calibration()
     expect saved.coefficients.load(10_000.0, 15.0).is_near(5000.0, 0.01)
     expect saved.readings == Span { low: 3980.0, high: 18_020.0 }
     expect saved.temperatures == Span { low: 0.0, high: 30.0 }
@@ -216,7 +240,7 @@ test "the saved calibration is the fit, and its ranges leave out wild readings" 
 
 test "a refusal leaves the last calibration alone" with scenarios {
   with_tool(() => {
-    write_file("passes.csv", header + rows_at(grid([5000.0], [0.0, 30.0], 6)))
+    write_passes(at(grid([5000.0], [0.0, 30.0], 6)))
     write_file("scale.json", "the last one")
     expect run_command("{fit_command} --out scale.json").exit_code == 1
     expect read_file("scale.json") == "the last one"
@@ -225,11 +249,11 @@ test "a refusal leaves the last calibration alone" with scenarios {
 
 test "an input is never overwritten, and a failed save is reported" with scenarios {
   with_tool(() => {
-    write_file("passes.csv", header + square_rows)
+    write_passes(steady_passes)
     expect run_command("{fit_command} -o ./passes.csv")
       == bad_input("--out would overwrite passes.csv")
     expect run_command("{fit_command} -o rules.txt") == bad_input("--out would overwrite rules.txt")
-    expect read_file("passes.csv") == header + square_rows and read_file("rules.txt") == rules_text
+    expect read_file("passes.csv") == csv_of(steady_passes) and read_file("rules.txt") == rules_text
     expect run_command("{fit_command} -o nowhere/scale.json").exit_code == 3
   })
 }
@@ -237,7 +261,7 @@ test "an input is never overwritten, and a failed save is reported" with scenari
 test "whatever fails, the calibration is the old one or the new one" with scenarios {
   set_time_limit(120s)
   with_tool(() => {
-    write_file("passes.csv", header + square_rows)
+    write_passes(steady_passes)
     write_file("scale.json", "the last one")
     check_all_or_nothing("{fit_command} --out scale.json")
   })
@@ -245,7 +269,7 @@ test "whatever fails, the calibration is the old one or the new one" with scenar
 
 test "a saved calibration turns new readings into their true loads" with scenarios {
   with_tool(() => {
-    write_file("passes.csv", header + rows_at(grid([2000.0, 5000.0, 9000.0], [0.0, 15.0, 30.0], 2)))
+    write_passes(at(grid([2000.0, 5000.0, 9000.0], [0.0, 15.0, 30.0], 2)))
     expect run_command("{fit_command} --out scale.json").exit_code == 0
     write_file("new.csv", "reading,temperature\n10000,20\n10000,-10\n")
     expect run_command("apply scale.json new.csv") == CommandResult {
@@ -259,8 +283,6 @@ test "a saved calibration turns new readings into their true loads" with scenari
   })
 }
 
-fn number(text: Str) -> F64 { text.to_float() else panic("{text} isn't a number") }
-
 test "the report, the saved file and apply agree on every pass" with scenarios {
   set_time_limit(120s)
   var rng = random.new(each(0..4))
@@ -268,11 +290,10 @@ test "the report, the saved file and apply agree on every pass" with scenarios {
   rng.shuffle(edit passes)
   passes[5].reading = 65_535.0
   passes[11].temperature = -127.0
-  rows = passes.map(pass => "{pass.load},{pass.reading},{pass.temperature},40,0\n").join("")
   with_tool(() => {
-    write_file("passes.csv", header + rows)
+    write_passes(passes)
     printed = run_command("{fit_command} --out scale.json").stdout
-    saved = calibration.decode(read_file("scale.json") else panic("it was saved")).coefficients
+    saved = saved_calibration().coefficients
     for (name, value) in [
       ("a", saved.intercept),
       ("b", saved.reading),
@@ -322,11 +343,8 @@ test "a damaged calibration gives no loads" with scenarios {
   })
 }
 
-// Makes rows from a list of load,reading,temperature, with a speed that breaks no rule.
-fn logged(list: Str) -> Text { list.words().map(pass => "{pass},50,0\n").join("") }
-
 test "two thermometer glitches get no weight, and leave the calibration as it was" with scenarios {
-  rows = logged("""
+  passes = logged("""
     3000,6280,-0.3  3000,6329,-0.3  3000,6203,14.8
     3000,6286,15.2  3000,6188,30.2  3000,6162,30.3
     7000,14206,0.2  7000,14199,0.6  7000,14057,85
@@ -335,10 +353,7 @@ test "two thermometer glitches get no weight, and leave the calibration as it wa
     11000,21792,15.6  11000,21374,29.5  11000,20802,30.1
     """)
   with_tool(() => {
-    write_file("passes.csv", header + rows)
-    ended = run_command("{fit_command} --out scale.json")
-    expect ended.exit_code == 0
-    expect ended.stdout == """
+    expect report_of_fit(passes, isolated: [10, 14]) == """
       Checked 18 passes against 3 rules, and excluded 0.
 
       line   load  reading  temperature   fitted   error  weight
@@ -387,15 +402,15 @@ test "two thermometer glitches get no weight, and leave the calibration as it wa
 
       """
 
-    good_rows = rows.lines().filter(row => not row.contains(",85,"))
-    write_file("passes.csv", header + good_rows.join("\n"))
+    // This file's last line has no line end.
+    write_file("passes.csv", csv_of(passes.filter(pass => pass.temperature != 85.0)).trim_end())
     expect run_command("{fit_command} --out without.json").exit_code == 0
     expect read_file("scale.json") == read_file("without.json")
   })
 }
 
 test "far passes can't supply a second temperature, and the refusal names them" with scenarios {
-  rows = logged("""
+  passes = logged("""
     3000,6301,15  3000,6214,0  3000,6245,15
     3000,6237,15  3000,6257,15  7000,13905,15
     7000,13972,15  7000,13949,0  7000,13927,15
@@ -403,7 +418,7 @@ test "far passes can't supply a second temperature, and the refusal names them" 
     11000,21670,15  11000,21812,0  11000,21709,15
     """)
   with_tool(() => {
-    write_file("passes.csv", header + rows)
+    write_passes(passes)
     ended = run_command(fit_command)
     expect ended.exit_code == 1
     expect ended.stdout == """
@@ -421,73 +436,70 @@ test "far passes can't supply a second temperature, and the refusal names them" 
   })
 }
 
-fn expect_fit(rows: Str, isolated: [Int], formula: Str) {
-  with_tool(() => {
-    write_file("passes.csv", header + rows)
-    ended = run_command(fit_command)
-    expect ended.exit_code == 0 and ended.stdout.contains(formula)
-    expect ended.stdout.count(" is isolated: ") == isolated.size
-    expect isolated.all(line => ended.stdout.contains("  line {line} is isolated: "))
-  })
-}
-
 test "a far group may be at both ends, and an excluded pass doesn't bridge the gap" with scenarios {
-  rows = logged("""
+  passes = logged("""
     3000,6229,0  3000,6231,0  3000,6272,-40
     3000,6099,15  3000,6162,30  3000,6042,30
     7000,14454,0  7000,14328,0  7000,14184,85
     7000,13931,15  7000,13770,30  7000,13679,30
     11000,22138,0  11000,22332,85  11000,21498,15
     11000,21691,15  11000,21409,30  11000,21276,30
+    7000,13100,58,212,0
     """)
-  expect_fit(rows + "7000,13100,58,212,0\n", isolated: [4, 10, 15], formula: """
-    Calibrated for loads of 3000 to 11000, at 0 to 30 °C:
-    load = a + b * reading + c * temperature + d * reading * temperature
-      a = -157.9123346
-      b = 0.5032224705
-      c = -1.616785743
-      d = 0.0007660955329
-    """)
+  with_tool(() => {
+    expect report_of_fit(passes, isolated: [4, 10, 15], breaches: 1).contains("""
+      Calibrated for loads of 3000 to 11000, at 0 to 30 °C:
+      load = a + b * reading + c * temperature + d * reading * temperature
+        a = -157.9123346
+        b = 0.5032224705
+        c = -1.616785743
+        d = 0.0007660955329
+      """)
+  })
 }
 
 test "passes exactly as far out as the others' range is wide aren't far" with scenarios {
-  rows = logged("""
+  passes = logged("""
     3000,6258,10  3000,6292,10  3000,6185,20
     3000,6240,20  7000,14080,10  7000,14080,10
     7000,14032,20  7000,13914,20  11000,21937,10
     11000,22020,10  11000,21715,20  11000,21593,20
     3000,6186,30  7000,13653,30  11000,21226,30
     """)
-  expect_fit(rows, isolated: [], formula: """
-    Calibrated for loads of 3000 to 11000, at 10 to 30 °C:
-    load = a + b * reading + c * temperature + d * reading * temperature
-      a = -142.711048
-      b = 0.497982821
-      c = -4.384619996
-      d = 0.001080446751
-    """)
+  with_tool(() => {
+    expect report_of_fit(passes).contains("""
+      Calibrated for loads of 3000 to 11000, at 10 to 30 °C:
+      load = a + b * reading + c * temperature + d * reading * temperature
+        a = -142.711048
+        b = 0.497982821
+        c = -4.384619996
+        d = 0.001080446751
+      """)
+  })
 }
 
 test "passes a little further out are far, however well their readings agree" with scenarios {
-  rows = logged("""
+  passes = logged("""
     3000,6258,10  3000,6292,10  3000,6185,20
     3000,6240,20  7000,14080,10  7000,14080,10
     7000,14032,20  7000,13914,20  11000,21937,10
     11000,22020,10  11000,21715,20  11000,21593,20
     3000,6184,30.5  7000,13644,30.5  11000,21210,30.5
     """)
-  expect_fit(rows, isolated: [14, 15, 16], formula: """
-    Calibrated for loads of 3000 to 11000, at 10 to 20 °C:
-    load = a + b * reading + c * temperature + d * reading * temperature
-      a = -153.548825
-      b = 0.5009026999
-      c = -3.526190418
-      d = 0.0008548394426
-    """)
+  with_tool(() => {
+    expect report_of_fit(passes, isolated: [14, 15, 16]).contains("""
+      Calibrated for loads of 3000 to 11000, at 10 to 20 °C:
+      load = a + b * reading + c * temperature + d * reading * temperature
+        a = -153.548825
+        b = 0.5009026999
+        c = -3.526190418
+        d = 0.0008548394426
+      """)
+  })
 }
 
 test "four passes are too many to be far" with scenarios {
-  rows = logged("""
+  passes = logged("""
     3000,6213,20  3000,6225,20  3000,6198,20
     3000,6188,28  3000,6204,28  3000,6190,28
     7000,14009,20  7000,13844,20  7000,13908,20
@@ -497,36 +509,40 @@ test "four passes are too many to be far" with scenarios {
     3000,6306,0  3000,6281,0  11000,22243,0
     11000,22444,0
     """)
-  expect_fit(rows, isolated: [], formula: """
-    Calibrated for loads of 3000 to 11000, at 0 to 28 °C:
-    load = a + b * reading + c * temperature + d * reading * temperature
-      a = -133.4403629
-      b = 0.4979990494
-      c = -4.748020826
-      d = 0.001071275081
-    """)
+  with_tool(() => {
+    expect report_of_fit(passes).contains("""
+      Calibrated for loads of 3000 to 11000, at 0 to 28 °C:
+      load = a + b * reading + c * temperature + d * reading * temperature
+        a = -133.4403629
+        b = 0.4979990494
+        c = -4.748020826
+        d = 0.001071275081
+      """)
+  })
 }
 
 test "three passes in fourteen are too large a share to be far" with scenarios {
-  rows = logged("""
+  passes = logged("""
     3000,6270,10  3000,6160,20  3000,6189,20
     7000,14103,10  7000,14199,10  7000,13904,20
     7000,13792,20  11000,21975,10  11000,21812,10
     11000,21726,20  11000,21569,20  3000,6199,35
     7000,13618,35  11000,20997,35
     """)
-  expect_fit(rows, isolated: [], formula: """
-    Calibrated for loads of 3000 to 11000, at 10 to 35 °C:
-    load = a + b * reading + c * temperature + d * reading * temperature
-      a = -129.5526243
-      b = 0.4980622212
-      c = -5.224842491
-      d = 0.001131247194
-    """)
+  with_tool(() => {
+    expect report_of_fit(passes).contains("""
+      Calibrated for loads of 3000 to 11000, at 10 to 35 °C:
+      load = a + b * reading + c * temperature + d * reading * temperature
+        a = -129.5526243
+        b = 0.4980622212
+        c = -5.224842491
+        d = 0.001131247194
+      """)
+  })
 }
 
 test "a dispute isn't blamed on a corner that only mistyped loads have opened" with scenarios {
-  rows = logged("""
+  passes = logged("""
     30000,6231,0  3000,6370,0  3000,6256,15
     3000,6272,15  3000,6117,30  3000,6268,30
     70000,14529,0  7000,14200,0  7000,13576,15
@@ -535,87 +551,76 @@ test "a dispute isn't blamed on a corner that only mistyped loads have opened" w
     11000,22190,15  11000,20430,30  11000,21034,30
     """)
   with_tool(() => {
-    write_file("passes.csv", header + rows)
-    ended = run_command(fit_command)
-    expect ended.exit_code == 1 and not ended.stdout.contains("load 70000")
-    expect ended.stdout.contains("  line 14 (load 11000, reading 21584, 0 °C)\n")
-    expect ended.stdout.contains("  line 15 (load 11000, reading 23318, 0 °C)\n")
+    refusal = refusal_for(passes)
+    expect not refusal.contains("load 70000")
+    expect refusal.contains("  line 14 (load 11000, reading 21584, 0 °C)\n")
+    expect refusal.contains("  line 15 (load 11000, reading 23318, 0 °C)\n")
   })
 }
 
 test "two mistyped loads can't hide lockstep" with scenarios {
-  rows = logged("""
+  passes = logged("""
     2000,4338,0  2800,5934,2  3600,7518,4
     4400,9114,6  0,10563,8  6000,12138,10
     0,13629,12  7600,15199,14  8400,16718,16
     9200,18205,18  10000,19667,20  10800,21126,22
     """)
   with_tool(() => {
-    write_file("passes.csv", header + rows)
-    ended = run_command(fit_command)
-    expect ended.exit_code == 1 and ended.stdout.contains("Check the sensor and the recorded loads")
+    expect refusal_for(passes).contains("Check the sensor and the recorded loads")
   })
 }
 
 test "lockstep isn't fitted by cutting off its ends" with scenarios {
-  rows = logged("""
+  passes = logged("""
     2000,4299,5.5  2500,5257,6.4  3000,6323,7.4  3500,7340,7.1
     4000,8228,8.3  4500,9150,9.8  5000,10177,11.4  5500,11159,14.2
     6000,12140,11.4  6500,13059,13.4  7000,13970,16.3  7500,14937,14.0
     8000,15914,16.7  8500,16770,17.1  9000,17740,19.0  9500,18687,20.1
     10000,19749,20.2  10500,20524,21.8  11000,21558,22.3  11500,22498,22.7
     """)
-  with_tool(() => {
-    write_file("passes.csv", header + rows)
-    ended = run_command(fit_command)
-    expect ended.exit_code == 1 and ended.stdout.contains("move in lockstep")
-  })
+  with_tool(() => { expect refusal_for(passes).contains("move in lockstep") })
 }
 
 // Each load was run at one temperature. One reading of the thermometer in ten is 3 °C off.
 test "lockstep isn't hidden by a thermometer's rare errors" with scenarios {
-  rows = [(2000.0, 5.0), (7000.0, 15.0), (12_000.0, 25.0)].flat_map(((load, temperature)) => {
+  passes = at([(2000.0, 5.0), (7000.0, 15.0), (12_000.0, 25.0)]).flat_map(pass => {
     errors = [-3.0, 3.0] + List.filled(18, 0.0)
-    errors.map(error => "{load},{true_reading(load, temperature)},{temperature + error},40,0\n")
+    errors.map(error => Pass { ..pass, temperature: Finite(pass.temperature + error) })
   })
 
   with_tool(() => {
-    write_file("passes.csv", header + rows.join(""))
-    ended = run_command(fit_command)
-    expect ended.exit_code == 1 and ended.stdout.contains("move in lockstep (correlation 0.993)")
+    expect refusal_for(passes).contains("move in lockstep (correlation 0.993)")
   })
 }
 
 test "many light passes don't make the heavy loads weigh too little" with scenarios {
-  rows = logged("""
+  passes = logged("""
     1000,2165,0.3  1000,2372,14.6  1000,2039,29.8  1000,2466,0.1  1000,2998,14.7  1000,2013,30.0
     1000,1706,0.1  1000,2433,14.8  1000,2361,29.6  1000,2842,0.1  1000,2304,15.3  1000,2381,29.8
     1000,2242,-0.1  1000,2063,15.5  1000,2586,29.8  1000,1902,-0.2  1000,2691,15.7  1000,2397,29.5
     11000,22444,0.2  11000,21627,14.4  11000,21010,29.8  11000,22821,0.5  11000,21890,15.4  11000,21616,29.7
     """)
   with_tool(() => {
-    write_file("passes.csv", header + rows)
+    write_passes(passes)
     expect run_command("{fit_command} --out scale.json").exit_code == 0
-    saved = calibration.decode(read_file("scale.json") else panic("it was saved")).coefficients
+    saved = saved_calibration().coefficients
     expect saved.load(true_reading(11_000.0, 15.0), 15.0).is_near(11_000.0, 150.0)
   })
 }
 
 test "readings one step apart on a rounding display aren't in dispute" with scenarios {
-  light = logged("3000,6280,0  3000,6240,15  3000,6160,30").repeat(5)
+  light = logged("3000,6280,0  3000,6240,15  3000,6160,30 ".repeat(5))
   heavy = logged("""
     11000,22280,0  11000,22280,0  11000,21760,15
     11000,21760,15  11000,21280,30  11000,21240,30
     """)
   with_tool(() => {
-    write_file("passes.csv", header + light + heavy)
-    ended = run_command(fit_command)
-    expect ended.exit_code == 0 and ended.stdout.contains("of the 21 passes with weight")
+    expect report_of_fit(light + heavy).contains("of the 21 passes with weight")
   })
 }
 
 test "an empty scale that flickers doesn't put the loaded passes in dispute" with scenarios {
-  rows = logged("""
+  passes = logged("""
     0,298,0.3  0,298,-0.4  0,298,-0.2  0,304,0.1  0,297,-0.3
     0,300,-0.0  0,408,15.1  0,404,14.8  0,406,14.6  0,406,15.1
     0,412,15.3  0,406,14.8  0,510,29.9  0,512,30.5  0,506,29.8
@@ -624,52 +629,30 @@ test "an empty scale that flickers doesn't put the loaded passes in dispute" wit
     11000,22274,0.0  11000,21992,14.6  11000,21933,15.2  11000,21170,30.7  11000,21023,29.6
     """)
   with_tool(() => {
-    write_file("passes.csv", header + rows)
-    ended = run_command(fit_command)
-    expect ended.exit_code == 0 and ended.stdout.contains("of the 30 passes with weight")
+    expect report_of_fit(passes).contains("of the 30 passes with weight")
   })
 }
 
 test "a mistyped load isn't taken for the load that's missing" with scenarios {
-  rows = logged("""
+  passes = logged("""
     5000,10310,0  5000,10270,0  5000,10330,0  5000,10290,0
     5000,10140,15  50000,10110,15  5000,10090,15  5000,10120,15
     5000,9960,30  5000,9920,30  5000,9950,30  5000,9940,30
     """)
   with_tool(() => {
-    write_file("passes.csv", header + rows)
-    ended = run_command(fit_command)
-    expect ended.exit_code == 1 and not ended.stdout.contains("near load 50000")
-    expect ended.stdout.contains("The passes have practically one load (5000)")
-    expect ended.stdout.contains("line 7 (load 50000, reading 10110, 15 °C) is isolated")
+    refusal = refusal_for(passes)
+    expect not refusal.contains("near load 50000")
+    expect refusal.contains("The passes have practically one load (5000)")
+    expect refusal.contains("line 7 (load 50000, reading 10110, 15 °C) is isolated")
   })
-}
-
-// Two rows for each place, over a scale that reads in kilograms: `noise` low, and as much high.
-fn rows_in_pairs(places: [(F64, F64)], noise: F64) -> Text {
-  places
-    .flat_map(((load, temperature)) => {
-      [-noise, noise].map(error => "{load},{load + error},{temperature},50,0\n")
-    })
-    .join("")
-}
-
-// Expects a fit that marks just these lines, as wild, and returns its saved formula.
-fn fit_with_wild(rows: Str, lines: [Int]) -> calibration.Coefficients {
-  write_file("passes.csv", header + rows)
-  ended = run_command("{fit_command} --out scale.json")
-  expect ended.exit_code == 0
-  expect ended.stdout.lines().filter(line => line.starts_with("  line ")).join("\n")
-    == lines.map(line => "  line {line} is wild: it disagrees with the other passes").join("\n")
-  calibration.decode(read_file("scale.json") else panic("it was saved")).coefficients
 }
 
 test "one truck on a cool day and another on a warm one give a true calibration" with scenarios {
   places =
     grid([8000.0], [1.0, 3.0, 5.0, 7.0, 9.0]) + grid([11_000.0], [21.0, 23.0, 25.0, 27.0, 29.0])
   with_tool(() => {
-    saved = fit_with_wild(rows_in_pairs(places, 300.0), [])
-    expect saved.load(11_000.0, 1.0).is_near(11_000.0, 150.0)
+    _ = report_of_fit(in_pairs(places, 300.0))
+    expect saved_calibration().coefficients.load(11_000.0, 1.0).is_near(11_000.0, 150.0)
   })
 }
 
@@ -678,48 +661,39 @@ test "many more good passes at two corners don't spoil a good calibration" with 
     + grid([3000.0], [-2.0, -1.0, 0.0, 1.0, 2.0], 50)
     + grid([11_000.0], [28.0, 29.0, 30.0, 31.0, 32.0], 50)
   with_tool(() => {
-    saved = fit_with_wild(rows_in_pairs(places, 150.0), [])
-    expect saved.load(11_000.0, 0.0).is_near(11_000.0, 150.0)
+    _ = report_of_fit(in_pairs(places, 150.0))
+    expect saved_calibration().coefficients.load(11_000.0, 0.0).is_near(11_000.0, 150.0)
   })
 }
 
 test "on a quiet scale, a plainly wild reading gets no weight" with scenarios {
-  rows = rows_in_pairs(grid([2000.0, 20_000.0, 40_000.0], [0.0, 15.0, 30.0]), 2.0)
+  (loads, wild, reading) = each(
+    ([2000.0, 20_000.0, 40_000.0], [3][..], 2180.0),
+    ([2000.0, 20_000.0, 40_000.0], [2, 3][..], 2300.0),
+    ([3000.0, 7000.0, 11_000.0], [3][..], 3050.0),
+  )
+  var passes = in_pairs(grid(loads, [0.0, 15.0, 30.0]), 2.0)
+  for line in wild { passes[line - 2].reading = Finite(reading) }
   with_tool(() => {
-    saved = fit_with_wild(rows.replace("2000,2002,0,", "2000,2180,0,"), [3])
-    expect saved.load(2000.0, 0.0).is_near(2000.0, 4.0)
-
-    both = rows.replace("2000,2002,0,", "2000,2300,0,").replace("2000,1998,0,", "2000,2300,0,")
-    expect fit_with_wild(both, [2, 3]).load(2000.0, 0.0).is_near(2000.0, 4.0)
-
-    lighter = rows_in_pairs(grid([3000.0, 7000.0, 11_000.0], [0.0, 15.0, 30.0]), 2.0)
-    expect fit_with_wild(lighter.replace("3000,3002,0,", "3000,3050,0,"), [3])
-      .load(3000.0, 0.0)
-      .is_near(3000.0, 4.0)
+    _ = report_of_fit(passes, wild)
+    expect saved_calibration().coefficients.load(loads[0], 0.0).is_near(loads[0], 4.0)
   })
-}
-
-fn refusal_for(rows: Str) -> Text {
-  write_file("passes.csv", header + rows)
-  ended = run_command(fit_command)
-  expect ended.exit_code == 1
-  ended.stdout.cut_text("\n\nRefused to fit.\n").1 else panic("it was refused")
 }
 
 // The readings on lines 6, 8 and 10 are 15% high.
 test "nine passes are too few to show which readings are wild" with scenarios {
-  rows = logged("""
+  passes = logged("""
     3000,6437,0  3000,6347,15  3000,6174,30
     7000,14314,0  7000,16061,15  7000,13719,30
     11000,25644,0  11000,21712,15  11000,24466,30
     """)
   with_tool(() => {
-    expect refusal_for(rows)
+    expect refusal_for(passes)
       == "  There are too few usable passes: 9.\n  Add passes, to have at least 12.\n"
   })
 }
 
-fn twelve_rows(line_6: Str) -> Text {
+fn twelve_passes(line_6: Str) -> List<Pass> {
   logged("""
     3000,6345,0  3000,6292,15  3000,6157,30
     5500,11341,0  {line_6}  5500,10875,30
@@ -729,26 +703,28 @@ fn twelve_rows(line_6: Str) -> Text {
 }
 
 test "a wild pass counts toward the twelve" with scenarios {
-  expect_fit(twelve_rows(line_6: "5500,0,15"), isolated: [], formula: """
-    Calibrated for loads of 3000 to 11000, at 0 to 30 °C:
-    load = a + b * reading + c * temperature + d * reading * temperature
-      a = -170.7551674
-      b = 0.4988379966
-      c = -3.109940364
-      d = 0.001006104092
+  with_tool(() => {
+    expect report_of_fit(twelve_passes(line_6: "5500,0,15"), wild: [6]).contains("""
+      Calibrated for loads of 3000 to 11000, at 0 to 30 °C:
+      load = a + b * reading + c * temperature + d * reading * temperature
+        a = -170.7551674
+        b = 0.4988379966
+        c = -3.109940364
+        d = 0.001006104092
 
-    Remaining errors (fitted minus known load) of the 11 passes with weight:
-      root mean square  12.7
-      mean absolute     11.0
-      largest           22.5 on line 8
-    1 pass got no weight:
-      line 6 is wild: it disagrees with the other passes
-    """)
+      Remaining errors (fitted minus known load) of the 11 passes with weight:
+        root mean square  12.7
+        mean absolute     11.0
+        largest           22.5 on line 8
+      1 pass got no weight:
+        line 6 is wild: it disagrees with the other passes
+      """)
+  })
 }
 
 test "a far pass doesn't count toward the twelve, and is named" with scenarios {
   with_tool(() => {
-    expect refusal_for(twelve_rows(line_6: "5500,11062,85")).lines() == [
+    expect refusal_for(twelve_passes(line_6: "5500,11062,85")).lines() == [
       "  There are too few usable passes: 11.",
       "  Add passes, to have at least 12.",
       "  That's without these passes, which can't be relied on:",
@@ -768,10 +744,8 @@ test "a fit needs twelve passes, which may be wild but not excluded or far" with
     for far_count in 0..=count / 4 {
       var passes = with_noise(at(places), 20.0, edit rng)
       if rng.below(2) == 0 { passes[4 % count].reading = 0.0 }
-      rows = passes.map(pass => "{pass.load},{pass.reading},{pass.temperature},40,0\n").join("")
-        + rows_at(grid([6000.0], [85.0], far_count))
-        + "6000,12000,15,200,0\n".repeat(rng.below(13))
-      write_file("passes.csv", header + rows)
+      far = at(grid([6000.0], [85.0], far_count))
+      write_passes(passes + far + logged("6000,12000,15,200,0 ".repeat(rng.below(13))))
       write_file("scale.json", "the last one")
       ended = run_command("{fit_command} --out scale.json")
       expect ended.exit_code == if count < 12 { 1 } else { 0 }
@@ -785,13 +759,13 @@ test "a fit needs twelve passes, which may be wild but not excluded or far" with
 
 // All 18 passes ran at 15 °C.
 test "a rule keeps a stuck thermometer from supplying a second temperature" with scenarios {
-  rows = logged("""
+  passes = logged("""
     3000,6268,15  3000,6335,85  3000,6208,15  3000,6320,15  3000,6247,85  3000,6247,15
     7000,14140,15  7000,14038,15  7000,14027,15  7000,14072,15  7000,14095,15  7000,14027,15
     11000,21830,15  11000,21739,85  11000,21775,15  11000,21771,15  11000,21719,85  11000,21708,15
     """)
   with_tool(() => {
-    write_file("passes.csv", header + rows)
+    write_passes(passes)
     write_file("rules.txt", "speed > 0\nspeed <= 130\ntemperature <= 60\n")
     ended = run_command(fit_command)
     expect ended.exit_code == 1
@@ -811,14 +785,13 @@ test "a rule keeps a stuck thermometer from supplying a second temperature" with
 }
 
 test "temperature rules work as others do, and apply doesn't use them" with scenarios {
-  rows = logged("""
+  passes = logged("""
     3000,6431,-10  3000,6457,-10  3000,6267,50  3000,6315,10  3000,6222,30  3000,6193,30
-    7000,14687,-10  7000,14538,-10  7000,14141,50  7000,14096,40  7000,13673,30  7000,13707,30
+    7000,14687,-10  7000,14538,-10  7000,14141,50,212,0  7000,14096,40  7000,13673,30  7000,13707,30
     11000,22769,-10  11000,22781,-10  11000,22010,-10.5  11000,22112,10  11000,21313,30  11000,21174,30
     """)
-    .replace("14141,50,50,", "14141,50,212,")
   with_tool(() => {
-    write_file("passes.csv", header + rows)
+    write_passes(passes)
     write_file(
       "rules.txt",
       """
@@ -894,24 +867,22 @@ test "any number of passes outside my temperature limits are listed, and have no
   var passes = with_noise(at(grid([3000.0, 11_000.0], temperatures)), 20.0, edit rng)
   rng.shuffle(edit passes)
 
-  var all: Text = header, possible: Text = header, list = ""
+  var possible = List<Pass>(), list = ""
   for index, pass in passes {
-    row = "{pass.load},{pass.reading},{pass.temperature},40,0\n"
-    all.add(row)
     is_too_cold = pass.temperature < -10.0 or (pass.temperature == -10.0 and above == ">")
     is_too_warm = pass.temperature > 40.5 or (pass.temperature == 40.5 and below == "<")
     if is_too_cold or is_too_warm {
       rule = if is_too_cold { lower } else { upper }
       list.add("  line {index + 2}: temperature is {pass.temperature}, which breaks \"{rule}\"\n")
     } else {
-      possible.add(row)
+      possible.push(pass)
     }
   }
 
   with_tool(() => {
-    write_file("passes.csv", possible)
+    write_passes(possible)
     expect run_command("{fit_command} --out without.json").exit_code == 0
-    write_file("passes.csv", all)
+    write_passes(passes)
     write_file("rules.txt", "{lower}  # a comment\n{upper}\n")
     ended = run_command("{fit_command} --out with.json")
     expect ended.exit_code == 0 and ended.stdout.contains(".\n{list}\nline ")
@@ -921,7 +892,7 @@ test "any number of passes outside my temperature limits are listed, and have no
 
 test "a pager that's closed early gets no message, and the calibration is saved" with scenarios {
   with_tool(() => {
-    write_file("passes.csv", header + square_rows)
+    write_passes(steady_passes)
     expect run_command("{fit_command} --out good.json").exit_code == 0
     paged = start_command("{fit_command} --out scale.json")
     paged.close_output()
@@ -933,7 +904,7 @@ test "a pager that's closed early gets no message, and the calibration is saved"
 // The first sync is of the new file, and the second is of its folder, after the rename.
 test "a save that fails after it has replaced the calibration says so" with scenarios {
   with_tool(() => {
-    write_file("passes.csv", header + square_rows)
+    write_passes(steady_passes)
     write_file("scale.json", "the last one")
     main_host().set_disk_fault(:error_after(1))
     ended = run_command("{fit_command} --out scale.json")
@@ -947,7 +918,7 @@ test "whichever call fails, an error says that the calibration was saved just if
   set_time_limit(120s)
   (had_one, is_output_lost) = (each(true, false), each(true, false))
   with_tool(() => {
-    write_file("passes.csv", header + square_rows)
+    write_passes(steady_passes)
     expect run_command("{fit_command} --out good.json").exit_code == 0
     var calls = 0
     loop {
@@ -979,7 +950,7 @@ test "a disk that dies during the save never hides that the calibration was repl
     with scenarios {
   set_time_limit(120s)
   with_tool(() => {
-    write_file("passes.csv", header + square_rows)
+    write_passes(steady_passes)
     var calls = 0, doubtful_saves = 0
     loop {
       out = "scale{calls}.json"
@@ -1007,28 +978,26 @@ const failed_verification = "axlecal: the scale failed verification\n"
 const refused_verification =
   "axlecal: these passes can't support a verification, for the reason in the report\n"
 
-// Writes the files that `verify_command` names. Each word of `rows` is a row of the passes.
-fn with_scale(rows: Str, scene: fn()) {
-  with_tool(() => {
-    write_file(
-      "scale.json",
-      `{"coefficients":{"intercept":-100,"reading":0.5,"temperature":-2,"product":0.001},`
-        + `"readings":{"low":5500,"high":23000},"temperatures":{"low":0,"high":30}}`,
-    )
-    write_file("passes.csv", header + rows.words().map(row => "{row}\n").join(""))
-    write_file("rules.txt", "speed > 0\nspeed <= 130\nabs(acceleration) <= 3\ntemperature <= 45\n")
-    scene()
-  })
+// Writes the files that `verify_command` names.
+fn write_verification(passes: [Pass]) {
+  write_file(
+    "scale.json",
+    `{"coefficients":{"intercept":-100,"reading":0.5,"temperature":-2,"product":0.001},`
+      + `"readings":{"low":5500,"high":23000},"temperatures":{"low":0,"high":30}}`,
+  )
+  write_passes(passes)
+  write_file("rules.txt", "speed > 0\nspeed <= 130\nabs(acceleration) <= 3\ntemperature <= 45\n")
 }
 
 test "a verification reports its exclusions, passes, groups and verdict" with scenarios {
-  rows = """
+  passes = logged("""
     3000,6214,4,50,0.2 7000,13923,4,50,0.2 11000,22498,4,50,0.2 20000,9000,4,212,-6.5
     3000,6054,15,50,0.2 7000,14062,15,50,0.2 11000,21142,15,50,0.2 0,260,15,50,0.2
     3000,6025,24,50,0.2 7000,13521,24,50,0.2 11000,21506,24,50,0.2 3000,5837,34,50,0.2
     7000,13764,34,50,0.2 11000,20790,34,50,0.2 7000,14000,85,50,0.2
-    """
-  with_scale(rows, () => {
+    """)
+  with_tool(() => {
+    write_verification(passes)
     expect run_command("{verify_command} --tolerance 5") == CommandResult {
       exit_code: 0,
       stdout: """
@@ -1069,12 +1038,13 @@ test "a verification reports its exclusions, passes, groups and verdict" with sc
 }
 
 test "a failed verification names each group that's off" with scenarios {
-  rows = """
+  passes = logged("""
     3000,6231,2,50,0.2 11000,21834,2,50,0.2 3000,6274,6,50,0.2 11000,21873,6,50,0.2
     3000,6196,12,50,0.2 11000,21255,12,50,0.2 3000,6471,22,50,0.2 11000,22740,22,50,0.2
     3000,6484,26,50,0.2 11000,22414,26,50,0.2 3000,6551,28,50,0.2 11000,22566,28,50,0.2
-    """
-  with_scale(rows, () => {
+    """)
+  with_tool(() => {
+    write_verification(passes)
     expect run_command("{verify_command} --tolerance 5") == CommandResult {
       exit_code: 4,
       stdout: """
@@ -1115,13 +1085,14 @@ test "a failed verification names each group that's off" with scenarios {
 }
 
 test "a refusal to verify names each gap" with scenarios {
-  rows = """
+  passes = logged("""
     10000,20214,4,50,0.2 11000,21756,4,50,0.2 10000,20327,8,50,0.2 11000,21795,8,50,0.2
     10000,19946,16,50,0.2 11000,21105,16,0,0.2 10000,19490,22,50,0.2 11000,21159,22,50,0.2
     10000,19510,26,50,0.2 11000,20846,26,50,0.2 10000,19727,28,50,0.2 11000,21004,28,50,0.2
     0,260,16,50,0.2
-    """
-  with_scale(rows, () => {
+    """)
+  with_tool(() => {
+    write_verification(passes)
     expect run_command("{verify_command} --tolerance 5") == CommandResult {
       exit_code: 1,
       stdout: """
@@ -1141,13 +1112,14 @@ test "a refusal to verify names each gap" with scenarios {
 }
 
 test "a mistyped load doesn't hide bad heavy passes among the light ones" with scenarios {
-  rows = """
+  passes = logged("""
     3000,6214,4,50,0 3000,6049,9,50,0 3000,6176,18,50,0 3000,5970,26,50,0
     3000,6262,4,50,0 3000,5996,9,50,0 3000,6071,18,50,0 3000,5941,26,50,0
     3000,6232,4,50,0 3000,6026,9,50,0 3000,6164,18,50,0 3000,5958,26,50,0
     11000,17933,9,50,0 11000,17190,26,50,0 30000,6077,18,50,0
-    """
-  with_scale(rows, () => {
+    """)
+  with_tool(() => {
+    write_verification(passes)
     expect run_command("{verify_command} --tolerance 5 --require 80") == CommandResult {
       exit_code: 4,
       stdout: """
@@ -1189,14 +1161,15 @@ test "a mistyped load doesn't hide bad heavy passes among the light ones" with s
 }
 
 test "a mistyped load doesn't supply a verification's second load" with scenarios {
-  rows = """
+  passes = logged("""
     3000,6214,4,50,0 3000,6049,9,50,0 3000,6176,18,50,0 3000,5970,26,50,0
     3000,6262,4,50,0 3000,5996,9,50,0 3000,6071,18,50,0 3000,5941,26,50,0
     3000,6232,4,50,0 3000,6026,9,50,0 3000,6164,18,50,0 3000,5958,26,50,0
     3000,6214,4,50,0 3000,6049,9,50,0 3000,6176,18,50,0 3000,5970,26,50,0
     3000,6262,4,50,0 3000,5996,9,50,0 3000,6071,18,50,0 30000,6015,26,50,0
-    """
-  with_scale(rows, () => {
+    """)
+  with_tool(() => {
+    write_verification(passes)
     expect run_command("{verify_command} --tolerance 5") == CommandResult {
       exit_code: 1,
       stdout: """
@@ -1213,13 +1186,14 @@ test "a mistyped load doesn't supply a verification's second load" with scenario
 }
 
 test "the second lightest and second heaviest loads may be exactly 10% apart" with scenarios {
-  rows = """
+  passes = logged("""
     10000,20212,4,50,0 10000,19624,9,50,0 10000,19976,18,50,0 10000,19227,26,50,0
     10000,20376,4,50,0 10000,19443,9,50,0 10000,19624,18,50,0 10000,19126,26,50,0
     10000,20274,4,50,0 10000,19547,9,50,0 9000,18053,9,50,0 9000,17213,26,50,0
     1000,19647,18,50,0
-    """
-  with_scale(rows, () => {
+    """)
+  with_tool(() => {
+    write_verification(passes)
     expect run_command("{verify_command} --tolerance 5 --require 90") == CommandResult {
       exit_code: 0,
       stdout: """
@@ -1257,12 +1231,13 @@ test "the second lightest and second heaviest loads may be exactly 10% apart" wi
 }
 
 test "a refusal of too few passes doesn't go on to their second load" with scenarios {
-  rows = """
+  passes = logged("""
     3000,6214,4,50,0 3000,6049,9,50,0 3000,6176,18,50,0 3000,5970,26,50,0
     3000,6262,4,50,0 3000,5996,9,50,0 3000,6071,18,50,0 3000,5941,26,50,0
     3000,6232,4,50,0 3000,6026,9,50,0 30000,6015,26,50,0
-    """
-  with_scale(rows, () => {
+    """)
+  with_tool(() => {
+    write_verification(passes)
     expect run_command("{verify_command} --tolerance 5") == CommandResult {
       exit_code: 1,
       stdout: """
@@ -1278,11 +1253,12 @@ test "a refusal of too few passes doesn't go on to their second load" with scena
   })
 }
 
-// Twelve passes that the scale in `with_scale` weighs exactly.
-const exact_rows: Text = "3000,6200,0,50,0 11000,22200,0,50,0 ".repeat(6)
+// Twelve passes that the scale in `write_verification` weighs exactly.
+const exact_passes: List<Pass> = logged("3000,6200,0  11000,22200,0 ".repeat(6))
 
 test "verify takes just the tolerances and shares that make sense" with scenarios {
-  with_scale(exact_rows, () => {
+  with_tool(() => {
+    write_verification(exact_passes)
     for options in ["100", "0.001", "5 --require 1", "5 --require 100"] {
       expect run_command("{verify_command} --tolerance {options}").exit_code == 0
     }
@@ -1305,7 +1281,8 @@ test "verify takes just the tolerances and shares that make sense" with scenario
 }
 
 test "verify names a damaged file, and prints no report" with scenarios {
-  with_scale(exact_rows, () => {
+  with_tool(() => {
+    write_verification(exact_passes)
     name = each("scale.json", "passes.csv", "rules.txt")
     write_file(name, "{read_file(name) else panic("it was written")}oops\n")
     ended = run_command("{verify_command} --tolerance 5")
@@ -1315,14 +1292,15 @@ test "verify names a damaged file, and prints no report" with scenarios {
 }
 
 test "a dropout counts as a miss, and passes exactly at the tolerance don't" with scenarios {
-  rows = """
+  passes = logged("""
     3000,6620,0,50,0.2 5000,9500,0,50,0.2 9000,18578,0,50,0.2 11000,22112,0,50,0.2
     3000,6228,8,50,0.2 5000,9854,8,50,0.2 9000,17998,8,50,0.2 11000,21687,8,50,0.2
     3000,6134,16,50,0.2 5000,9781,16,50,0.2 9000,0,16,50,0.2 11000,21446,16,50,0.2
     3000,6052,22,50,0.2 5000,9749,22,50,0.2 9000,17845,22,50,0.2 11000,20843,22,50,0.2
     3000,6017,28,50,0.2 5000,9746,28,50,0.2 9000,17580,28,50,0.2 11000,20816,28,50,0.2
-    """
-  with_scale(rows, () => {
+    """)
+  with_tool(() => {
+    write_verification(passes)
     expect run_command("{verify_command} --tolerance 7") == CommandResult {
       exit_code: 0,
       stdout: """
@@ -1367,14 +1345,15 @@ test "a dropout counts as a miss, and passes exactly at the tolerance don't" wit
 }
 
 test "a far pass is judged, and a miss goes by its unrounded percent" with scenarios {
-  rows = """
+  passes = logged("""
     3000,6249,0,50,0.2 7000,14018,0,50,0.2 11000,19999.6,0,50,0.2 3000,6108,8,50,0.2
     7000,14226,8,50,0.2 11000,21406,8,50,0.2 3000,6087,16,50,0.2 7000,13700,16,50,0.2
     11000,21808,16,50,0.2 3000,5926,22,50,0.2 7000,14033,22,50,0.2 11000,21221,22,50,0.2
     3000,6021,26,50,0.2 7000,13450,26,50,0.2 11000,21599,26,50,0.2 3000,5840,28,50,0.2
     7000,13647,28,50,0.2 11000,21088,28,50,0.2 7000,12548,85,50,0.2
-    """
-  with_scale(rows, () => {
+    """)
+  with_tool(() => {
+    write_verification(passes)
     write_file("rules.txt", "")
     expect run_command("{verify_command} --tolerance 10") == CommandResult {
       exit_code: 4,
@@ -1420,12 +1399,13 @@ test "a far pass is judged, and a miss goes by its unrounded percent" with scena
 }
 
 test "bad heavy passes fail a scale that has enough within the tolerance" with scenarios {
-  rows = """
+  passes = logged("""
     3000,6100,18,50,0.2 4000,7884,18,50,0.2 5000,10118,18,50,0.2 6000,11799,18,50,0.2
     3000,6147,18,50,0.2 4000,7815,18,50,0.2 5000,9944,18,50,0.2 6000,11741,18,50,0.2
     11000,20224,18,50,0.2 11000,21073,18,50,0.2 11000,20394,18,50,0.2 11000,20861,18,50,0.2
-    """
-  with_scale(rows, () => {
+    """)
+  with_tool(() => {
+    write_verification(passes)
     expect run_command("{verify_command} --tolerance 4.5 --require 80") == CommandResult {
       exit_code: 4,
       stdout: """
@@ -1467,7 +1447,8 @@ test "bad heavy passes fail a scale that has enough within the tolerance" with s
 fn unpadded(report: Str) -> List<Text> { report.lines().map(line => line.words().list().join(" ")) }
 
 test "verify shows what it can't compute as overflow, and counts it as a miss" with scenarios {
-  with_scale("{exact_rows} 3000,1e308,1e308,50,0 0,1e308,1e9,50,0 1e-308,6200,0,50,0", () => {
+  with_tool(() => {
+    write_verification(exact_passes + logged("3000,1e308,1e308  0,1e308,1e9  1e-308,6200,0"))
     write_file("rules.txt", "")
     ended = run_command("{verify_command} --tolerance 100")
     expect ended.exit_code == 4
@@ -1485,11 +1466,13 @@ test "verify shows what it can't compute as overflow, and counts it as a miss" w
 
 test "verify's estimates and extrapolations are apply's" with scenarios {
   places = grid([5499.0, 5500.0, 23_000.0, 23_001.0], [-0.1, 0.0, 30.0, 30.1])
-  rows = places.map(((reading, temperature)) => "{reading / 2.0},{reading},{temperature},50,0")
-  with_scale(rows.join(" "), () => {
+  passes = at(places.map(((reading, temperature)) => (reading / 2.0, temperature)))
+    .map(pass => Pass { ..pass, reading: Finite(2.0 * pass.load) })
+  with_tool(() => {
+    write_verification(passes)
     verified = run_command("{verify_command} --tolerance 5").stdout.lines()
     applied = run_command("apply scale.json passes.csv").stdout.lines()
-    for index in 0..rows.size {
+    for index in 0..passes.size {
       (cells, columns) = (verified[index + 3].words().list(), applied[index + 1].split(',').list())
       expect (number(cells[4]) - number(columns[5])).abs() <= 0.0501
       expect cells.has("extrapolated") == not columns[6].is_empty()
@@ -1499,19 +1482,23 @@ test "verify's estimates and extrapolations are apply's" with scenarios {
 
 // Were they judged, these would supply a load, move a midpoint, and sway the verdict either way.
 test "excluded passes change nothing in a verification but their own list" with scenarios {
-  (rows, exit_code) =
-    each((exact_rows, 0), ("{exact_rows} 3000,0,0,50,0", 4), ("5000,10200,0,50,0 ".repeat(11), 1))
-  excluded = each("3000,6200,0,0,0\n", "900000,5,85,50,0\n").repeat(30)
-  with_scale(rows, () => {
+  (passes, exit_code) = each(
+    (exact_passes, 0),
+    (exact_passes + logged("3000,0,0"), 4),
+    (logged("5000,10200,0 ".repeat(11)), 1),
+  )
+  excluded = logged(each("3000,6200,0,0,0 ", "900000,5,85,50,0 ").repeat(30))
+  with_tool(() => {
+    write_verification(passes)
     without = run_command("{verify_command} --tolerance 5")
-    write_file("passes.csv", "{read_file("passes.csv") else panic("it was written")}{excluded}")
+    write_passes(passes + excluded)
     with_them = run_command("{verify_command} --tolerance 5")
     expect without.exit_code == exit_code and with_them.exit_code == exit_code
     expect with_them.stdout.count("which breaks") == 30
     expect with_them.stdout.cut_text("\n\n").1 == without.stdout.cut_text("\n\n").1
 
     // At the top of the file they renumber the table's rows, and change nothing after it.
-    write_file("passes.csv", header + excluded + rows.words().map(row => "{row}\n").join(""))
+    write_passes(excluded + passes)
     renumbered = run_command("{verify_command} --tolerance 5")
     heading = if exit_code == 1 { "Refused" } else { "Judged" }
     expect renumbered.exit_code == exit_code and renumbered.stdout.contains(heading)
@@ -1669,7 +1656,7 @@ test "a refusal replaces the table too" with scenarios {
 
       """
 
-    write_file("passes.csv", header)
+    write_passes([])
     expect run_command(table_command).exit_code == 1
     expect read_file("table.csv")
       == "line,load,reading,temperature,speed,acceleration,fitted,error,weight,status,broken_rules\n"
@@ -1678,7 +1665,10 @@ test "a refusal replaces the table too" with scenarios {
 
 test "asking for a table changes nothing in the fit or the refusal" with scenarios {
   with_tool(() => {
-    write_file("passes.csv", each("{header}{square_rows}5000,9,15,200,0\n", seven_passes, header))
+    write_file(
+      "passes.csv",
+      each(csv_of(steady_passes + logged("5000,9,15,200,0")), seven_passes, csv_of([])),
+    )
     expect run_command("{table_command} --out with.json")
       == run_command("{fit_command} --out without.json")
     expect read_file("with.json") == read_file("without.json")
@@ -1693,7 +1683,7 @@ test "a mistake in the command or a file saves no table" with scenarios {
     ("", "", "--table other.csv", "--table"),
   )
   with_tool(() => {
-    write_file("passes.csv", header + square_rows + last_pass)
+    write_file("passes.csv", csv_of(steady_passes) + last_pass)
     write_file("rules.txt", rules_text + last_rule)
     write_file("table.csv", "the last table")
     ended = run_command("{table_command} {options}")
@@ -1705,7 +1695,7 @@ test "a mistake in the command or a file saves no table" with scenarios {
 test "a table that can't be saved stops the report, and leaves the calibration alone"
     with scenarios {
   with_tool(() => {
-    write_file("passes.csv", header + each(square_rows, ""))
+    write_passes(each(steady_passes, []))
     write_file("scale.json", "the last one")
     expect run_command("{fit_command} --out scale.json --table no_such_folder/table.csv")
       == CommandResult {
@@ -1718,9 +1708,9 @@ test "a table that can't be saved stops the report, and leaves the calibration a
 }
 
 test "the table never overwrites an input or --out, even a new one" with scenarios {
-  passes_text = header + each(square_rows, "")
+  passes = each(steady_passes, [])
   with_tool(() => {
-    write_file("passes.csv", passes_text)
+    write_passes(passes)
     if each(true, false) { write_file("scale.json", "the last one") }
     before = read_file("scale.json")
     for name in ["passes.csv", "rules.txt", "scale.json"] {
@@ -1728,17 +1718,17 @@ test "the table never overwrites an input or --out, even a new one" with scenari
         == bad_input("--table would overwrite {name}")
     }
 
-    expect read_file("passes.csv") == passes_text and read_file("rules.txt") == rules_text
+    expect read_file("passes.csv") == csv_of(passes) and read_file("rules.txt") == rules_text
     expect read_file("scale.json") == before
   })
 }
 
 test "the table replaces any other file but a saved calibration" with scenarios {
   with_tool(() => {
-    write_file("passes.csv", header + square_rows)
+    write_passes(steady_passes)
     expect run_command("{fit_command} --out scale.json").exit_code == 0
     before = read_file("scale.json")
-    write_file("passes.csv", header + each(square_rows, ""))
+    write_passes(each(steady_passes, []))
     expect run_command("{fit_command} --table scale.json {each("", "--out new.json")}")
       == bad_input("--table would overwrite the calibration in scale.json")
     expect read_file("scale.json") == before and read_file("new.json") is none
@@ -1755,7 +1745,7 @@ test "the table replaces any other file but a saved calibration" with scenarios 
 test "whatever fails, the table is the old one or the new one" with scenarios {
   set_time_limit(120s)
   with_tool(() => {
-    write_file("passes.csv", header + square_rows)
+    write_passes(steady_passes)
     write_file("table.csv", "the last table")
     check_all_or_nothing(table_command)
   })
@@ -1764,7 +1754,7 @@ test "whatever fails, the table is the old one or the new one" with scenarios {
 test "whichever call fails, there's no report or new calibration without the table" with scenarios {
   set_time_limit(120s)
   with_tool(() => {
-    write_file("passes.csv", header + square_rows)
+    write_passes(steady_passes)
     expect run_command("{fit_command} --out good.json --table good.csv").exit_code == 0
     var calls = 0, unsaved_tables = 0
     loop {
@@ -1797,7 +1787,7 @@ test "whichever call fails, there's no report or new calibration without the tab
 
 test "the table is saved even if a pager is closed early" with scenarios {
   with_tool(() => {
-    write_file("passes.csv", header + each(square_rows, ""))
+    write_passes(each(steady_passes, []))
     paged = start_command(table_command)
     paged.close_output()
     expect paged.wait_for_exit(10s) == 141 and read_file("table.csv") is not none
@@ -1805,18 +1795,16 @@ test "the table is saved even if a pager is closed early" with scenarios {
 }
 
 // `--out` is in a missing folder, so only the table is saved.
-fn expect_table(rows: Str, expected: Str) {
-  with_tool(() => {
-    write_file("passes.csv", header + rows)
-    ended = run_command("{table_command} --out no_such_folder/scale.json")
-    expect ended.exit_code == 3 and ended.stdout == ""
-    expect ended.stderr.contains("couldn't save the calibration")
-    expect read_file("table.csv") == expected
-  })
+fn table_for(passes: [Pass]) -> Text {
+  write_passes(passes)
+  ended = run_command("{table_command} --out no_such_folder/scale.json")
+  expect ended.exit_code == 3 and ended.stdout == ""
+  expect ended.stderr.contains("couldn't save the calibration")
+  read_file("table.csv") else panic("it was saved")
 }
 
 test "a dropout is wild beside a large zero offset" with scenarios {
-  rows = logged("""
+  passes = logged("""
     3000,1000000,0  3000,1006000,15  3000,1006000,30
     7000,1014000,0  7000,1014000,15  7000,1014000,30
     11000,1022000,0  11000,1022000,15  11000,1022000,30
@@ -1824,32 +1812,34 @@ test "a dropout is wild beside a large zero offset" with scenarios {
     7000,1014000,0  7000,1014000,15  7000,1014000,30
     11000,1022000,0  11000,1022000,15  11000,1022000,30
     """)
-  expect_table(rows, """
-    line,load,reading,temperature,speed,acceleration,fitted,error,weight,status,broken_rules
-    2,3000,1000000,0,50,0,0.0,-3000.0,0.00,wild,
-    3,3000,1006000,15,50,0,3000.0,0.0,1.00,used,
-    4,3000,1006000,30,50,0,3000.0,0.0,1.00,used,
-    5,7000,1014000,0,50,0,7000.0,0.0,1.00,used,
-    6,7000,1014000,15,50,0,7000.0,0.0,1.00,used,
-    7,7000,1014000,30,50,0,7000.0,0.0,1.00,used,
-    8,11000,1022000,0,50,0,11000.0,0.0,1.00,used,
-    9,11000,1022000,15,50,0,11000.0,0.0,1.00,used,
-    10,11000,1022000,30,50,0,11000.0,0.0,1.00,used,
-    11,3000,1006000,0,50,0,3000.0,0.0,1.00,used,
-    12,3000,1006000,15,50,0,3000.0,0.0,1.00,used,
-    13,3000,1006000,30,50,0,3000.0,0.0,1.00,used,
-    14,7000,1014000,0,50,0,7000.0,0.0,1.00,used,
-    15,7000,1014000,15,50,0,7000.0,0.0,1.00,used,
-    16,7000,1014000,30,50,0,7000.0,0.0,1.00,used,
-    17,11000,1022000,0,50,0,11000.0,0.0,1.00,used,
-    18,11000,1022000,15,50,0,11000.0,0.0,1.00,used,
-    19,11000,1022000,30,50,0,11000.0,0.0,1.00,used,
+  with_tool(() => {
+    expect table_for(passes) == """
+      line,load,reading,temperature,speed,acceleration,fitted,error,weight,status,broken_rules
+      2,3000,1000000,0,50,0,0.0,-3000.0,0.00,wild,
+      3,3000,1006000,15,50,0,3000.0,0.0,1.00,used,
+      4,3000,1006000,30,50,0,3000.0,0.0,1.00,used,
+      5,7000,1014000,0,50,0,7000.0,0.0,1.00,used,
+      6,7000,1014000,15,50,0,7000.0,0.0,1.00,used,
+      7,7000,1014000,30,50,0,7000.0,0.0,1.00,used,
+      8,11000,1022000,0,50,0,11000.0,0.0,1.00,used,
+      9,11000,1022000,15,50,0,11000.0,0.0,1.00,used,
+      10,11000,1022000,30,50,0,11000.0,0.0,1.00,used,
+      11,3000,1006000,0,50,0,3000.0,0.0,1.00,used,
+      12,3000,1006000,15,50,0,3000.0,0.0,1.00,used,
+      13,3000,1006000,30,50,0,3000.0,0.0,1.00,used,
+      14,7000,1014000,0,50,0,7000.0,0.0,1.00,used,
+      15,7000,1014000,15,50,0,7000.0,0.0,1.00,used,
+      16,7000,1014000,30,50,0,7000.0,0.0,1.00,used,
+      17,11000,1022000,0,50,0,11000.0,0.0,1.00,used,
+      18,11000,1022000,15,50,0,11000.0,0.0,1.00,used,
+      19,11000,1022000,30,50,0,11000.0,0.0,1.00,used,
 
-    """)
+      """
+  })
 }
 
 test "on a scale with no noise, a reading that's 9% high is wild" with scenarios {
-  rows = logged("""
+  passes = logged("""
     2000,2180,0  2000,2001,1  2000,2015,15
     2000,2016,16  2000,2029,29  2000,2030,30
     20000,20000,0  20000,20001,1  20000,20015,15
@@ -1857,26 +1847,28 @@ test "on a scale with no noise, a reading that's 9% high is wild" with scenarios
     40000,40000,0  40000,40001,1  40000,40015,15
     40000,40016,16  40000,40029,29  40000,40030,30
     """)
-  expect_table(rows, """
-    line,load,reading,temperature,speed,acceleration,fitted,error,weight,status,broken_rules
-    2,2000,2180,0,50,0,2180.0,180.0,0.00,wild,
-    3,2000,2001,1,50,0,2000.0,0.0,1.00,used,
-    4,2000,2015,15,50,0,2000.0,0.0,1.00,used,
-    5,2000,2016,16,50,0,2000.0,0.0,1.00,used,
-    6,2000,2029,29,50,0,2000.0,0.0,1.00,used,
-    7,2000,2030,30,50,0,2000.0,0.0,1.00,used,
-    8,20000,20000,0,50,0,20000.0,0.0,1.00,used,
-    9,20000,20001,1,50,0,20000.0,0.0,1.00,used,
-    10,20000,20015,15,50,0,20000.0,0.0,1.00,used,
-    11,20000,20016,16,50,0,20000.0,0.0,1.00,used,
-    12,20000,20029,29,50,0,20000.0,0.0,1.00,used,
-    13,20000,20030,30,50,0,20000.0,0.0,1.00,used,
-    14,40000,40000,0,50,0,40000.0,0.0,1.00,used,
-    15,40000,40001,1,50,0,40000.0,0.0,1.00,used,
-    16,40000,40015,15,50,0,40000.0,0.0,1.00,used,
-    17,40000,40016,16,50,0,40000.0,0.0,1.00,used,
-    18,40000,40029,29,50,0,40000.0,0.0,1.00,used,
-    19,40000,40030,30,50,0,40000.0,0.0,1.00,used,
+  with_tool(() => {
+    expect table_for(passes) == """
+      line,load,reading,temperature,speed,acceleration,fitted,error,weight,status,broken_rules
+      2,2000,2180,0,50,0,2180.0,180.0,0.00,wild,
+      3,2000,2001,1,50,0,2000.0,0.0,1.00,used,
+      4,2000,2015,15,50,0,2000.0,0.0,1.00,used,
+      5,2000,2016,16,50,0,2000.0,0.0,1.00,used,
+      6,2000,2029,29,50,0,2000.0,0.0,1.00,used,
+      7,2000,2030,30,50,0,2000.0,0.0,1.00,used,
+      8,20000,20000,0,50,0,20000.0,0.0,1.00,used,
+      9,20000,20001,1,50,0,20000.0,0.0,1.00,used,
+      10,20000,20015,15,50,0,20000.0,0.0,1.00,used,
+      11,20000,20016,16,50,0,20000.0,0.0,1.00,used,
+      12,20000,20029,29,50,0,20000.0,0.0,1.00,used,
+      13,20000,20030,30,50,0,20000.0,0.0,1.00,used,
+      14,40000,40000,0,50,0,40000.0,0.0,1.00,used,
+      15,40000,40001,1,50,0,40000.0,0.0,1.00,used,
+      16,40000,40015,15,50,0,40000.0,0.0,1.00,used,
+      17,40000,40016,16,50,0,40000.0,0.0,1.00,used,
+      18,40000,40029,29,50,0,40000.0,0.0,1.00,used,
+      19,40000,40030,30,50,0,40000.0,0.0,1.00,used,
 
-    """)
+      """
+  })
 }
