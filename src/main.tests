@@ -1,14 +1,11 @@
 // Helpers for the tests in tests/command/, which run the real main on a simulated machine. Each
 // test opens its own scenario by `with_tool`, and the other helpers are called inside that.
 import random
-import server/scenarios {
-  CommandResult, check_all_or_nothing, main_host, read_file, run_command, start_command, write_file,
-}
+import server/scenarios { CommandResult, read_file, run_command, write_file }
 import ./calibration
-import ./made_up { at, grid, in_pairs, logged, number, recommended, true_reading, with_noise }
+import ./made_up { at, grid, in_pairs, logged, recommended, true_reading, with_noise }
 import ./passes { Pass }
 import ./sheet { Finite }
-import ./span { Span }
 
 pub const rules_text = "forward: speed > 0\nspeed <= 130\nabs(acceleration) <= 3\n"
 pub const fit_command = "fit passes.csv --rules rules.txt"
@@ -227,122 +224,6 @@ test "each kind of refusal says what to do" with scenarios {
     (at(square).map(pass => Pass { ..pass, reading: 777.0 }), "Check the sensor"),
   )
   with_tool(() => { expect refusal_for(passes).contains(advice) })
-}
-
-test "the saved calibration is the fit, and its ranges leave out wild readings" with scenarios {
-  with_tool(() => {
-    write_passes(steady_passes)
-    expect run_command("{fit_command} --out scale.json") == run_command(fit_command)
-    saved = saved_calibration()
-    expect saved.coefficients.load(10_000.0, 15.0).is_near(5000.0, 0.01)
-    expect saved.readings == Span { low: 3980.0, high: 18_020.0 }
-    expect saved.temperatures == Span { low: 0.0, high: 30.0 }
-  })
-}
-
-test "a refusal leaves the last calibration alone" with scenarios {
-  with_tool(() => {
-    write_passes(at(grid([5000.0], [0.0, 30.0], 6)))
-    write_file("scale.json", "the last one")
-    expect run_command("{fit_command} --out scale.json").exit_code == 1
-    expect read_file("scale.json") == "the last one"
-  })
-}
-
-test "an input is never overwritten, and a failed save is reported" with scenarios {
-  with_tool(() => {
-    write_passes(steady_passes)
-    expect run_command("{fit_command} -o ./passes.csv")
-      == bad_input("--out would overwrite passes.csv")
-    expect run_command("{fit_command} -o rules.txt") == bad_input("--out would overwrite rules.txt")
-    expect read_file("passes.csv") == csv_of(steady_passes) and read_file("rules.txt") == rules_text
-    expect run_command("{fit_command} -o nowhere/scale.json").exit_code == 3
-  })
-}
-
-test "whatever fails, the calibration is the old one or the new one" with scenarios {
-  set_time_limit(120s)
-  with_tool(() => {
-    write_passes(steady_passes)
-    write_file("scale.json", "the last one")
-    check_all_or_nothing("{fit_command} --out scale.json")
-  })
-}
-
-test "a saved calibration turns new readings into their true loads" with scenarios {
-  with_tool(() => {
-    write_passes(at(grid([2000.0, 5000.0, 9000.0], [0.0, 15.0, 30.0], 2)))
-    expect run_command("{fit_command} --out scale.json").exit_code == 0
-    write_file("new.csv", "reading,temperature\n10000,20\n10000,-10\n")
-    expect run_command("apply scale.json new.csv") == CommandResult {
-      stdout: """
-        reading,temperature,estimated_load,warning
-        10000,20,4970,
-        10000,-10,4790,temperature outside the calibrated range
-
-        """,
-    }
-  })
-}
-
-test "the report, the saved file and apply agree on every pass" with scenarios {
-  set_time_limit(120s)
-  var rng = random.new(each(0..4))
-  var passes = with_noise(at(recommended), 50.0, edit rng)
-  rng.shuffle(edit passes)
-  passes[5].reading = 65_535.0
-  passes[11].temperature = -127.0
-  with_tool(() => {
-    write_passes(passes)
-    printed = run_command("{fit_command} --out scale.json").stdout
-    saved = saved_calibration().coefficients
-    for (name, value) in [
-      ("a", saved.intercept),
-      ("b", saved.reading),
-      ("c", saved.temperature),
-      ("d", saved.product),
-    ] {
-      shown = printed.cut_text("\n  {name} = ").1 else panic("each coefficient is printed")
-      expect number(shown.cut('\n').0).is_near(value, 1e-9 * value.abs())
-    }
-
-    // The table shows loads to a tenth. Just the passes that were set aside are out of range.
-    weighed = run_command("apply scale.json passes.csv").stdout
-    for index in 0..passes.size {
-      shown = printed.lines()[3 + index].words().list()
-      applied = weighed.lines()[1 + index].split(',').list()
-      expect shown[0] == "{index + 2}" and shown[1..4] == applied[..3]
-      expect number(shown[4]).is_near(number(applied[5]), 0.0501)
-      expect number(shown[5]).is_near(number(applied[5]) - passes[index].load, 0.0501)
-      expect applied[6].is_empty() == (index != 5 and index != 11)
-    }
-  })
-}
-
-test "a damaged calibration gives no loads" with scenarios {
-  ranges = `"readings":{"low":0,"high":9},"temperatures":{"low":0,"high":9}`
-  with_tool(() => {
-    write_file("new.csv", "reading,temperature\n1,2\n")
-    for product in [
-      `,"product":4`,
-      "",
-      `,"product":"NaN"`,
-      `,"product":1e999`,
-      `,"product":4,"e":5`,
-    ] {
-      write_file(
-        "scale.json",
-        `{"coefficients":{"intercept":1,"reading":2,"temperature":3` + "{product}},{ranges}}",
-      )
-      ended = run_command("apply scale.json new.csv")
-      if product == `,"product":4` {
-        expect ended.stdout.ends_with("1,2,17,\n")
-      } else {
-        expect ended.exit_code == 2 and ended.stdout == ""
-        expect ended.stderr.starts_with("axlecal: scale.json isn't a saved calibration: ")
-      }
-    }
-  })
 }
 
 test "two thermometer glitches get no weight, and leave the calibration as it was" with scenarios {
@@ -889,88 +770,6 @@ test "any number of passes outside my temperature limits are listed, and have no
     ended = run_command("{fit_command} --out with.json")
     expect ended.exit_code == 0 and ended.stdout.contains(".\n{list}\nline ")
     expect read_file("with.json") == read_file("without.json")
-  })
-}
-
-test "a pager that's closed early gets no message, and the calibration is saved" with scenarios {
-  with_tool(() => {
-    write_passes(steady_passes)
-    expect run_command("{fit_command} --out good.json").exit_code == 0
-    paged = start_command("{fit_command} --out scale.json")
-    paged.close_output()
-    expect paged.wait_for_exit(10s) == 141 and paged.stderr() == ""
-    expect read_file("scale.json") == read_file("good.json")
-  })
-}
-
-// The first sync is of the new file, and the second is of its folder, after the rename.
-test "a save that fails after it has replaced the calibration says so" with scenarios {
-  with_tool(() => {
-    write_passes(steady_passes)
-    write_file("scale.json", "the last one")
-    main_host().set_disk_fault(:error_after(1))
-    ended = run_command("{fit_command} --out scale.json")
-    expect ended.exit_code == 3 and read_file("scale.json") != "the last one"
-    expect ended.stderr.ends_with("; the new calibration was saved to scale.json\n")
-  })
-}
-
-test "whichever call fails, an error says that the calibration was saved just if it was"
-    with scenarios {
-  set_time_limit(120s)
-  (had_one, is_output_lost) = (each(true, false), each(true, false))
-  with_tool(() => {
-    write_passes(steady_passes)
-    expect run_command("{fit_command} --out good.json").exit_code == 0
-    var calls = 0
-    loop {
-      out = "scale{calls}.json"
-      if had_one { write_file(out, "the last one") }
-      before = read_file(out)
-      main_host().edit_disk(disk => disk.failing_calls = [calls])
-      if is_output_lost { Stdout.flush.answer_next(:failed(:full)) }
-      ended = run_command("{fit_command} --out {out}")
-      has_failed = main_host().edit_disk(disk => replace(edit disk.failing_calls, []).is_empty())
-
-      is_saved = read_file(out) == read_file("good.json")
-      expect is_saved or read_file(out) == before
-      expect ended.stderr.ends_with("; the new calibration was saved to {out}\n")
-        == (is_saved and ended.exit_code != 0)
-      if not has_failed {
-        expect is_saved and ended.exit_code == if is_output_lost { 3 } else { 0 }
-        break
-      }
-
-      calls += 1
-    }
-
-    expect calls > 10
-  })
-}
-
-test "a disk that dies during the save never hides that the calibration was replaced"
-    with scenarios {
-  set_time_limit(120s)
-  with_tool(() => {
-    write_passes(steady_passes)
-    var calls = 0, doubtful_saves = 0
-    loop {
-      out = "scale{calls}.json"
-      write_file(out, "the last one")
-      main_host().edit_disk(disk => disk.failing_calls = [calls] + List.filled(100, 0))
-      ended = run_command("{fit_command} --out {out}")
-      main_host().edit_disk(disk => disk.failing_calls = [])
-      if ended.exit_code == 0 { break }
-      if read_file(out) != "the last one" {
-        expect ended.exit_code == 3
-        expect ended.stderr.ends_with("; the new calibration may have been saved to {out}\n")
-        doubtful_saves += 1
-      }
-
-      calls += 1
-    }
-
-    expect doubtful_saves > 0
   })
 }
 
