@@ -1,130 +1,41 @@
+// Helpers for the tests in tests/fitting/, and the tests that hold for passes of any kind.
 import random
 import ./made_up { Plan, at, grid, places_in, recommended, true_reading, with_noise, worst_error }
 import ./passes { Load }
 import ./sheet { Finite }
 import ./variety { Corner }
 
-fn square(repeats: Size) -> List<Pass> { at(grid([2000.0, 12_000.0], [0.0, 30.0], repeats)) }
+pub fn square(repeats: Size) -> List<Pass> { at(grid([2000.0, 12_000.0], [0.0, 30.0], repeats)) }
 
-fn four_by_three() -> List<Pass> {
+pub fn four_by_three() -> List<Pass> {
   at(grid([2000.0, 5000.0, 8000.0, 12_000.0], [0.0, 15.0, 30.0], 2))
 }
 
 // The heavy, warm corner has just the passes on lines 14 and 15, and they disagree.
-fn disputed_square() -> List<Pass> {
+pub fn disputed_square() -> List<Pass> {
   var passes = copy square(4)[..14]
   passes[13].reading = 18_000.0
   passes
 }
 
-fn fitted(passes: [Pass]) -> Fit {
+// Most passes carry one of the `common` loads, and each rare load is run twice at each temperature.
+pub fn lopsided(common: [F64], repeats: Size, rare: [F64]) -> List<Pass> {
+  temperatures = [0.0, 15.0, 30.0]
+  at(grid(common, temperatures, repeats) + grid(rare, temperatures, 2))
+}
+
+pub fn fitted(passes: [Pass]) -> Fit {
   :fitted(found) = fit(passes) else panic("there should be a fit")
   found
 }
 
-fn refused(passes: [Pass]) -> Refusal {
+pub fn refused(passes: [Pass]) -> Refusal {
   :refused(refusal) = fit(passes) else panic("there should be a refusal")
   refusal
 }
 
-fn doubts(set_aside: [SetAside]) -> List<(Int, Doubt)> {
+pub fn doubts(set_aside: [SetAside]) -> List<(Int, Doubt)> {
   set_aside.map(each => (each.pass.line, each.doubt))
-}
-
-test "one load is refused, though noise and drift make its readings differ" {
-  var rng = random.new(1)
-  passes = with_noise(at(grid([5000.0], [0.0, 10.0, 20.0, 30.0], 5)), 50.0, edit rng)
-  expect refused(passes) is Refusal { reason: :lacks_variety([:one_load(_)]), without: [] }
-}
-
-test "lockstep is refused, with or without noise" {
-  var rng = random.new(each(0..5))
-  places = List.filled_by(20, step => (2000.0 + 500.0 * F64(step), 2.0 * F64(step)))
-  passes = with_noise(at(places), each(0.0, 50.0), edit rng)
-  expect refused(passes) is Refusal { reason: :lacks_variety([:lockstep(_)]), without: [] }
-}
-
-// Along each of these, some mix of load, temperature and their product never changes. So two
-// different calibrations give the same readings, and no method could tell which is right.
-type Curve = line | cross | hyperbola
-
-fn along(curve: Curve, edit rng: random.Rng) -> List<(F64, F64)> {
-  (is_falling, hub_x, hub_t, bend) = (rng.below(2) == 0, rng.float(), rng.float(), rng.float())
-  (repeats, count) = (1 + rng.below(4), 8 + rng.below(8))
-  List
-    .filled_by(count, index => {
-      step = rng.float()
-      (x, t) = match curve {
-        :line => (step, step)
-        :cross => if index % 2 == 0 { (step, hub_t) } else { (hub_x, step) }
-        :hyperbola => (step, step * (1.01 + bend) / (step + 0.01 + bend))
-      }
-
-      (2000.0 + 10_000.0 * x, if is_falling { 35.0 - 40.0 * t } else { 40.0 * t - 5.0 })
-    })
-    .flat_map(place => List.filled(max(repeats, 12.ceil_div(count)), place))
-}
-
-test "passes that no method could fit are refused, whatever the noise and the thermometer's jitter" {
-  set_time_limit(120s)
-  var rng = random.new(each(0..10))
-  exact = at(along(each(Curve.all), edit rng))
-  var passes = with_noise(exact, each(0.0, 100.0), edit rng)
-  for edit pass in passes {
-    pass.temperature = Finite(pass.temperature + 0.2 * rng.normal())
-  }
-
-  // Losing an isolated pass may leave a plainer gap, such as too few.
-  refusal = refused(passes)
-  expect refusal.reason is :lacks_variety(gaps)
-    and (gaps is [:lockstep(_) | :open_corners(_)] or not refusal.without.is_empty())
-}
-
-// Over all the passes, as a spreadsheet would show it.
-fn plain_correlation(passes: [Pass]) -> F64 {
-  count = F64(passes.size)
-  (xs, ts) = (passes.sum(pass => F64(pass.load)), passes.sum(pass => F64(pass.temperature)))
-  (count * passes.sum(pass => pass.load * pass.temperature) - xs * ts)
-    / (count * passes.sum(pass => pass.load * pass.load) - xs * xs).sqrt()
-    / (count * passes.sum(pass => pass.temperature * pass.temperature) - ts * ts).sqrt()
-}
-
-test "a thermometer's jitter never gets lockstep fitted, however many passes there are" {
-  set_time_limit(120s)
-  (count, load_count) = each((20, 20), (40, 40), (90, 3), (200, 5), (200, 200))
-  var rng = random.new(count + load_count), tried = 0
-  for _ in 0..12 {
-    (coldest, width, is_falling) = (15.0 * rng.float(), 6.0 + 24.0 * rng.float(), rng.below(2) == 0)
-    jitter = (0.03 + 0.03 * rng.float()) * width
-    places = List.filled_by(count, index => {
-      step = F64(index % load_count) / F64(load_count - 1)
-      (2000.0 + 10_000.0 * step, coldest + width * if is_falling { 1.0 - step } else { step })
-    })
-
-    var passes = with_noise(at(places), 30.0, edit rng)
-    for edit pass in passes {
-      pass.temperature = Finite(pass.temperature + jitter * rng.normal())
-    }
-
-    if plain_correlation(passes).abs() <= 0.98 { continue }
-    tried += 1
-    expect refused(passes).reason is :lacks_variety([:lockstep(_)])
-  }
-
-  expect tried >= 8
-}
-
-test "variety that comes only from wild readings doesn't count" {
-  var passes = copy square(5)[..17]
-  passes[15].reading = 0.0
-  passes[16].reading = 900_000.0
-  expect refused(passes) is Refusal { reason: :lacks_variety([:open_corners(_)]), without }
-    and without.map(each => each.pass.line) == [17, 18]
-}
-
-test "a fit never rests on one pass that nothing checks" {
-  expect refused(square(5)[..16]) is Refusal { reason: :lacks_variety([:open_corners(_)]), without }
-    and doubts(without) == [(17, :isolated)]
 }
 
 test "stray temperatures and mistyped loads don't spoil a fit" {
@@ -138,83 +49,6 @@ test "stray temperatures and mistyped loads don't spoil a fit" {
   found = fitted(passes)
   expect found.set_aside.map(each => each.pass.line) == [2, 3, 11, 22]
   expect worst_error(found.coefficients, clean) < 60.0
-}
-
-// Expects these passes, which come last, to be set aside and to leave no trace in the fit.
-fn expect_no_say(passes: [Pass], expected: [(Int, Doubt)]) {
-  found = fitted(passes)
-  expect doubts(found.set_aside) == expected
-
-  // The refit may add up the others in another order, which rounds differently.
-  (saved, alone) =
-    (found.calibration(), fitted(passes[..passes.size - expected.size]).calibration())
-  expect saved.readings == alone.readings and saved.temperatures == alone.temperatures
-  expect found.trusted_passes().all(pass => {
-    saved.coefficients.error(pass).is_near(alone.coefficients.error(pass), 1e-6)
-  })
-}
-
-fn with_heavy_passes(count: Size) -> List<Pass> {
-  var rng = random.new(1)
-  places = four_by_three().map(pass => (F64(pass.load), F64(pass.temperature)))
-  with_noise(at(places + grid([60_000.0], [15.0], count)), 20.0, edit rng)
-}
-
-test "a lone pass at a far load has no say, whether or not its reading agrees" {
-  var passes = with_heavy_passes(1)
-  passes[24].reading = Finite(passes[24].reading * each(1.0, 1.01, 0.0))
-  expect_no_say(passes, [(26, :isolated)])
-}
-
-test "nor has a pass whose only check turns out to be wild" {
-  var passes = with_heavy_passes(2)
-  passes[25].reading = 0.0
-  expect_no_say(passes, [(26, :isolated), (27, :wild)])
-}
-
-test "up to a quarter of the passes are given up to close the corners, and no more" {
-  var rng = random.new(each(0..3))
-  places = grid([2000.0, 12_000.0], [0.0, 30.0], 3) + grid([2000.0], [200.0], 5)
-  passes = with_noise(at(places), 20.0, edit rng)
-  expect_no_say(passes[..16], [(14, :isolated), (15, :isolated), (16, :isolated), (17, :isolated)])
-  expect refused(passes).reason
-    == :lacks_variety([:open_corners([Corner { load: 12_000.0, temperature: 200.0 }])])
-}
-
-// Each reading is the load, off by this much in one direction or the other.
-fn off_by(error: F64) -> List<Pass> {
-  square(10).map(pass => {
-    Pass { ..pass, reading: Finite(pass.load + if pass.line % 2 == 0 { error } else { -error }) }
-  })
-}
-
-// These leave about 18% and 22% of the loads' variance unexplained.
-test "the readings have to explain 80% of the loads" {
-  expect fitted(off_by(2230.0)).set_aside.is_empty()
-  expect refused(off_by(2530.0)) == Refusal { reason: :readings_ignore_load }
-}
-
-// Passes over a scale whose gain at 30 °C is `ratio` times that at 0 °C.
-fn with_gain_ratio(ratio: F64) -> List<Pass> {
-  square(3).map(pass => {
-    Pass { ..pass, reading: Finite(pass.load / if pass.temperature > 0.0 { ratio } else { 1.0 }) }
-  })
-}
-
-test "the gain may change threefold, but no more, and it may not change sign" {
-  for ratio in [2.9, 1.0 / 2.9] { expect fitted(with_gain_ratio(ratio)).set_aside.is_empty() }
-
-  // A smaller change may fit if one corner is wild, so the refusal can be a dispute over which.
-  for ratio in [3.1, 1.0 / 3.1, -1.0] {
-    expect refused(with_gain_ratio(ratio)).reason is :disputed(_) | :readings_ignore_load
-  }
-}
-
-test "readings that are only noise are refused" {
-  var rng = random.new(each(0..10))
-  passes =
-    four_by_three().map(pass => Pass { ..pass, reading: Finite(9000.0 + 500.0 * rng.normal()) })
-  expect refused(passes) == Refusal { reason: :readings_ignore_load }
 }
 
 test "the order of the passes doesn't matter" {
@@ -284,12 +118,6 @@ test "a majority of empty passes that read exactly 0 doesn't hide the noise" {
   found = fitted(passes)
   expect doubts(found.set_aside) == [(52, :wild)]
   expect found.coefficients.load(20_000.0, 15.0).is_near(10_000.0, 100.0)
-}
-
-// Most passes carry one of the `common` loads, and each rare load is run twice at each temperature.
-fn lopsided(common: [F64], repeats: Size, rare: [F64]) -> List<Pass> {
-  temperatures = [0.0, 15.0, 30.0]
-  at(grid(common, temperatures, repeats) + grid(rare, temperatures, 2))
 }
 
 test "a rare load is weighed as well as a common one" {
@@ -620,14 +448,6 @@ test "the corner that a plan lacks is the one that's named, with or without a mi
     and without.map(each => each.pass.line) == [line]
 }
 
-test "a scale may drift by four times the range of its loads, and readings may fall with load" {
-  (sign, drift) = (each(1.0, -1.0), each(1.0, -1.0) * 4.0 * 8000.0 / 30.0)
-  passes = at(recommended)
-    .map(pass => Pass { ..pass, reading: Finite(sign * (pass.load + drift * pass.temperature)) })
-  found = fitted(passes)
-  expect passes.all(pass => found.coefficients.error(pass).abs() < 1e-6)
-}
-
 test "a plan that's nearly in lockstep is still fitted" {
   var rng = random.new(each(0..5))
   places = grid([2000.0], [0.0], 300)
@@ -732,73 +552,6 @@ test "however unevenly good passes are spread, their noise doesn't bias the cali
   })
 
   expect_no_bias(places, noise)
-}
-
-// A pass that's logged further outside the range than the range is wide. Its reading suits that
-// temperature, or the one that it was really made at, or neither.
-fn far_pass(passes: [Pass], line: Int, edit rng: random.Rng) -> Pass {
-  range = Span.of(passes, pass => pass.temperature)
-  distance = range.width() + [0.1, 10.0, 25.0, 100.0, 1e300][rng.below(5)]
-  temperature = if rng.below(2) == 0 { range.low - distance } else { range.high + distance }
-  real = passes[rng.below(passes.size)]
-  reading = [true_reading(real.load, temperature), real.reading, 0.0][rng.below(3)]
-  Pass { ..real, line, temperature: Finite(temperature), reading: Finite(reading) }
-}
-
-test "far passes never change a calibration, widen its range or supply its variety" {
-  set_time_limit(120s)
-  var rng = random.new(each(0..24))
-  var near = with_noise(at(places_in(each(Plan.all), edit rng)), 50.0, edit rng)
-  for _ in 0..rng.below(3) { near[rng.below(near.size)].reading = 0.0 }
-  far = List.filled_by(1 + rng.below(3), index => far_pass(near, 100 + index, edit rng))
-  isolated = far.map(pass => SetAside { pass, doubt: :isolated })
-
-  match fit(near) {
-    :fitted(found) => {
-      expect fit(far + near) == :fitted(Fit { ..found, set_aside: found.set_aside + isolated })
-    }
-    :refused(refusal) => expect refused(far + near).reason == refusal.reason
-  }
-}
-
-test "a refusal that far passes have no part in is the same as without them" {
-  near = each(
-    at(grid([5000.0], [0.0, 30.0], 6)),
-    square(3).map(pass => Pass { ..pass, reading: 777.0 }),
-    disputed_square(),
-  )
-  expect refused(near + [Pass { ..near[0], line: 99, temperature: 85.0 }]) == refused(near)
-}
-
-test "of twelve passes, eight have to keep their weight" {
-  var passes = at(grid([2000.0, 5000.0, 8000.0, 12_000.0], [0.0, 15.0, 30.0]))
-  for index in [1, 4, 7, 10] { passes[index].reading = Finite(1e6 * F64(index * index)) }
-  expect fitted(passes).trusted.size == 8
-
-  passes[3].reading = -1e6
-  expect refused(passes) is Refusal { reason: :lacks_variety([:too_few(count, 8)]), without }
-    and count < 8
-    and count + without.size == 12
-}
-
-test "a far pass that leaves too few is named" {
-  passes = at(grid([2000.0, 12_000.0], [0.0, 30.0], 2)[..7] + [(12_000.0, 85.0)])
-  expect refused(passes) is Refusal { reason: :lacks_variety([:too_few(7, 12)]), without }
-    and doubts(without) == [(9, :isolated)]
-}
-
-test "far passes are named along with wild ones, in the order of their lines" {
-  var passes = at([(2000.0, -127.0)] + grid([2000.0, 12_000.0], [0.0, 30.0], 5)[..17])
-  passes[16].reading = 0.0
-  passes[17].reading = 900_000.0
-  expect refused(passes).without.map(each => each.pass.line) == [2, 18, 19]
-}
-
-test "far passes that would have settled a dispute are named" {
-  far = at(grid([12_000.0], [65.0], 2)).map(pass => Pass { ..pass, line: pass.line + 14 })
-  expect refused(disputed_square() + far) is Refusal { reason: :disputed(named), without }
-    and named.map(pass => pass.line) == [14, 15]
-    and doubts(without) == [(16, :isolated), (17, :isolated)]
 }
 
 // Few values are used, so that passes often share one, and the extremes can overflow a product.
