@@ -1,8 +1,8 @@
 // `fit`: its report, then uneven plans, then telling wild readings from noise and rounding.
-import server/scenarios { read_file, run_command }
+import server/scenarios { CommandResult, read_file, run_command, write_file }
 import /src/made_up { grid, in_pairs, logged, true_reading }
 import /src/main {
-  fit_command, report_of_fit, saved_calibration, steady_passes, with_tool, write_passes,
+  bad_input, fit_command, report_of_fit, saved_calibration, steady_passes, with_tool, write_passes,
 }
 import /src/passes { Pass }
 import /src/sheet { Finite }
@@ -46,6 +46,84 @@ test "one truck on a cool day and another on a warm one give a true calibration"
   with_tool(() => {
     _ = report_of_fit(in_pairs(places, 300.0))
     expect saved_calibration().coefficients.load(11_000.0, 1.0).is_near(11_000.0, 150.0)
+  })
+}
+
+test "two days with an offset and a dropout give a calibration that no table replaces"
+    with scenarios {
+  passes = logged("""
+    8000,515920,1  8000,516720,1  8000,515860,3  8000,516660,3
+    8000,515820,5  8000,516600,5  8000,515760,7  8000,500000,7
+    8000,516560,7  8000,515720,9  8000,516500,9  11000,521200,21
+    11000,521960,21  11000,521120,23  11000,521900,23  11000,521060,25
+    11000,521820,25  11000,521000,27  11000,521760,27  11000,520920,29
+    11000,521680,29  11000,521680,29  11000,520920,29
+    """)
+  with_tool(() => {
+    write_file("rules.txt", "speed > 0\nspeed <= 130\n")
+    expect report_of_fit(passes, wild: [9]) == """
+      Checked 23 passes against 2 rules, and excluded 0.
+
+      line   load  reading  temperature   fitted    error  weight
+         2   8000   515920            1   7801.7   -198.3    0.96
+         3   8000   516720            1   8201.9    201.9    0.96
+         4   8000   515860            3   7797.3   -202.7    0.96
+         5   8000   516660            3   8198.9    198.9    0.96
+         6   8000   515820            5   7802.6   -197.4    0.96
+         7   8000   516600            5   8195.8    195.8    0.96
+         8   8000   515760            7   7797.7   -202.3    0.96
+         9   8000   500000            7   -176.8  -8176.8    0.00  wild
+        10   8000   516560            7   8202.5    202.5    0.96
+        11   8000   515720            9   7802.7   -197.3    0.96
+        12   8000   516500            9   8198.9    198.9    0.96
+        13  11000   521200           21  10802.0   -198.0    0.96
+        14  11000   521960           21  11196.9    196.9    0.96
+        15  11000   521120           23  10796.2   -203.8    0.96
+        16  11000   521900           23  11203.0    203.0    0.96
+        17  11000   521060           25  10800.6   -199.4    0.96
+        18  11000   521820           25  11198.5    198.5    0.96
+        19  11000   521000           27  10804.7   -195.3    0.96
+        20  11000   521760           27  11204.1    204.1    0.96
+        21  11000   520920           29  10798.1   -201.9    0.96
+        22  11000   521680           29  11198.9    198.9    0.96
+        23  11000   521680           29  11198.9    198.9    0.96
+        24  11000   520920           29  10798.1   -201.9    0.96
+
+      Calibrated for loads of 8000 to 11000, at 1 to 29 °C:
+      load = a + b * reading + c * temperature + d * reading * temperature
+        a = -249739.1776
+        b = 0.499162853
+        c = -490.8228048
+        d = 0.0009762035578
+
+      Remaining errors (fitted minus known load) of the 22 passes with weight:
+        root mean square  199.9
+        mean absolute     199.9
+        largest           204.1 on line 20
+      1 pass got no weight:
+        line 9 is wild: it disagrees with the other passes
+
+      """
+
+    before = read_file("scale.json")
+    expect run_command("{fit_command} --table scale.json")
+      == bad_input("--table would overwrite the calibration in scale.json")
+    expect read_file("scale.json") == before
+
+    write_file(
+      "new.csv",
+      "Truck,Temperature,Reading\nA1,2,521000\nB2,15,505000\nC3,35,518000\nD4,-5,530000\n",
+    )
+    expect run_command("apply scale.json new.csv") == CommandResult {
+      stdout: """
+        Truck,Temperature,Reading,estimated_load,warning
+        A1,2,521000,10360.22735,
+        B2,15,505000,2370.463081,reading outside the calibrated range
+        C3,35,518000,9346.952627,temperature outside the calibrated range
+        D4,-5,530000,14684.30912,reading and temperature outside the calibrated range
+
+        """,
+    }
   })
 }
 

@@ -105,6 +105,36 @@ test "a fit needs twelve passes, which may be wild but not excluded or far" with
   })
 }
 
+test "a corner that no pass is near is named" with scenarios {
+  passes = logged("""
+    3000,6273,0  3000,6374,0  3000,6360,0
+    3000,6277,15  3000,6192,15  3000,6190,15
+    3000,6146,30  3000,6162,30  3000,6191,30
+    7000,14338,0  7000,14361,0  7000,14314,0
+    11000,22352,0  11000,22356,0  11000,22314,0
+    """)
+  with_tool(() => {
+    expect refusal_for(passes).lines() == [
+      "  The passes don't show how temperature affects both light and heavy loads.",
+      "  Add at least two passes near load 11000 at 30 °C.",
+    ]
+  })
+}
+
+test "loads that fall as it warms are in lockstep too" with scenarios {
+  passes = logged("""
+    11000,22292,1  11000,22323,1  9500,19112,7  9500,19109,7
+    8000,16027,11  8000,16055,11  6000,12059,19  6000,12033,19
+    4500,9123,23  4500,9093,23  3000,6189,31  3000,6181,31
+    """)
+  with_tool(() => {
+    expect refusal_for(passes).lines() == [
+      "  Load and temperature move in lockstep (correlation -0.996), so their effects can't be separated.",
+      "  Add passes with light loads when it's cold, and heavy loads when it's warm.",
+    ]
+  })
+}
+
 test "lockstep isn't fitted by cutting off its ends" with scenarios {
   passes = logged("""
     2000,4299,5.5  2500,5257,6.4  3000,6323,7.4  3500,7340,7.1
@@ -154,6 +184,40 @@ test "a mistyped load isn't taken for the load that's missing" with scenarios {
   })
 }
 
+test "a mistyped load among thirteen passes of one load is named as isolated" with scenarios {
+  passes = logged("""
+    7000,14350,0  7000,14357,0  7000,14280,0  7000,14342,0
+    7000,14075,15  70000,13946,15  7000,14012,15  7000,14020,15
+    7000,13696,30  7000,13745,30  7000,13724,30  7000,13671,30
+    7000,14056,15
+    """)
+  with_tool(() => {
+    expect refusal_for(passes).lines() == [
+      "  The passes have practically one load (7000), so the effect of load is unknown.",
+      "  Add cold and warm passes with another load. The lightest has to be at least 10% below the heaviest.",
+      "  That's without these passes, which can't be relied on:",
+      "    line 7 (load 70000, reading 13946, 15 °C) is isolated: it's too far from the other passes to be checked",
+    ]
+  })
+}
+
+test "two passes that disagree at a corner are named, to be repeated" with scenarios {
+  passes = logged("""
+    3000,6409,0  3000,6362,0  3000,6388,0  3000,6315,0
+    3000,6151,30  3000,6166,30  3000,6175,30  3000,6203,30
+    11000,22350,0  11000,22322,0  11000,22302,0  11000,22319,0
+    11000,21320,30  11000,17500,30
+    """)
+  with_tool(() => {
+    expect refusal_for(passes).lines() == [
+      "  These passes disagree, and the others can't show which of them are wild:",
+      "    line 14 (load 11000, reading 21320, 30 °C)",
+      "    line 15 (load 11000, reading 17500, 30 °C)",
+      "  Repeat them, or add passes at other loads and temperatures.",
+    ]
+  })
+}
+
 test "a dispute isn't blamed on a corner that only mistyped loads have opened" with scenarios {
   passes = logged("""
     30000,6231,0  3000,6370,0  3000,6256,15
@@ -168,5 +232,22 @@ test "a dispute isn't blamed on a corner that only mistyped loads have opened" w
     expect not refusal.contains("load 70000")
     expect refusal.contains("  line 14 (load 11000, reading 21584, 0 °C)\n")
     expect refusal.contains("  line 15 (load 11000, reading 23318, 0 °C)\n")
+  })
+}
+
+test "a saturated sensor's readings don't follow the loads" with scenarios {
+  passes = logged("""
+    3000,4095,0  3000,4095,15  3000,4095,30
+    7000,4095,0  7000,4095,15  7000,4095,30
+    11000,4095,0  11000,4095,15  11000,4095,30
+    3000,4095,0  3000,4095,15  3000,4095,30
+    7000,4095,0  7000,4095,15  7000,4095,30
+    11000,4095,0  11000,4095,15  11000,4095,30
+    """)
+  with_tool(() => {
+    expect refusal_for(passes).lines() == [
+      "  The readings don't follow the known loads closely enough to calibrate.",
+      "  Check the sensor and the recorded loads, or add passes with loads further apart.",
+    ]
   })
 }
