@@ -1,4 +1,10 @@
-// Measures a scale's ordinary noise, without letting wild readings inflate it.
+// Measures a scale's ordinary noise, without letting wild readings inflate it, and so finds the
+// cutoff beyond which a pass is wild.
+//
+// Most passes may agree exactly, so a cutoff has a floor. That's the higher of two:
+// - The noise floor is for a lucky majority or a slight curve. It's `usual_floor`, unless that
+//   would misjudge a pass on a quiet scale, and then it's `quiet_floor`.
+// - `rounding_floor` is for the steps of the display.
 import sorted
 import ./bisquare { Cutoff, Method, Shape }
 import ./calibration { Coefficients }
@@ -14,7 +20,7 @@ const bisquare_width = 4.685          // in standard deviations, for 95% efficie
 const deviations_per_median = 1.4826  // for the absolute value of normal noise
 const weighted_deviation = 0.91       // what bisquare weights leave of a standard deviation
 
-// The cutoff starts this narrow, in standard deviations, and widens until it meets a gap in the
+// The cutoff starts this narrow, in standard deviations, and widens until it meets a break in the
 // misfits. One that started wide would take in the nearer wild passes, and widen further for them.
 const first_width = 2.5
 
@@ -22,17 +28,17 @@ const first_width = 2.5
 // In simulations of 8 to 40 passes, less made good passes wild, and more let wild ones in.
 const small_sample_widening = 4.0
 
-// No cutoff is usually below this share of the readings' spread, so that a lucky majority or a
-// slight curve doesn't make the other passes wild.
-const min_cutoff_share = 0.02
+const usual_floor_share = 0.02  // of the readings' spread
 
-// That gives way on a scale that's quiet in all but one pass in this many. It shelters a wild pass
-// if that's within this many of its cutoffs, since the fit can move to meet it.
+// A scale counts as quiet if it's so in all but one pass in this many.
 const passes_per_wild = 5
+
+// A cutoff shelters a wild pass that's within this many times it, since the fit can move to meet
+// it.
 const shelter = 3.0
 
-// Nor is any cutoff below this share of the least gap between readings, since the noise may be 0.
-const min_gap_share = 1e-6
+// Even exact readings get a floor, of this share of the least difference between two.
+const exact_floor_share = 1e-6
 
 // Noise is taken to be constant unless the other shape has this much more log-likelihood.
 const min_evidence = 2.5
@@ -41,13 +47,8 @@ const wild_surprise = 7.0  // what a wild pass takes off the log-likelihood
 // Empty passes with less than this share of the misfit that the noise's shape predicts are quiet.
 const quiet_share = 1.0 / 3.0
 
-// Loads are bunched if this share of them lie within this share of their range.
-const bunch_share = 0.6
-const bunch_width = 0.2
-
-// How fits are polished, and the misfit in readings that's allowed for a display's rounding.
-// `is_widened` says that the allowance came from a fit.
-pub data Approach { method: Method, allowance: F64, is_widened: Bool = false }
+// How fits are polished, and the misfit that the display's rounding is taken to explain.
+pub data Approach { method: Method, rounding_misfit: F64, is_widened: Bool = false }
 
 // `surprise` is the negative log-likelihood of the passes, give or take a constant.
 type Estimate { fit: Coefficients, cutoff: Cutoff, surprise: F64 }
@@ -61,28 +62,6 @@ fn nth_smallest(take values: List<F64>, rank: Int) -> F64 {
 
 pub fn median(take values: List<F64>) -> F64 { nth_smallest(values, values.size / 2) }
 
-fn usual_floor(passes: [Pass]) -> F64 {
-  middle = median(passes.map(pass => F64(pass.reading)))
-  min_cutoff_share * median(passes.map(pass => (pass.reading - middle).abs()))
-}
-
-fn rounding_floor(passes: [Pass], shape: Shape, allowance: F64) -> F64 {
-  least_gap = rounding.gaps(passes).min() else 0.0
-  quietest = Span.of(passes, pass => shape.at(pass.load)).low
-  max(min_gap_share * least_gap, allowance / quietest)
-}
-
-pub fn are_loads_bunched(passes: [Pass]) -> Bool {
-  loads = passes.map(pass => F64(pass.load)).sorted()
-  width = bunch_width * (loads[loads.size - 1] - loads[0])
-  count = (bunch_share * F64(loads.size)).ceil().to_int() else panic("it's at most the size")
-  for first in 0..=loads.size - count {
-    if loads[first + count - 1] - loads[first] <= width { return true }
-  }
-
-  false
-}
-
 fn cutoff_size(deviation: F64, pass_count: Int) -> F64 {
   bisquare_width * deviation * (1.0 + small_sample_widening / F64(pass_count - term_count))
 }
@@ -95,34 +74,55 @@ fn reach(fit: Coefficients, passes: [Pass], shape: Shape, count: Int) -> F64 {
   nth_smallest(passes.map(pass => shape.misfit(fit, pass)), count - 1)
 }
 
-// The guess that comes closest to a majority, and how close that is. No cutoff is below `floor`.
-type Start { fit: Coefficients, shape: Shape, reach: F64, floor: F64 }
+// A guess at the fit, and its reach for a majority if the noise has this shape.
+type Guess { fit: Coefficients, shape: Shape, reach: F64 }
 
-// The floor is the usual one, or less if some guess comes far closer than that to nearly all
+fn Guess.new(fit: Coefficients, passes: [Pass], shape: Shape) -> Guess {
+  Guess { fit, shape, reach: reach(fit, passes, shape, majority(passes)) }
+}
+
+fn usual_floor(passes: [Pass]) -> F64 {
+  middle = median(passes.map(pass => F64(pass.reading)))
+  usual_floor_share * median(passes.map(pass => (pass.reading - middle).abs()))
+}
+
+// This is below the `usual` floor only if some guess comes far closer than that to nearly all
 // passes.
-fn Start.new(guesses: [Coefficients], passes: [Pass], shape: Shape) -> Start {
-  reaches = guesses.map(guess => reach(guess, passes, shape, majority(passes)))
-  best = reaches.find_min_by(each => each) else panic("there are guesses")
-
+fn quiet_floor(guesses: [Guess], passes: [Pass], usual: F64) -> F64 {
   nearly_all = passes.size - passes.size / passes_per_wild
-  var floor = usual_floor(passes)
-  for index, guess in guesses {
-    if cutoff_size(reaches[index], passes.size) >= floor { continue }  // It can't do better.
-    floor = min(floor, cutoff_size(reach(guess, passes, shape, nearly_all), passes.size))
+  var floor = usual
+  for guess in guesses {
+    if cutoff_size(guess.reach, passes.size) >= floor { continue }  // It can't do better.
+    floor = min(floor, cutoff_size(reach(guess.fit, passes, guess.shape, nearly_all), passes.size))
   }
 
-  Start { fit: guesses[best], shape, reach: reaches[best], floor }
+  floor
+}
+
+// Rounding is the same at every load, so the cutoff has to cover it where the shape is lowest.
+fn rounding_floor(passes: [Pass], shape: Shape, rounding_misfit: F64) -> F64 {
+  least_difference = rounding.least_difference(passes) else 0.0
+  quietest = Span.of(passes, pass => shape.at(pass.load)).low
+  max(exact_floor_share * least_difference, rounding_misfit / quietest)
+}
+
+// An estimate starts from the guess with the least reach, and keeps its cutoff at or above `floor`.
+type Start { guess: Guess, floor: F64 }
+
+fn Start.new(guesses: [Guess], noise_floor: F64, passes: [Pass], approach: Approach) -> Start {
+  guess = guesses.min_by(each => each.reach) else panic("there are guesses")
+  floor = max(noise_floor, rounding_floor(passes, guess.shape, approach.rounding_misfit))
+  Start { guess, floor }
 }
 
 // Refits and remeasures in turn.
-fn estimate(start: Start, passes: [Pass], approach: Approach) -> Estimate {
-  shape = start.shape
-  least = max(start.floor, rounding_floor(passes, shape, approach.allowance))
-  var fit = start.fit
+fn estimate(start: Start, passes: [Pass], method: Method) -> Estimate {
+  shape = start.guess.shape
+  var fit = start.guess.fit
   var cutoff = Cutoff {
-    size: max(least, first_width * deviations_per_median * start.reach),
+    size: max(start.floor, first_width * deviations_per_median * start.guess.reach),
     shape,
-    method: approach.method,
+    method,
   }
 
   for _ in 0..rounds {
@@ -132,7 +132,7 @@ fn estimate(start: Start, passes: [Pass], approach: Approach) -> Estimate {
     squares = kept.sum(each => each.weight * shape.misfit(fit, each.pass).powi(2))
     freedom = kept.sum(each => each.weight) * F64(kept.size - term_count) / F64(kept.size)
     cutoff.size =
-      max(least, cutoff_size((squares / freedom).sqrt() / weighted_deviation, kept.size))
+      max(start.floor, cutoff_size((squares / freedom).sqrt() / weighted_deviation, kept.size))
   }
 
   misfits = cutoff.cost(fit, passes) * wild_surprise
@@ -144,20 +144,19 @@ fn estimate(start: Start, passes: [Pass], approach: Approach) -> Estimate {
 }
 
 // Many scales are noisier under heavy loads. One cutoff for all would call those passes wild.
-fn better_shape(flat: Start, sloped: Start, sample: [Pass], approach: Approach) -> Estimate {
-  constant = estimate(flat, sample, approach)
-  proportional = estimate(sloped, sample, approach)
+fn better_shape(flat: Start, sloped: Start, sample: [Pass], method: Method) -> Estimate {
+  constant = estimate(flat, sample, method)
+  proportional = estimate(sloped, sample, method)
   if not proportional.beats(constant) { return constant }
 
   // A crowd or a ramp is a majority by itself, so `constant` may have lost only by starting from a
   // guess that missed the other passes. It gets another start, from the passes that `proportional`
   // trusts.
   kept = proportional.cutoff.trusted(proportional.fit, sample)
-  is_uneven = approach.method == :readings or variety.leans_to_lockstep(sample)
+  is_uneven = method == :readings or variety.leans_to_lockstep(sample)
   if is_uneven and not kept.is_empty() {
     fit = bisquare.correct(proportional.fit, kept, :constant)
-    start = Start { ..flat, fit, reach: reach(fit, sample, :constant, majority(sample)) }
-    retried = estimate(start, sample, approach)
+    retried = estimate(Start { ..flat, guess: Guess(fit, sample, :constant) }, sample, method)
     if not proportional.beats(retried) { return retried }
   }
 
@@ -180,13 +179,27 @@ fn best_estimate(
   typical_load: F64,
   approach: Approach,
 ) -> Estimate {
-  flat = Start(guesses, sample, :constant)
-  sloped = Start(guesses, sample, :proportional(typical_load))
+  flat = guesses.map(fit => Guess(fit, sample, :constant))
+  sloped = guesses.map(fit => Guess(fit, sample, :proportional(typical_load)))
   floor = usual_floor(sample)
-  usual = better_shape(Start { ..flat, floor }, Start { ..sloped, floor }, sample, approach)
-  if flat.floor == floor and sloped.floor == floor { return usual }
+  usual = better_shape(
+    Start(flat, floor, sample, approach),
+    Start(sloped, floor, sample, approach),
+    sample,
+    approach.method,
+  )
 
-  strict = better_shape(flat, sloped, sample, approach)
+  (flat_floor, sloped_floor) =
+    (quiet_floor(flat, sample, floor), quiet_floor(sloped, sample, floor))
+  if flat_floor == floor and sloped_floor == floor { return usual }
+
+  strict = better_shape(
+    Start(flat, flat_floor, sample, approach),
+    Start(sloped, sloped_floor, sample, approach),
+    sample,
+    approach.method,
+  )
+
   if sample.any(pass => usual.misjudges(pass, strict)) { strict } else { usual }
 }
 
@@ -207,9 +220,12 @@ fn Estimate.typical_misfit(self, passes: [Pass]) -> F64 {
 pub fn find_cutoff(guesses: [Coefficients], passes: [Pass], approach: Approach) -> Cutoff {
   require passes.size > term_count
 
+  // With so few loaded passes, there's no telling whether the noise grows with the load.
   loaded = passes.filter(pass => pass.load > 0.0)
   if loaded.size <= term_count {
-    return estimate(Start(guesses, passes, :constant), passes, approach).cutoff
+    flat = guesses.map(fit => Guess(fit, passes, :constant))
+    start = Start(flat, quiet_floor(flat, passes, usual_floor(passes)), passes, approach)
+    return estimate(start, passes, approach.method).cutoff
   }
 
   typical_load = median(loaded.map(pass => F64(pass.load)))

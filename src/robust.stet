@@ -22,6 +22,10 @@ const guess_count = 1000
 const polish_budget = 500 * guess_count
 const min_polished = 10
 
+// Loads are bunched if this share of them lie within this share of their range.
+const bunch_share = 0.6
+const bunch_width = 0.2
+
 // A scale whose gain changes by more than this factor with temperature is broken.
 const max_gain_ratio = 3.0
 
@@ -150,10 +154,10 @@ fn search(starts: [Coefficients], passes: [Pass], approach: Approach) -> Consens
   }
 
   best = try ranked.first()
-  allowance = rounding.allowance(best.coefficients, passes)
-  is_too_narrow = passes.any(pass => cutoff.size * cutoff.shape.at(pass.load) < allowance)
-  if not approach.is_widened and allowance > approach.allowance and is_too_narrow {
-    return search(starts, passes, Approach { ..approach, allowance, is_widened: true })
+  rounding_misfit = rounding.misfit_given(best.coefficients, passes)
+  is_too_narrow = passes.any(pass => cutoff.size * cutoff.shape.at(pass.load) < rounding_misfit)
+  if not approach.is_widened and rounding_misfit > approach.rounding_misfit and is_too_narrow {
+    return search(starts, passes, Approach { ..approach, rounding_misfit, is_widened: true })
   }
 
   Consensus {
@@ -163,12 +167,23 @@ fn search(starts: [Coefficients], passes: [Pass], approach: Approach) -> Consens
   }
 }
 
+fn are_loads_bunched(passes: [Pass]) -> Bool {
+  loads = passes.map(pass => F64(pass.load)).sorted()
+  width = bunch_width * (loads[loads.size - 1] - loads[0])
+  count = (bunch_share * F64(loads.size)).ceil().to_int() else panic("it's at most the size")
+  for first in 0..=loads.size - count {
+    if loads[first + count - 1] - loads[first] <= width { return true }
+  }
+
+  false
+}
+
 fn first_approach(passes: [Pass]) -> Approach {
   require passes.size > term_count
 
   Approach {
-    method: if noise.are_loads_bunched(passes) { :readings } else { :loads },
-    allowance: rounding.plain_allowance(passes),
+    method: if are_loads_bunched(passes) { :readings } else { :loads },
+    rounding_misfit: rounding.plain_misfit(passes),
   }
 }
 

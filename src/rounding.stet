@@ -1,4 +1,4 @@
-// Finds how far from the fit a display's rounding alone can put a reading.
+// Finds the misfit that a display's rounding alone can give a reading.
 //
 // This goes by the loads and by the differences between readings, so the scale's zero has no say.
 import ./calibration { Coefficients }
@@ -19,7 +19,7 @@ const sound_digits = 14.0  // of the 16 or so that an F64 has
 pub fn digit_scale(size: F64) -> F64 { 10.0.pow(sound_digits - size.log10().ceil()) }
 
 // The differences between neighboring readings that aren't the same.
-pub fn gaps(passes: [Pass]) -> List<F64> {
+fn differences(passes: [Pass]) -> List<F64> {
   require not passes.is_empty()
 
   var readings = passes.map(pass => F64(pass.reading)).sorted()
@@ -27,17 +27,24 @@ pub fn gaps(passes: [Pass]) -> List<F64> {
   List.filled_by(readings.size - 1, at => readings[at + 1] - readings[at])
 }
 
+// Returns none if the readings are all the same.
+pub fn least_difference(passes: [Pass]) -> F64? {
+  require not passes.is_empty()
+
+  differences(passes).min()
+}
+
 pub fn has_repeats(passes: [Pass]) -> Bool {
   require not passes.is_empty()
 
-  gaps(passes).size + 1 < passes.size
+  differences(passes).size + 1 < passes.size
 }
 
 // Readings that were converted and rounded again have no common step, but their repeats show one.
 fn least_step(passes: [Pass]) -> F64? {
   require not passes.is_empty()
 
-  if has_repeats(passes) { gaps(passes).min() } else { none }
+  if has_repeats(passes) { least_difference(passes) } else { none }
 }
 
 // The greatest step that divides every difference between the readings, if they differ.
@@ -51,8 +58,8 @@ fn common_step(passes: [Pass]) -> F64? {
   if step > 0 { F64(step) / scale } else { none }
 }
 
-// The allowance that's plain without a fit, since the step is small beside most readings' range.
-pub fn plain_allowance(passes: [Pass]) -> F64 {
+// The misfit that's plain without a fit, since the step is small beside most readings' range.
+pub fn plain_misfit(passes: [Pass]) -> F64 {
   require passes.size >= 4
 
   readings = passes.map(pass => F64(pass.reading)).sorted()
@@ -65,8 +72,9 @@ pub fn plain_allowance(passes: [Pass]) -> F64 {
   }
 }
 
-// In units of reading. The fit only has to be roughly right.
-pub fn allowance(fit: Coefficients, passes: [Pass]) -> F64 {
+// The misfit that a fit shows to be possible, by saying what a step weighs. The fit only has to be
+// roughly right.
+pub fn misfit_given(fit: Coefficients, passes: [Pass]) -> F64 {
   require passes.size >= 4
 
   heavy = passes.sorted_by(pass => pass.load)[passes.size - 4]  // 3 may be mistyped.
