@@ -48,7 +48,7 @@ const wild_surprise = 7.0  // what a wild pass takes off the log-likelihood
 const quiet_share = 1.0 / 3.0
 
 // How fits are polished, and the misfit that the display's rounding is taken to explain.
-pub data Approach { method: Method, rounding_misfit: F64, is_widened: Bool = false }
+pub data Approach { method: Method, rounding_misfit: F64 }
 
 // `surprise` is the negative log-likelihood of the passes, give or take a constant.
 type Estimate { fit: Coefficients, cutoff: Cutoff, surprise: F64 }

@@ -1,8 +1,20 @@
 // Robust regression of load on reading, temperature and their product, by an MM-estimator.
 //
 // A wild reading is a wild predictor, which drags any fit that starts from all the passes. So this
-// starts from exact fits through four passes at a time, finds the noise from the one that suits a
-// majority best, and then polishes the guesses by least squares with Tukey's bisquare weights.
+// starts from many small fits. Its stages are in this order below, and `fit` runs them:
+//
+// 1. Take the scale's zero offset out of the readings, so that it can't break ties (zero.stet).
+// 2. Guess, by exact fits through four passes at a time. Some of those will miss every wild pass.
+// 3. Choose an approach: which errors to minimize, and what rounding explains (rounding.stet).
+// 4. Search. Measure the noise from the guess that suits a majority best (noise.stet), polish the
+//    guesses by least squares with Tukey's bisquare weights (bisquare.stet), and rank them.
+// 5. If noise has biased the best fit, search again, by the errors in the readings.
+// 6. If that fit shows coarser rounding than was allowed for, redo stages 4 and 5, once, with that.
+// 7. Look for a rival fit, which would put the wild passes in dispute.
+// 8. Put the zero offset back.
+//
+// Bias and some rounding only show once there's a fit. Either spoils the cutoff and the choice of
+// wild passes too, which is why stages 5 and 6 search again and don't just adjust the fit.
 import random
 import ./bisquare { Cutoff, Weighted }
 import ./calibration { Coefficients }
@@ -34,6 +46,14 @@ const max_gain_ratio = 3.0
 const tie = 0.5
 const close_call = 2.5
 
+// A pass near the cutoff can fall on either side of it for two fits that tell the same story. So
+// a fit only disowns a pass that's this many cutoffs away, well clear of that edge.
+const plainly_wild = 2.0
+
+// Any two fits differ a little in their drift. Far less means less by this factor, so that a close
+// call is only disputed if the passes in question account for most of the best fit's drift.
+const far_less_drift = 2.0
+
 // A fit, and the passes that have any weight in it. If a different fit is about as well supported,
 // `disputed` has the passes that just one of the two trusts. `was_biased` says that minimizing the
 // errors in the loads was tried, and wouldn't do.
@@ -41,13 +61,12 @@ pub data Consensus {
   coefficients: Coefficients,
   trusted: List<Weighted>,
   disputed: List<Pass>,
-  was_biased: Bool = false,
+  was_biased: Bool,
 }
 
-type Candidate { coefficients: Coefficients, cost: F64 }
-
-// Half of the guesses draw from all the passes alike. The others favor rare conditions, which a
-// crowd of passes under one condition would hide. The seed is fixed, so a fit is repeatable.
+// Stage 2. Half of the guesses draw from all the passes alike. The others favor rare conditions,
+// which a crowd of passes under one condition would hide. The seed is fixed, so a fit is
+// repeatable.
 fn guesses(passes: [Pass]) -> List<Coefficients> {
   groups = conditions.of(passes)
   design = conditions.design(groups)
@@ -68,6 +87,28 @@ fn guesses(passes: [Pass]) -> List<Coefficients> {
   })
 }
 
+fn are_loads_bunched(passes: [Pass]) -> Bool {
+  loads = passes.map(pass => F64(pass.load)).sorted()
+  width = bunch_width * (loads[loads.size - 1] - loads[0])
+  count = (bunch_share * F64(loads.size)).ceil().to_int() else panic("it's at most the size")
+  for first in 0..=loads.size - count {
+    if loads[first + count - 1] - loads[first] <= width { return true }
+  }
+
+  false
+}
+
+// Stage 3. Noise always biases a fit by the errors in the loads if those are bunched. Allowing for
+// that now, and for any rounding that's plain without a fit, saves a second search.
+fn first_approach(passes: [Pass]) -> Approach {
+  require passes.size > term_count
+
+  Approach {
+    method: if are_loads_bunched(passes) { :readings } else { :loads },
+    rounding_misfit: rounding.plain_misfit(passes),
+  }
+}
+
 // Could a working scale have this calibration, at the temperatures of the passes that it trusts?
 fn is_believable(fit: Coefficients, passes: [Pass], cutoff: Cutoff) -> Bool {
   kept = cutoff.trusted(fit, passes)
@@ -75,6 +116,8 @@ fn is_believable(fit: Coefficients, passes: [Pass], cutoff: Cutoff) -> Bool {
   temperatures = Span.of(kept, each => each.pass.temperature)
   1.0 / max_gain_ratio <= fit.gain(temperatures.high) / fit.gain(temperatures.low) <= max_gain_ratio
 }
+
+type Candidate { coefficients: Coefficients, cost: F64 }
 
 // The believable fits that the guesses lead to, best first.
 fn candidates(starts: [Coefficients], passes: [Pass], cutoff: Cutoff) -> List<Candidate> {
@@ -92,6 +135,47 @@ fn candidates(starts: [Coefficients], passes: [Pass], cutoff: Cutoff) -> List<Ca
     .sorted_by(candidate => candidate.cost)
 }
 
+// What one approach found. `ranked` is empty if no fit is believable.
+type Search { approach: Approach, cutoff: Cutoff, ranked: List<Candidate> }
+
+// Stage 4.
+fn search(starts: [Coefficients], passes: [Pass], approach: Approach) -> Search {
+  require passes.size > term_count
+
+  cutoff = noise.find_cutoff(starts, passes, approach)
+  Search { approach, cutoff, ranked: candidates(starts, passes, cutoff) }
+}
+
+// Bias can also make every fit unbelievable. But where variety is missing, no method can do better.
+fn Search.may_be_biased(self, passes: [Pass]) -> Bool {
+  if @approach.method == :readings { return false }
+  best = @ranked.first() else return variety.gaps(passes).is_empty()
+  if not @cutoff.is_biased(best.coefficients, passes) { return false }
+  trusted = @cutoff.trusted(best.coefficients, passes).map(each => each.pass)
+  variety.gaps(passes).is_empty() or variety.gaps(trusted).is_empty()
+}
+
+// Stages 4 and 5.
+fn unbiased_search(starts: [Coefficients], passes: [Pass], approach: Approach) -> Search {
+  require passes.size > term_count
+
+  found = search(starts, passes, approach)
+  if not found.may_be_biased(passes) { return found }
+  search(starts, passes, Approach { ..approach, method: :readings })
+}
+
+// Stage 6. Returns the approach to try next, if mere rounding could put a pass beyond this cutoff.
+fn Search.for_coarser_rounding(self, passes: [Pass]) -> Approach? {
+  best = try @ranked.first()
+  rounding_misfit = rounding.misfit_given(best.coefficients, passes)
+  is_too_narrow = passes.any(pass => @cutoff.size * @cutoff.shape.at(pass.load) < rounding_misfit)
+  if rounding_misfit > @approach.rounding_misfit and is_too_narrow {
+    Approach { ..@approach, rounding_misfit }
+  } else {
+    none
+  }
+}
+
 // The most that a degree changes the load for any trusted reading.
 fn drift(fit: Coefficients, passes: [Pass], cutoff: Cutoff) -> F64 {
   Span.of(
@@ -107,7 +191,7 @@ fn disowned(
   passes: [Pass],
   cutoff: Cutoff,
 ) -> List<Pass> {
-  passes.filter(pass => cutoff.trusts(other, pass) and cutoff.distance(judge, pass) > 2.0)
+  passes.filter(pass => cutoff.trusts(other, pass) and cutoff.distance(judge, pass) > plainly_wild)
 }
 
 fn is_rival(other: Candidate, best: Candidate, passes: [Pass], cutoff: Cutoff) -> Bool {
@@ -120,9 +204,10 @@ fn is_rival(other: Candidate, best: Candidate, passes: [Pass], cutoff: Cutoff) -
 
   // Wild readings that agree can outvote the good ones at one temperature, and pass for drift.
   Span.of(only_ours, pass => pass.temperature).width() < variety.min_temperature_span
-    and drift(ours, passes, cutoff) > 2.0 * drift(theirs, passes, cutoff)
+    and drift(ours, passes, cutoff) > far_less_drift * drift(theirs, passes, cutoff)
 }
 
+// Stage 7.
 fn disputed(ranked: [Candidate], passes: [Pass], cutoff: Cutoff) -> List<Pass> {
   best = ranked[0]
   rival = ranked.first_where(other => is_rival(other, best, passes, cutoff)) else return []
@@ -131,60 +216,41 @@ fn disputed(ranked: [Candidate], passes: [Pass], cutoff: Cutoff) -> List<Pass> {
   })
 }
 
-// Bias can also make every fit unbelievable. But where variety is missing, no method can do better.
-fn may_be_biased(ranked: [Candidate], passes: [Pass], cutoff: Cutoff) -> Bool {
-  best = ranked.first() else return variety.gaps(passes).is_empty()
-  if not cutoff.is_biased(best.coefficients, passes) { return false }
-  trusted = cutoff.trusted(best.coefficients, passes).map(each => each.pass)
-  variety.gaps(passes).is_empty() or variety.gaps(trusted).is_empty()
-}
-
-// Bias and some rounding only show once there's a fit. Either spoils the cutoff and the choice of
-// wild passes too, so the whole search starts again, at most once for each.
-fn search(starts: [Coefficients], passes: [Pass], approach: Approach) -> Consensus? {
+// Stages 2 to 7.
+fn find_consensus(passes: [Pass]) -> Consensus? {
   require passes.size > term_count
 
   claim if result is some(found) { 2 * found.trusted.size > passes.size }
 
-  cutoff = noise.find_cutoff(starts, passes, approach)
-  ranked = candidates(starts, passes, cutoff)
-  if approach.method == :loads and may_be_biased(ranked, passes, cutoff) {
-    unbiased = try search(starts, passes, Approach { ..approach, method: :readings })
-    return Consensus { ..unbiased, was_biased: true }
+  starts = guesses(passes)
+  approach = first_approach(passes)
+  var last = unbiased_search(starts, passes, approach)
+  if last.for_coarser_rounding(passes) is some(wider) {
+    last = unbiased_search(starts, passes, wider)
   }
 
-  best = try ranked.first()
-  rounding_misfit = rounding.misfit_given(best.coefficients, passes)
-  is_too_narrow = passes.any(pass => cutoff.size * cutoff.shape.at(pass.load) < rounding_misfit)
-  if not approach.is_widened and rounding_misfit > approach.rounding_misfit and is_too_narrow {
-    return search(starts, passes, Approach { ..approach, rounding_misfit, is_widened: true })
-  }
-
+  best = try last.ranked.first()
   Consensus {
     coefficients: best.coefficients,
-    trusted: cutoff.trusted(best.coefficients, passes),
-    disputed: disputed(ranked, passes, cutoff),
+    trusted: last.cutoff.trusted(best.coefficients, passes),
+    disputed: disputed(last.ranked, passes, last.cutoff),
+    was_biased: last.approach.method != approach.method,
   }
 }
 
-fn are_loads_bunched(passes: [Pass]) -> Bool {
-  loads = passes.map(pass => F64(pass.load)).sorted()
-  width = bunch_width * (loads[loads.size - 1] - loads[0])
-  count = (bunch_share * F64(loads.size)).ceil().to_int() else panic("it's at most the size")
-  for first in 0..=loads.size - count {
-    if loads[first + count - 1] - loads[first] <= width { return true }
+// Stage 8. `logged` has the passes as they were before the offset was taken out.
+fn Consensus.with_offset(self, offset: F64, logged: [Pass]) -> Consensus {
+  readings = Map.of(logged, pass => (pass.line, pass.reading))
+  Consensus {
+    ..self,
+    coefficients: @coefficients.with_offset(offset),
+    trusted: @trusted.map(each => Weighted { ..each, pass: as_logged(each.pass, readings) }),
+    disputed: @disputed.map(pass => as_logged(pass, readings)),
   }
-
-  false
 }
 
-fn first_approach(passes: [Pass]) -> Approach {
-  require passes.size > term_count
-
-  Approach {
-    method: if are_loads_bunched(passes) { :readings } else { :loads },
-    rounding_misfit: rounding.plain_misfit(passes),
-  }
+fn as_logged(pass: Pass, readings: Map<Int, Finite>) -> Pass {
+  Pass { ..pass, reading: readings[pass.line] }
 }
 
 // Returns none if no believable fit suits most of the passes, which have to be on different lines.
@@ -193,19 +259,8 @@ pub fn fit(passes: [Pass]) -> Consensus? {
 
   claim if result is some(found) { 2 * found.trusted.size > passes.size }
 
-  offset = zero.of(passes) else return search(guesses(passes), passes, first_approach(passes))
-  zeroed = passes.map(pass => zero.subtract(pass, offset))
-  found = try search(guesses(zeroed), zeroed, first_approach(zeroed))
-
-  readings = Map.of(passes, pass => (pass.line, pass.reading))
-  Consensus {
-    ..found,
-    coefficients: found.coefficients.with_offset(offset),
-    trusted: found.trusted.map(each => Weighted { ..each, pass: as_logged(each.pass, readings) }),
-    disputed: found.disputed.map(pass => as_logged(pass, readings)),
-  }
-}
-
-fn as_logged(pass: Pass, readings: Map<Int, Finite>) -> Pass {
-  Pass { ..pass, reading: readings[pass.line] }
+  // Stage 1.
+  offset = zero.of(passes) else return find_consensus(passes)
+  found = try find_consensus(passes.map(pass => zero.subtract(pass, offset)))
+  found.with_offset(offset, passes)
 }
