@@ -3,22 +3,12 @@ import ./bisquare { Weighted }
 import ./calibration { Calibration, Coefficients }
 import ./far { without_far_passes }
 import ./far_rule
-import ./least_squares { term_count }
 import ./passes { Pass }
+import ./response { explains_loads, hides_lockstep }
 import ./robust
 import ./span { Span, is_span_of }
 import ./variety { Gap }
 import ./variety_rule { has_some_variety, lacks_nothing }
-
-// The share of the loads' variance that a fit may leave unexplained.
-const max_unexplained = 0.2
-
-// Readings are in lockstep with temperature if it leaves less than this share of their variance
-// unexplained, which is a correlation beyond 0.98.
-const lockstep_share = 0.04
-
-// The loads may depart from temperature this many times more than such readings do.
-const max_departure_ratio = 10.0
 
 // A stray lies further than this share of the other passes' range outside it.
 const stray_margin = 0.1
@@ -112,44 +102,6 @@ fn Field.refusal(self, passes: [Pass]) -> Refusal {
   Refusal { reason: :lacks_variety(remaining_gaps), without: @set_aside }
 }
 
-// Do the readings say much more about the load than its mean does?
-fn explains_loads(consensus: robust.Consensus) -> Bool {
-  passes = consensus.trusted.map(each => each.pass)
-  count = F64(passes.size)
-  mean = passes.sum(pass => F64(pass.load)) / count
-  variance = passes.sum(pass => (pass.load - mean).powi(2)) / (count - 1.0)
-  unexplained =
-    passes.sum(pass => consensus.coefficients.error(pass).powi(2)) / (count - F64(term_count))
-
-  // Taking the bias out of a fit adds its errors to the variance of the fitted loads.
-  total = if consensus.was_biased { variance + unexplained } else { variance }
-  unexplained / total <= max_unexplained
-}
-
-// The share of the values' variance that a straight line in temperature leaves unexplained.
-fn departure(passes: [Pass], value: pure fn(Pass) -> F64) -> F64 {
-  (xs, ts) = (centered(passes, value), centered(passes, pass => pass.temperature))
-  var together = 0.0
-  for index, x in xs { together += x * ts[index] }
-  1.0 - together * together / (xs.sum(x => x * x) * ts.sum(t => t * t))
-}
-
-// Takes off the mean, and scales the values so that their squares can't overflow.
-fn centered(passes: [Pass], value: pure fn(Pass) -> F64) -> List<F64> {
-  span = Span.of(passes, value)
-  scaled = passes.map(pass => (value(pass) - span.middle()) / span.radius())
-  mean = scaled.sum() / F64(scaled.size)
-  scaled.map(each => each - mean)
-}
-
-// Mistyped loads can make passes in lockstep look varied, and a fit with a huge gain can then
-// explain the typos by the noise. The readings give that away, since they're still in lockstep.
-fn hides_lockstep(passes: [Pass]) -> Bool {
-  readings = departure(passes, pass => pass.reading)
-  readings < lockstep_share
-    and max_departure_ratio * readings < departure(passes, pass => pass.load)
-}
-
 // Would there be variety enough once this dispute was settled? Passes that both sides call wild,
 // such as mistyped loads, may stretch the range, so a gap that only they open doesn't count.
 fn is_worth_settling(consensus: robust.Consensus, passes: [Pass]) -> Bool {
@@ -174,7 +126,7 @@ fn judge(passes: [Pass]) -> Outcome {
   claim if result is :fitted(found) { lacks_nothing(found.trusted_passes()) }
   claim if result is :refused(Refusal { reason: :lacks_variety(gaps), .. }) { not gaps.is_empty() }
 
-  plain_gaps = variety.plain_gaps(passes, variety.min_judged_passes)
+  plain_gaps = variety.plain_gaps(passes, variety.min_usable_passes)
   if not plain_gaps.is_empty() {
     return :refused(Refusal { reason: :lacks_variety(plain_gaps) })
   }

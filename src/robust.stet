@@ -1,7 +1,7 @@
 // Robust regression of load on reading, temperature and their product, by an MM-estimator.
 //
 // A wild reading is a wild predictor, which drags any fit that starts from all the passes. So this
-// starts from many small fits. Its stages are in this order below, and `fit` runs them:
+// starts from many small fits. `fit` and `find_consensus`, at the end, run these stages:
 //
 // 1. Take the scale's zero offset out of the readings, so that it can't break ties (zero.stet).
 // 2. Guess, by exact fits through four passes at a time. Some of those will miss every wild pass.
@@ -63,6 +63,8 @@ pub data Consensus {
   disputed: List<Pass>,
   was_biased: Bool,
 }
+
+pub fn Consensus.trusted_passes(self) -> List<Pass> { @trusted.map(each => each.pass) }
 
 // Stage 2. Half of the guesses draw from all the passes alike. The others favor rare conditions,
 // which a crowd of passes under one condition would hide. The seed is fixed, so a fit is

@@ -8,7 +8,7 @@ import ./passes { Pass, load_span, temperature_span }
 import ./span { Span }
 import ./variety_rule { are_gaps_of, has_some_variety }
 
-pub const min_judged_passes = 12      // enough to show which are wild, so those count too
+pub const min_usable_passes = 12      // enough to show which are wild, so those count too
 pub const min_trusted_passes = 8      // two for each coefficient
 pub const min_load_share = 0.1        // how much of the heaviest load the loads have to span
 pub const min_temperature_span = 5.0  // in °C
