@@ -5,18 +5,11 @@ import ./far { without_far_passes }
 import ./far_rule
 import ./passes { Pass }
 import ./response { explains_loads, hides_lockstep }
-import ./robust
+import ./robust { Consensus }
+import ./shortlist { SetAside, Shortlist, left_out, merged }
 import ./span { Span, is_span_of }
 import ./variety { Gap }
 import ./variety_rule { has_some_variety, lacks_nothing }
-
-// A stray lies further than this share of the other passes' range outside it.
-const stray_margin = 0.1
-
-// Why a surviving pass got no weight: it disagrees with the rest, or is too far from them to check.
-pub type Doubt = wild | isolated
-
-pub data SetAside { pass: Pass, doubt: Doubt }
 
 pub data Fit { coefficients: Coefficients, trusted: List<Weighted>, set_aside: List<SetAside> }
 
@@ -46,65 +39,26 @@ pub fn Fit.calibration(self) -> Calibration {
   }
 }
 
-fn left_out(passes: [Pass], kept: [Pass], doubt: Doubt) -> List<SetAside> {
-  kept_lines = Set.of(kept.map(pass => pass.line))
-  passes.filter(pass => not kept_lines.has(pass.line)).map(pass => SetAside { pass, doubt })
-}
-
-fn merged(some_passes: [SetAside], others: [SetAside]) -> List<SetAside> {
-  (some_passes + others).sorted_by(each => each.pass.line)
-}
-
-// The passes that are still in the running, and the ones that have dropped out.
-type Field { remaining: List<Pass>, set_aside: List<SetAside> = [] }
-
-fn Field.narrow_to(edit self, take kept: List<Pass>, doubt: Doubt) {
-  @set_aside = merged(@set_aside, left_out(@remaining, kept, doubt))
-  @remaining = kept
-}
-
-fn Field.drop_lone_passes(edit self) {
-  @narrow_to(variety.without_lone_passes(@remaining), :isolated)
-}
-
-// The range of all the values but the highest and the lowest, with a margin.
-fn inner_span(passes: [Pass], value: pure fn(Pass) -> F64) -> Span {
-  values = passes.map(value).sorted()
-  inner = Span { low: values[1], high: values[values.size - 2] }
-  margin = stray_margin * inner.width()
-  Span { low: inner.low - margin, high: inner.high + margin }
-}
-
-// The passes that were set aside, and that alone stretch a range whose corners are open.
-fn Field.strays(self, passes: [Pass]) -> List<SetAside> {
-  if variety.gaps(passes) is not [:open_corners(_)] { return [] }
-
-  loads = inner_span(passes, pass => pass.load)
-  temperatures = inner_span(passes, pass => pass.temperature)
-  @set_aside.filter(each => {
-    not loads.has(each.pass.load) or not temperatures.has(each.pass.temperature)
-  })
-}
-
-// Explains by all the passes if they lack variety too, since that's the simpler account. It leaves
-// out the strays, or it would ask for more passes at a mistyped load.
-fn Field.refusal(self, passes: [Pass]) -> Refusal {
-  remaining_gaps = variety.gaps(@remaining)
-  if remaining_gaps.is_empty() { return Refusal { reason: :readings_ignore_load } }
-
-  strays = @strays(passes)
+// `gaps` are what the shortlist lacks. This explains by all the `passes` if they lack variety too,
+// since that's the simpler account. It leaves out the strays, or it would ask for more passes at a
+// mistyped load.
+fn refusal_for_gaps(take gaps: List<Gap>, shortlist: Shortlist, passes: [Pass]) -> Refusal {
+  strays = shortlist.strays(passes)
   overall_gaps =
     variety.gaps(passes.filter(pass => strays.all(each => each.pass.line != pass.line)))
   if not overall_gaps.is_empty() {
     return Refusal { reason: :lacks_variety(overall_gaps), without: strays }
   }
 
-  Refusal { reason: :lacks_variety(remaining_gaps), without: @set_aside }
+  Refusal { reason: :lacks_variety(gaps), without: shortlist.set_aside }
 }
 
-// Would there be variety enough once this dispute was settled? Passes that both sides call wild,
-// such as mistyped loads, may stretch the range, so a gap that only they open doesn't count.
-fn is_worth_settling(consensus: robust.Consensus, passes: [Pass]) -> Bool {
+// Would there be a good fit, with variety enough, once this dispute was settled? Passes that both
+// sides call wild, such as mistyped loads, may stretch the range, so a gap that only they open
+// doesn't count.
+fn is_worth_settling(consensus: Consensus, passes: [Pass]) -> Bool {
+  if not explains_loads(consensus) { return false }
+
   lines = Set.of(
     consensus.trusted.map(each => each.pass.line) + consensus.disputed.map(pass => pass.line)
   )
@@ -131,42 +85,26 @@ fn judge(passes: [Pass]) -> Outcome {
     return :refused(Refusal { reason: :lacks_variety(plain_gaps) })
   }
 
-  // Sorting keeps the order of the file from affecting the fit.
-  var field = Field {
-    remaining: passes.sorted_by(pass => (pass.load, pass.temperature, pass.reading)),
+  var shortlist = Shortlist(passes)
+  ending = shortlist.narrow()
+  if ending is :disputed(consensus) and is_worth_settling(consensus, shortlist.kept) {
+    return :refused(Refusal { reason: :disputed(consensus.disputed.sorted_by(pass => pass.line)) })
   }
 
-  field.drop_lone_passes()
-  while field.remaining.size >= variety.min_trusted_passes {
-    consensus = robust.fit(field.remaining) else break
-    trusted = consensus.trusted.map(each => each.pass)
-    is_informative = explains_loads(consensus)
-    if not consensus.disputed.is_empty() {
-      if not is_informative or not is_worth_settling(consensus, field.remaining) { break }
-      return :refused(Refusal {
-        reason: :disputed(consensus.disputed.sorted_by(pass => pass.line)),
+  // Missing variety can spoil any fit, so it's named before the readings are blamed.
+  gaps = variety.gaps(shortlist.kept)
+  if not gaps.is_empty() { return :refused(refusal_for_gaps(gaps, shortlist, passes)) }
+
+  match ending {
+    :agreed(consensus) if explains_loads(consensus) and not hides_lockstep(shortlist.kept) => {
+      :fitted(Fit {
+        coefficients: consensus.coefficients,
+        trusted: consensus.trusted,
+        set_aside: shortlist.set_aside,
       })
     }
-
-    field.narrow_to(trusted, :wild)
-    field.narrow_to(variety.without_remote_passes(field.remaining), :isolated)
-    field.drop_lone_passes()
-
-    // Any isolated pass has had a say in this fit, so fit again without it.
-    if field.remaining.size < trusted.size { continue }
-
-    if not variety.gaps(trusted).is_empty() or not is_informative or hides_lockstep(trusted) {
-      break
-    }
-
-    return :fitted(Fit {
-      coefficients: consensus.coefficients,
-      trusted: consensus.trusted,
-      set_aside: field.set_aside,
-    })
+    :agreed(_) | :disputed(_) | :no_fit => :refused(Refusal { reason: :readings_ignore_load })
   }
-
-  :refused(field.refusal(passes))
 }
 
 // Is this refusal of the near passes due to losing the far ones from among all the `passes`?

@@ -1,11 +1,12 @@
 // Writes every pass, and what became of it, as CSV for the technician's spreadsheet.
 import csv
 import printf
-import ./fitting { Outcome, SetAside }
+import ./fitting { Outcome }
 import ./passes { Pass }
 import ./report
 import ./rules { Rule }
 import ./screening { breaks, is_impossible }
+import ./shortlist { SetAside }
 
 const header =
   "line,load,reading,temperature,speed,acceleration,fitted,error,weight,status,broken_rules\n"

@@ -3,10 +3,11 @@ import printf
 import unicode
 import ./analysis { Analysis }
 import ./calibration { Coefficients }
-import ./fitting { Doubt, Fit, Refusal, SetAside }
+import ./fitting { Fit, Refusal }
 import ./passes { Pass }
 import ./rules { Rule }
 import ./screening { Exclusion, are_exclusions_of, breaks, is_impossible }
+import ./shortlist { Doubt, SetAside }
 import ./span { Span }
 import ./variety { Corner, Gap }
 

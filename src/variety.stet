@@ -22,12 +22,6 @@ const max_jitter_share = 1.0 / 3.0
 // How many times the noise of one pass may be magnified at a corner of the calibrated range.
 const max_corner_noise = 5.0
 
-// A pass with more leverage than this drags the fit along, whatever its reading is.
-const max_lone_leverage = 0.9
-
-// The share of the passes that may be given up to narrow the range to one that the rest can cover.
-const max_remote_share = 0.25
-
 pub data Corner { load: F64, temperature: F64 }
 
 // Variety that's missing.
@@ -133,7 +127,7 @@ fn entanglement(passes: [Pass]) -> Gap? {
   if open.is_empty() { none } else { :open_corners(open) }
 }
 
-// The gaps that setting passes aside can't close. A stray temperature can cause the others.
+// The gaps that setting passes aside can't close. A false temperature can cause the others.
 pub fn plain_gaps(passes: [Pass], needed: Int) -> List<Gap> {
   proved require needed >= min_trusted_passes
 
@@ -165,38 +159,4 @@ pub fn is_one_load(loads: Span) -> Bool { not spans(loads, min_load_share * load
 
 fn spans(values: Span, least: F64) -> Bool {
   values.low < values.high and values.width() >= least * (1.0 - rounding_slack)
-}
-
-// Leaves out each pass that's so far from all the others that none would show it to be wild.
-// Taking one away can strand another, so this goes on until every pass that's left has a check.
-pub fn without_lone_passes(passes: [Pass]) -> List<Pass> {
-  var groups = conditions.of(passes)
-  while not groups.is_empty() {
-    equations = conditions.design(groups)
-    count = groups.size
-    groups.retain(group => {
-      group.passes.size > 1
-        or equations.leverage(group.load, group.temperature) <= max_lone_leverage
-    })
-
-    if groups.size == count { break }
-  }
-
-  groups.flat_map(group => group.passes)
-}
-
-// Passes at a remote temperature that aren't a far group can still stretch the range until its
-// corners are open. If the rest have variety enough without them, this leaves them out. No other
-// gap is closed that way: cutting the ends off lockstep only makes its jitter look like variety.
-pub fn without_remote_passes(passes: [Pass]) -> List<Pass> {
-  if gaps(passes) is not [:open_corners(_)] { return copy passes }
-
-  middle = passes.map(pass => F64(pass.temperature)).sorted()[passes.size / 2]
-  var groups = conditions.of(passes).sorted_by(group => (group.temperature - middle).abs())
-  loop {
-    _ = groups.pop()
-    rest = groups.flat_map(group => group.passes)
-    if F64(passes.size - rest.size) > max_remote_share * F64(passes.size) { return copy passes }
-    if gaps(rest).is_empty() { return rest }
-  }
 }

@@ -1,12 +1,12 @@
 // Passes that nothing can check: lone ones, remote ones and far groups.
 import random
 import /src/fitting {
-  Doubt, Fit, Refusal, SetAside, disputed_square, doubts, fit, fitted, four_by_three, refused,
-  square,
+  Fit, Refusal, disputed_square, doubts, fit, fitted, four_by_three, refused, square,
 }
 import /src/made_up { Plan, at, grid, places_in, true_reading, with_noise }
 import /src/passes { Pass }
 import /src/sheet { Finite }
+import /src/shortlist { Doubt, SetAside }
 import /src/span { Span }
 import /src/variety { Corner }
 

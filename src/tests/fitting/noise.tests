@@ -1,9 +1,10 @@
 // Telling wild readings from a scale's own noise and from its display's rounding.
 import random
-import /src/fitting { Doubt, doubts, fitted, lopsided, square }
+import /src/fitting { doubts, fitted, lopsided, square }
 import /src/made_up { at, grid, recommended, true_reading, with_noise, worst_error }
 import /src/passes { Pass }
 import /src/sheet { Finite }
+import /src/shortlist { Doubt }
 
 test "noise that grows with the load isn't taken for wild readings" {
   var rng = random.new(each(0..10))
