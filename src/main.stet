@@ -5,6 +5,7 @@ import json
 import system
 import ./analysis
 import ./calibration { Calibration }
+import ./fit_report
 import ./fitting
 import ./pass_table
 import ./passes
@@ -243,7 +244,7 @@ fn fit(passes_file: cli.File, options: FitOptions) {
     any analysis.of(analyzed, applied) returned found {
       io.printed() is some(printed)
         and report.lists_exclusions(printed, analyzed, applied)
-        and printed == report.of(analyzed, applied, found).bytes
+        and printed == fit_report.of(analyzed, applied, found).bytes
     }
   }
 
@@ -264,7 +265,7 @@ fn fit(passes_file: cli.File, options: FitOptions) {
   found = analysis.of(all, pass_rules)
 
   // This is worded before the save, so that running out of memory here can't follow one.
-  worded = report.of(all, pass_rules, found)
+  worded = fit_report.of(all, pass_rules, found)
 
   // The table is saved before the calibration, so that a failure here leaves the old one alone.
   if options.table_file is some(table_file) {

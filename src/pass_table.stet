@@ -1,6 +1,7 @@
 // Writes every pass, and what became of it, as CSV for the technician's spreadsheet.
 import csv
 import printf
+import ./fit_report
 import ./fitting { Outcome }
 import ./passes { Pass }
 import ./report
@@ -34,16 +35,16 @@ fn results_by_line(outcome: Outcome) -> Map<Int, List<Text>>? {
   claim excludes_none(result)
 
   :fitted(fit) = outcome else return none
-  heaviest = report.calibrated_loads(fit).high
+  heaviest = fit_report.calibrated_loads(fit).high
   var results = Map<Int, List<Text>>()
   for each in fit.trusted {
     results[each.pass.line] =
-      report.fitted_cells(each.pass, each.weight, fit.coefficients, heaviest) + ["used", ""]
+      fit_report.fitted_cells(each.pass, each.weight, fit.coefficients, heaviest) + ["used", ""]
   }
 
   for SetAside { pass, doubt } in fit.set_aside {
     results[pass.line] =
-      report.fitted_cells(pass, 0.0, fit.coefficients, heaviest) + [doubt.name, ""]
+      fit_report.fitted_cells(pass, 0.0, fit.coefficients, heaviest) + [doubt.name, ""]
   }
 
   results
@@ -52,7 +53,7 @@ fn results_by_line(outcome: Outcome) -> Map<Int, List<Text>>? {
 fn row(pass: Pass, rules: [Rule], results: Map<Int, List<Text>>?) -> List<Text> {
   claim if excludes_none(results) { shows_screening(result, pass, rules) }
 
-  logged = report.logged_cells(pass) + ["{pass.speed}", "{pass.acceleration}"]
+  logged = fit_report.logged_cells(pass) + ["{pass.speed}", "{pass.acceleration}"]
   broken = screening.broken_rules(pass, rules)
   if not broken.is_empty() {
     wordings = broken.map(rule => report.describe_rule(rule))

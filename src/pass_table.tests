@@ -71,7 +71,7 @@ test "the table has each pass once, in order, and every cell agrees with the rep
   for _ in 0..30 {
     all = faulty_passes(edit rng)
     found = analysis.of(all, applied)
-    printed = report.of(all, applied, found)
+    printed = fit_report.of(all, applied, found)
     rows = csv.rows(of(all, applied, found.outcome), ',')
     expect rows[1..] == all.map(pass => row_from_report(pass, printed))
     for cells in rows { seen.extend(cells) }

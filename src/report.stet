@@ -1,17 +1,28 @@
-// Words the report that the technician reads.
+// What the reports of a fit and of a verification share: the list of exclusions that each begins
+// with, and the layout of a table and of a refusal.
 import printf
 import unicode
-import ./analysis { Analysis }
-import ./calibration { Coefficients }
-import ./fitting { Fit, Refusal }
 import ./passes { Pass }
 import ./rules { Rule }
 import ./screening { Exclusion, are_exclusions_of, breaks, is_impossible }
-import ./shortlist { Doubt, SetAside }
 import ./span { Span }
-import ./variety { Corner, Gap }
 
 pub fn count_passes(count: Int) -> Text { count.with_noun("pass", "passes") }
+
+pub fn describe_span(span: Span) -> Text {
+  if span.low == span.high { "{span.low}" } else { "{span.low} to {span.high}" }
+}
+
+// A row may have more cells than the header. Those are aligned left.
+pub fn aligned_table(header: List<Text>, take rows: List<List<Text>>) -> Text {
+  rows.insert(0, header)
+  unicode.format_table(rows, List.filled(header.size, unicode.Align.right))
+}
+
+// `job` is what was refused, such as "fit", and the lines say why.
+pub fn refusal(job: Str, lines: [Text]) -> Text {
+  "Refused to {job}.\n" + lines.map(line => "  {line}\n").join("")
+}
 
 fn describe_screening(pass_count: Int, rule_count: Int, excluded: Int) -> Text {
   "Checked {count_passes(pass_count)} against {rule_count.with_noun("rule", "rules")}, "
@@ -69,187 +80,6 @@ proof fn exclusions_list_every_breach(passes: [Pass], rules: [Rule], exclusions:
     == passes.flat_map(pass => breach_lines(pass, rules.filter(rule => breaks(pass, rule))))
 }
 
-table describe_doubt(doubt: Doubt) -> Str {
-  :wild     => "wild: it disagrees with the other passes"
-  :isolated => "isolated: it's too far from the other passes to be checked"
-}
-
-pub fn describe_span(span: Span) -> Text {
-  if span.low == span.high { "{span.low}" } else { "{span.low} to {span.high}" }
-}
-
-fn describe_corner(corner: Corner) -> Text { "load {corner.load} at {corner.temperature} °C" }
-
-// What's missing, and then what to do about it.
-fn explain_gap(gap: Gap) -> (Text, Text) {
-  match gap {
-    :too_few(count, needed) =>
-      ("There are too few usable passes: {count}.", "Add passes, to have at least {needed}.")
-    :one_load(loads) => (
-      "The passes have practically one load ({describe_span(loads)}), so the effect of load is unknown.",
-      "Add cold and warm passes with another load. The lightest has to be at least {100.0 * variety.min_load_share}% below the heaviest.",
-    )
-    :one_temperature(temperatures) => (
-      "The passes have practically one temperature ({describe_span(temperatures)} °C), so its effect is unknown.",
-      "Repeat light and heavy loads when it's at least {variety.min_temperature_span} °C colder or warmer.",
-    )
-    :lockstep(correlation) => (
-      "Load and temperature move in lockstep (correlation {correlation.to_fixed(3)}), so their effects can't be separated.",
-      if correlation > 0.0 {
-        "Add passes with heavy loads when it's cold, and light loads when it's warm."
-      } else {
-        "Add passes with light loads when it's cold, and heavy loads when it's warm."
-      },
-    )
-    :open_corners(corners) => (
-      "The passes don't show how temperature affects both light and heavy loads.",
-      "Add at least two passes near {corners.map(corner => describe_corner(corner)).join(", and two near ")}.",
-    )
-  }
-}
-
-fn describe_pass(pass: Pass) -> Text {
-  "line {pass.line} (load {pass.load}, reading {pass.reading}, {pass.temperature} °C)"
-}
-
-fn refusal_lines(refusal: Refusal) -> List<Text> {
-  var lines = List<Text>()
-  match refusal.reason {
-    :lacks_variety(gaps) => {
-      for gap in gaps {
-        (problem, advice) = explain_gap(gap)
-        lines.extend([problem, advice])
-      }
-    }
-    :readings_ignore_load => {
-      lines.push("The readings don't follow the known loads closely enough to calibrate.")
-      lines.push("Check the sensor and the recorded loads, or add passes with loads further apart.")
-    }
-    :disputed(passes) => {
-      lines.push("These passes disagree, and the others can't show which of them are wild:")
-      for pass in passes { lines.push("  {describe_pass(pass)}") }
-      lines.push("Repeat them, or add passes at other loads and temperatures.")
-    }
-  }
-
-  if not refusal.without.is_empty() {
-    lines.push("That's without these passes, which can't be relied on:")
-  }
-
-  for each in refusal.without {
-    lines.push("  {describe_pass(each.pass)} is {describe_doubt(each.doubt)}")
-  }
-
-  lines
-}
-
-fn refusal_section(refusal: Refusal) -> Text {
-  "Refused to fit.\n" + refusal_lines(refusal).map(line => "  {line}\n").join("")
-}
-
-// Writes a load or an error to the place of the heaviest load's sixth digit, whatever the unit is.
-fn format_load(value: F64, heaviest: F64) -> Text {
-  if not value.is_finite() { return "overflow" }
-  if value.abs() >= 1e12 { return printf.format_double(value, 'g', 6) }
-  places = (5.0 - heaviest.log10().floor()).to_int_clamped(0, 15)
-  (value.round_to(places) + 0.0).to_fixed(places)  // Adding 0 takes the sign off -0.
-}
-
-pub fn logged_cells(pass: Pass) -> List<Text> {
-  ["{pass.line}", "{pass.load}", "{pass.reading}", "{pass.temperature}"]
-}
-
-fn computed_cells(pass: Pass, fit: Coefficients, heaviest: F64) -> List<Text> {
-  [
-    format_load(fit.load(pass.reading, pass.temperature), heaviest),
-    format_load(fit.error(pass), heaviest),
-  ]
-}
-
-// The start of a table's row: the pass as it was logged, its computed load and its error.
-pub fn pass_cells(pass: Pass, fit: Coefficients, heaviest: F64) -> List<Text> {
-  logged_cells(pass) + computed_cells(pass, fit, heaviest)
-}
-
-// A pass's fitted load, error and weight.
-pub fn fitted_cells(pass: Pass, weight: F64, fit: Coefficients, heaviest: F64) -> List<Text> {
-  computed_cells(pass, fit, heaviest) + [weight.to_fixed(2)]
-}
-
-fn pass_row(pass: Pass, weight: F64, fit: Coefficients, heaviest: F64) -> List<Text> {
-  logged_cells(pass) + fitted_cells(pass, weight, fit, heaviest)
-}
-
-fn passes_section(fit: Fit, heaviest: F64) -> Text {
-  var rows = fit.trusted.map(
-    each => (each.pass.line, pass_row(each.pass, each.weight, fit.coefficients, heaviest))
-  )
-  for SetAside { pass, doubt } in fit.set_aside {
-    var row = pass_row(pass, 0.0, fit.coefficients, heaviest)
-    row.push(doubt.name)
-    rows.push((pass.line, row))
-  }
-
-  rows.sort_by_int(row => row.0)
-  header: List<Text> = ["line", "load", "reading", "temperature", "fitted", "error", "weight"]
-  unicode.format_table(
-    [header] + rows.map(row => row.1),
-    List.filled(header.size, unicode.Align.right),
-  )
-}
-
-fn coefficients_section(fit: Coefficients) -> Text {
-  var text = "load = a + b * reading + c * temperature + d * reading * temperature\n"
-  for (name, value) in [
-    ("a", fit.intercept),
-    ("b", fit.reading),
-    ("c", fit.temperature),
-    ("d", fit.product),
-  ] {
-    text.add("  {name} = {printf.format_double(value, 'g', 10)}\n")
-  }
-
-  text
-}
-
-fn errors_section(fit: Fit, heaviest: F64) -> Text {
-  passes = fit.trusted_passes()
-  errors = passes.map(pass => fit.coefficients.error(pass))
-  root_mean_square = (errors.sum(error => error * error) / F64(errors.size)).sqrt()
-  mean_size = errors.sum(error => error.abs()) / F64(errors.size)
-  worst = errors.find_max_by(error => error.abs()) else panic("a fit has passes")
-
-  var text =
-    "Remaining errors (fitted minus known load) of the {count_passes(passes.size)} with weight:\n"
-  text.add("  root mean square  {format_load(root_mean_square, heaviest)}\n")
-  text.add("  mean absolute     {format_load(mean_size, heaviest)}\n")
-  text.add(
-    "  largest           {format_load(errors[worst], heaviest)} on line {passes[worst].line}\n"
-  )
-  if not fit.set_aside.is_empty() {
-    text.add("{count_passes(fit.set_aside.size)} got no weight:\n")
-  }
-
-  for each in fit.set_aside {
-    text.add("  line {each.pass.line} is {describe_doubt(each.doubt)}\n")
-  }
-
-  text
-}
-
-pub fn calibrated_loads(fit: Fit) -> Span { Span.of(fit.trusted, each => each.pass.load) }
-
-fn fit_section(fit: Fit) -> Text {
-  loads = calibrated_loads(fit)
-  temperatures = Span.of(fit.trusted, each => each.pass.temperature)
-  range = "Calibrated for loads of {describe_span(loads)}, at {describe_span(temperatures)} °C:\n"
-  [
-    passes_section(fit, loads.high),
-    range + coefficients_section(fit.coefficients),
-    errors_section(fit, loads.high),
-  ].join("\n")
-}
-
 // Every report begins with what was screened out.
 pub fn after_screening(passes: [Pass], rules: [Rule], exclusions: [Exclusion], body: Str) -> Text {
   proved require are_exclusions_of(exclusions, passes, rules)
@@ -260,17 +90,4 @@ pub fn after_screening(passes: [Pass], rules: [Rule], exclusions: [Exclusion], b
   proof exclusions_list_every_breach(passes, rules, exclusions)
   heading = describe_screening(passes.size, rules.size, exclusions.size)
   "{heading}{list_exclusions(exclusions)}\n{body}"
-}
-
-pub fn of(passes: [Pass], rules: [Rule], analysis: Analysis) -> Text {
-  proved require are_exclusions_of(analysis.exclusions, passes, rules)
-
-  claim lists_exclusions(result, passes, rules)
-
-  verdict = match analysis.outcome {
-    :fitted(fit) => fit_section(fit)
-    :refused(refusal) => refusal_section(refusal)
-  }
-
-  after_screening(passes, rules, analysis.exclusions, verdict)
 }

@@ -1,6 +1,6 @@
 // Words the report of a verification.
-import unicode
 import ./calibration { Calibration }
+import ./fit_report
 import ./passes { Pass }
 import ./report { count_passes, describe_span }
 import ./rules { Rule }
@@ -26,10 +26,6 @@ fn explain_gap(gap: Gap) -> List<Text> {
   }
 }
 
-fn refusal_section(gaps: [Gap]) -> Text {
-  "Refused to verify.\n" + gaps.flat_map(gap => explain_gap(gap)).map(line => "  {line}\n").join("")
-}
-
 fn format_percent(value: F64) -> Text {
   if not value.is_finite() { return "overflow" }
   (value.round_to(2) + 0.0).to_fixed(2)  // Adding 0 takes the sign off -0.
@@ -39,7 +35,7 @@ expect format_percent(-0.004) == "0.00" and format_percent(-0.006) == "-0.01"
 expect format_percent(F64.max_value()).to_float() == F64.max_value()
 
 fn pass_row(pass: Pass, scale: Calibration, tolerance: Tolerance, heaviest: F64) -> List<Text> {
-  var row = report.pass_cells(pass, scale.coefficients, heaviest)
+  var row = fit_report.pass_cells(pass, scale.coefficients, heaviest)
   if not verification.is_judged(pass) { return row + ["-", "empty"] }
 
   var marks = List<Text>()
@@ -53,13 +49,8 @@ fn pass_row(pass: Pass, scale: Calibration, tolerance: Tolerance, heaviest: F64)
   row
 }
 
-fn right_aligned(header: List<Text>, take rows: List<List<Text>>) -> Text {
-  rows.insert(0, header)
-  unicode.format_table(rows, List.filled(header.size, unicode.Align.right))
-}
-
 fn passes_section(findings: Findings, scale: Calibration, tolerance: Tolerance) -> Text {
-  right_aligned(
+  report.aligned_table(
     ["line", "load", "reading", "temperature", "estimate", "error", "percent"],
     findings.survivors.map(pass => pass_row(pass, scale, tolerance, findings.loads.high)),
   )
@@ -75,7 +66,7 @@ fn groups_section(findings: Findings) -> Text {
   rows.insert(0, group_row("all", findings.all))
   "Judged {count_passes(findings.all.count)} with loads of {describe_span(findings.loads)}, "
     + "at {describe_span(findings.temperatures)} °C:\n"
-    + right_aligned(["group", "passes", "misses", "mean percent"], rows)
+    + report.aligned_table(["group", "passes", "misses", "mean percent"], rows)
 }
 
 fn verdict_section(findings: Findings, standard: Standard) -> Text {
@@ -114,7 +105,7 @@ pub fn of(
       groups_section(findings),
       verdict_section(findings, standard),
     ].join("\n")
-    :refused(gaps) => refusal_section(gaps)
+    :refused(gaps) => report.refusal("verify", gaps.flat_map(gap => explain_gap(gap)))
   }
 
   report.after_screening(passes, rules, found.exclusions, body)
