@@ -2,12 +2,13 @@
 import printf
 import ./analysis { Analysis }
 import ./calibration { Coefficients }
+import ./cells { format_load, format_weight }
 import ./fitting { Fit, Reason, Refusal }
 import ./passes { Pass }
 import ./report { count_passes, describe_span }
 import ./rules { Rule }
 import ./screening { are_exclusions_of }
-import ./shortlist { Doubt, SetAside }
+import ./shortlist { Doubt }
 import ./span { Span }
 import ./variety { Corner, Gap }
 
@@ -82,52 +83,18 @@ fn refusal_section(refusal: Refusal) -> Text {
   report.refusal("fit", lines)
 }
 
-// Writes a load or an error to the place of the heaviest load's sixth digit, whatever the unit is.
-fn format_load(value: F64, heaviest: F64) -> Text {
-  if not value.is_finite() { return "overflow" }
-  if value.abs() >= 1e12 { return printf.format_double(value, 'g', 6) }
-  places = (5.0 - heaviest.log10().floor()).to_int_clamped(0, 15)
-  (value.round_to(places) + 0.0).to_fixed(places)  // Adding 0 takes the sign off -0.
-}
-
-pub fn logged_cells(pass: Pass) -> List<Text> {
-  ["{pass.line}", "{pass.load}", "{pass.reading}", "{pass.temperature}"]
-}
-
-fn computed_cells(pass: Pass, fit: Coefficients, heaviest: F64) -> List<Text> {
-  [
-    format_load(fit.load(pass.reading, pass.temperature), heaviest),
-    format_load(fit.error(pass), heaviest),
-  ]
-}
-
-// The start of a table's row: the pass as it was logged, its computed load and its error.
-pub fn pass_cells(pass: Pass, fit: Coefficients, heaviest: F64) -> List<Text> {
-  logged_cells(pass) + computed_cells(pass, fit, heaviest)
-}
-
-// A pass's fitted load, error and weight.
-pub fn fitted_cells(pass: Pass, weight: F64, fit: Coefficients, heaviest: F64) -> List<Text> {
-  computed_cells(pass, fit, heaviest) + [weight.to_fixed(2)]
-}
-
-fn pass_row(pass: Pass, weight: F64, fit: Coefficients, heaviest: F64) -> List<Text> {
-  logged_cells(pass) + fitted_cells(pass, weight, fit, heaviest)
-}
-
 fn passes_section(fit: Fit, heaviest: F64) -> Text {
-  var rows = fit.trusted.map(
-    each => (each.pass.line, pass_row(each.pass, each.weight, fit.coefficients, heaviest))
-  )
-  for SetAside { pass, doubt } in fit.set_aside {
-    var row = pass_row(pass, 0.0, fit.coefficients, heaviest)
-    row.push(doubt.name)
-    rows.push((pass.line, row))
-  }
+  rows = fit.standings().map(each => {
+    var row = cells.logged(each.pass) + cells.computed(each.pass, fit.coefficients, heaviest)
+    row.push(format_weight(each.weight))
+    if each.doubt is some(doubt) { row.push(doubt.name) }
+    row
+  })
 
-  rows.sort_by_int(row => row.0)
-  header: List<Text> = ["line", "load", "reading", "temperature", "fitted", "error", "weight"]
-  report.aligned_table(header, rows.map(row => row.1))
+  report.aligned_table(
+    ["line", "load", "reading", "temperature", "fitted", "error", "weight"],
+    rows,
+  )
 }
 
 fn coefficients_section(fit: Coefficients) -> Text {
@@ -169,10 +136,8 @@ fn errors_section(fit: Fit, heaviest: F64) -> Text {
   text
 }
 
-pub fn calibrated_loads(fit: Fit) -> Span { Span.of(fit.trusted, each => each.pass.load) }
-
 fn fit_section(fit: Fit) -> Text {
-  loads = calibrated_loads(fit)
+  loads = fit.loads()
   temperatures = Span.of(fit.trusted, each => each.pass.temperature)
   range = "Calibrated for loads of {describe_span(loads)}, at {describe_span(temperatures)} °C:\n"
   [

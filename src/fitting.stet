@@ -6,7 +6,7 @@ import ./far_rule
 import ./passes { Pass }
 import ./response { explains_loads, hides_lockstep }
 import ./robust { Consensus }
-import ./shortlist { SetAside, Shortlist, left_out, merged }
+import ./shortlist { Doubt, SetAside, Shortlist, left_out, merged }
 import ./span { Span, is_span_of }
 import ./variety { Gap }
 import ./variety_rule { has_some_variety, lacks_nothing }
@@ -21,6 +21,19 @@ pub data Refusal { reason: Reason, without: List<SetAside> = [] }
 pub type Outcome = fitted(Fit) | refused(Refusal)
 
 pub fn Fit.trusted_passes(self) -> List<Pass> { @trusted.map(each => each.pass) }
+
+pub fn Fit.loads(self) -> Span { Span.of(@trusted, each => each.pass.load) }
+
+// What became of one pass in a fit. It has a doubt just if it was set aside.
+pub data Standing { pass: Pass, weight: F64, doubt: Doubt? = none }
+
+// The trusted passes and those that were set aside, together in the order of their lines.
+pub fn Fit.standings(self) -> List<Standing> {
+  var all = @trusted.map(each => Standing { pass: each.pass, weight: each.weight })
+  for SetAside { pass, doubt } in @set_aside { all.push(Standing { pass, weight: 0.0, doubt }) }
+  all.sort_by_int(each => each.pass.line)
+  all
+}
 
 // A fit's calibration has its very coefficients, and the ranges of just the passes with weight.
 pub spec fn is_calibration_of(scale: Calibration, fit: Fit) -> Bool {

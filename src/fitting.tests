@@ -3,7 +3,6 @@ import random
 import ./made_up { at, grid, with_noise }
 import ./passes { Load }
 import ./sheet { Finite }
-import ./shortlist { Doubt }
 
 pub fn square(repeats: Size) -> List<Pass> { at(grid([2000.0, 12_000.0], [0.0, 30.0], repeats)) }
 

@@ -1,13 +1,12 @@
 // Writes every pass, and what became of it, as CSV for the technician's spreadsheet.
 import csv
 import printf
-import ./fit_report
-import ./fitting { Outcome }
+import ./cells { format_weight }
+import ./fitting { Outcome, Standing }
 import ./passes { Pass }
 import ./report
 import ./rules { Rule }
 import ./screening { breaks, is_impossible }
-import ./shortlist { SetAside }
 
 const header =
   "line,load,reading,temperature,speed,acceleration,fitted,error,weight,status,broken_rules\n"
@@ -35,16 +34,12 @@ fn results_by_line(outcome: Outcome) -> Map<Int, List<Text>>? {
   claim excludes_none(result)
 
   :fitted(fit) = outcome else return none
-  heaviest = fit_report.calibrated_loads(fit).high
+  heaviest = fit.loads().high
   var results = Map<Int, List<Text>>()
-  for each in fit.trusted {
-    results[each.pass.line] =
-      fit_report.fitted_cells(each.pass, each.weight, fit.coefficients, heaviest) + ["used", ""]
-  }
-
-  for SetAside { pass, doubt } in fit.set_aside {
+  for Standing { pass, weight, doubt } in fit.standings() {
+    status = if doubt is some(named) { named.name } else { "used" }
     results[pass.line] =
-      fit_report.fitted_cells(pass, 0.0, fit.coefficients, heaviest) + [doubt.name, ""]
+      cells.computed(pass, fit.coefficients, heaviest) + [format_weight(weight), status, ""]
   }
 
   results
@@ -53,7 +48,7 @@ fn results_by_line(outcome: Outcome) -> Map<Int, List<Text>>? {
 fn row(pass: Pass, rules: [Rule], results: Map<Int, List<Text>>?) -> List<Text> {
   claim if excludes_none(results) { shows_screening(result, pass, rules) }
 
-  logged = fit_report.logged_cells(pass) + ["{pass.speed}", "{pass.acceleration}"]
+  logged = cells.logged(pass) + ["{pass.speed}", "{pass.acceleration}"]
   broken = screening.broken_rules(pass, rules)
   if not broken.is_empty() {
     wordings = broken.map(rule => report.describe_rule(rule))

@@ -1,5 +1,6 @@
 import random
 import ./analysis
+import ./fit_report
 import ./made_up { at, recommended, with_noise }
 
 fn table_of(all: [Pass], rules_text: Str) -> Text {

@@ -1,6 +1,6 @@
 // Words the report of a verification.
 import ./calibration { Calibration }
-import ./fit_report
+import ./cells
 import ./passes { Pass }
 import ./report { count_passes, describe_span }
 import ./rules { Rule }
@@ -35,7 +35,7 @@ expect format_percent(-0.004) == "0.00" and format_percent(-0.006) == "-0.01"
 expect format_percent(F64.max_value()).to_float() == F64.max_value()
 
 fn pass_row(pass: Pass, scale: Calibration, tolerance: Tolerance, heaviest: F64) -> List<Text> {
-  var row = fit_report.pass_cells(pass, scale.coefficients, heaviest)
+  var row = cells.logged(pass) + cells.computed(pass, scale.coefficients, heaviest)
   if not verification.is_judged(pass) { return row + ["-", "empty"] }
 
   var marks = List<Text>()
