@@ -1,4 +1,7 @@
-// The command line and the files. Every other module only computes.
+// The commands. Their files are read, guarded and saved in files.stet, which is part of this
+// module. Every other module only computes.
+part files
+
 import cli
 import io
 import json
@@ -70,104 +73,10 @@ type Failure =
   | bad_input(Text)
   | write_failed(Text)
 
-fn read_text(file: cli.File) -> Text {
-  io.read_text(file.path()) catch e { fail Failure.bad_input(e.unquoted()) }
-}
-
-// Reads and parses a file, and names it in any failure.
-fn read_input<T: Owned>(file: cli.File, parse: fn(Str) -> T fails BadLine) -> T {
-  text = read_text(file)
-  parse(text) catch e {
-    fail Failure.bad_input("{file.text()}: line {e.line}: {e.problem}")
-  }
-}
-
-fn read_calibration(file: cli.File) -> Calibration {
-  saved = read_text(file)
-  calibration.decode(saved) catch e {
-    fail Failure.bad_input("{file.text()} isn't a saved calibration: {e}")
-  }
-}
-
 // If the output is lost, the message ends with `note`.
 fn print(text: Str, note: Str = "") {
   io.with_stdout(add => add(text)) catch e {
     fail Failure.write_failed("output was lost: {e}{note}")
-  }
-}
-
-fn saved_note(out: cli.File) -> Text { "; the new calibration was saved to {out.text()}" }
-
-// A failing disk can stop a save after the file has been replaced, so this looks at what's there.
-fn describe_failed_save(out: cli.File, contents: [u8], failure: io.Error) -> Text {
-  not_saved = "couldn't save the calibration: {failure.unquoted()}"
-  if failure.reason is not :other { return not_saved }
-
-  found = io.read(out.path(), max_bytes: contents.size) catch e {
-    if e.reason is :missing | :too_large { return not_saved }
-    return "{not_saved}; the new calibration may have been saved to {out.text()}"
-  }
-
-  if found != contents { return not_saved }
-  "the save may not survive a power cut: {failure.unquoted()}{saved_note(out)}"
-}
-
-fn reject_overwriting(out: cli.File, input: cli.File) {
-  is_same = io.is_same_file(out.path(), input.path()) catch e {
-    fail Failure.bad_input(e.unquoted())
-  }
-
-  if is_same {
-    fail Failure.bad_input("--out would overwrite {input.text()}")
-  }
-}
-
-fn table_not_saved(failure: io.Error) -> Failure {
-  :write_failed("couldn't save the table: {failure.unquoted()}")
-}
-
-// Neither file has to exist yet. Paths that are within each other lead to the same place.
-fn reject_table_over(table_file: cli.File, other: cli.File) {
-  claim if succeeds {
-    io.is_same_file(table_file.path(), other.path()) returned false
-  }
-
-  claim never fails Failure.refused
-
-  (path, other_path) = (table_file.path(), other.path())
-  is_same = (io.is_same_file(path, other_path)
-      or (io.is_within(path, other_path) and io.is_within(other_path, path))) catch e {
-    fail table_not_saved(e)
-  }
-
-  if is_same {
-    fail Failure.bad_input("--table would overwrite {other.text()}")
-  }
-}
-
-// This protects a calibration that --out doesn't name.
-fn reject_table_over_calibration(table_file: cli.File) {
-  claim never fails Failure.refused
-
-  found = io.stat(table_file.path()) catch e { fail table_not_saved(e) }
-  if found?.kind != :file { return }  // Reading a pipe could wait forever.
-
-  contents = io.read(table_file.path()) catch e { fail table_not_saved(e) }
-  text = contents.utf8() else return
-  _ = calibration.decode(text) catch _ { return }
-  fail Failure.bad_input("--table would overwrite the calibration in {table_file.text()}")
-}
-
-// Two names for a new file, such as a link and its missing target, may only show once it exists.
-fn check_apart_from_table(out: cli.File, table_file: cli.File) {
-  claim succeeds or fails Failure.write_failed(_)
-
-  is_same = io.is_same_file(out.path(), table_file.path()) catch e {
-    fail Failure.write_failed("couldn't save the calibration: {e.unquoted()}")
-  }
-
-  if is_same {
-    fail Failure.write_failed("couldn't save the calibration: {out.text()} holds the table")
   }
 }
 
@@ -250,17 +159,7 @@ fn fit(passes_file: cli.File, options: FitOptions) {
 
   all = read_input(passes_file, text => passes.parse(text))
   pass_rules = read_input(options.rules, text => rules.parse(text))
-  if options.out is some(out) {
-    reject_overwriting(out, passes_file)
-    reject_overwriting(out, options.rules)
-  }
-
-  if options.table_file is some(table_file) {
-    reject_table_over(table_file, passes_file)
-    reject_table_over(table_file, options.rules)
-    if options.out is some(out) { reject_table_over(table_file, out) }
-    reject_table_over_calibration(table_file)
-  }
+  protect_other_files(passes_file, options)
 
   found = analysis.of(all, pass_rules)
 
@@ -269,19 +168,14 @@ fn fit(passes_file: cli.File, options: FitOptions) {
 
   // The table is saved before the calibration, so that a failure here leaves the old one alone.
   if options.table_file is some(table_file) {
-    contents = pass_table.of(all, pass_rules, found.outcome)
-    io.save(table_file.path(), contents) catch e { fail table_not_saved(e) }
+    save_table(table_file, pass_table.of(all, pass_rules, found.outcome))
   }
 
   // Saving comes first, so that a pager that's closed early can't leave an old calibration there.
   var note = ""
   if found.outcome is :fitted(fitted) and options.out is some(out) {
-    if options.table_file is some(table_file) { check_apart_from_table(out, table_file) }
-    contents = fitted.calibration().encode()
-    io.save(out.path(), contents) catch e {
-      fail Failure.write_failed(describe_failed_save(out, contents, e))
-    }
-
+    if options.table_file is some(table_file) { protect_saved_table(table_file, out) }
+    save_calibration(out, fitted.calibration().encode())
     note = saved_note(out)
   }
 
