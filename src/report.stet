@@ -1,5 +1,7 @@
 // What the reports of a fit and of a verification share: the list of exclusions that each begins
 // with, and the layout of a table and of a refusal.
+part proofs/report
+
 import printf
 import unicode
 import ./passes { Pass }
@@ -69,15 +71,6 @@ fn list_exclusions(exclusions: [Exclusion]) -> Text {
   for exclusion in exclusions { text.add(describe_exclusion(exclusion)) }
 
   text
-}
-
-// Passes that break no rule add nothing to the list.
-proof fn exclusions_list_every_breach(passes: [Pass], rules: [Rule], exclusions: [Exclusion]) {
-  require are_exclusions_of(exclusions, passes, rules)
-
-  claim exclusions.size == passes.count(pass => is_impossible(pass, rules))
-  claim exclusions.flat_map(each => breach_lines(each.pass, each.broken))
-    == passes.flat_map(pass => breach_lines(pass, rules.filter(rule => breaks(pass, rule))))
 }
 
 // Every report begins with what was screened out.

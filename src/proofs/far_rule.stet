@@ -77,3 +77,26 @@ proof fn outer_then_inner(passes: [Pass], a: F64, b: F64, c: F64, d: F64) {
   counts_split(temperatures_of(passes), a, b, c, d)
   inner_is_still_far(temperatures_of(passes), a, b, c, d)
 }
+
+// It doesn't matter which far group is set aside first.
+pub proof fn any_far_group_may_go_first(passes: [Pass], low: F64, high: F64) {
+  require has_far_group(temperatures_of(passes), low, high)
+  decreases passes.size
+
+  claim identical(near(between(passes, low, high)), near(passes))
+
+  if some_near_range(temperatures_of(passes)) is some((a, b)) {
+    ranges_nest(temperatures_of(passes), low, high, a, b)
+    if low <= a and b <= high {
+      outer_then_inner(passes, low, high, a, b)
+      if has_far_group(temperatures_of(between(passes, low, high)), a, b) {
+        any_far_group_may_go_first(between(passes, low, high), a, b)
+      }
+    } else {
+      outer_then_inner(passes, a, b, low, high)
+      if has_far_group(temperatures_of(between(passes, a, b)), low, high) {
+        any_far_group_may_go_first(between(passes, a, b), low, high)
+      }
+    }
+  }
+}
