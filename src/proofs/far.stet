@@ -27,9 +27,7 @@ proof fn filter_is_slice(temperatures: [F64], start: Int, end: Int, low: F64, hi
   claim identical(temperatures.filter(each => low <= each <= high), temperatures[start..end])
   claim temperatures.count(each => not (low <= each <= high)) == temperatures.size - (end - start)
 
-  filter_none(temperatures[..start], each => low <= each <= high)
   filter_all(temperatures[start..end], each => low <= each <= high)
-  filter_none(temperatures[end..], each => low <= each <= high)
 }
 
 proof fn far_ends_are_a_group(temperatures: [F64], start: Int, end: Int) {
@@ -70,7 +68,6 @@ proof fn a_group_is_at_the_ends(temperatures: [F64], low: F64, high: F64) {
   if has_far_group(temperatures, low, high) {
     start = temperatures.find_where(each => each >= low) else temperatures.size
     end = temperatures.find_where(each => each > high) else temperatures.size
-    prove start < end
     filter_is_slice(temperatures, start, end, low, high)
     prove every each in temperatures {
       if lies_far(each, low, high) { lies_far(each, temperatures[start], temperatures[end - 1]) }
