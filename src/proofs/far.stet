@@ -76,7 +76,6 @@ proof fn a_group_is_at_the_ends(temperatures: [F64], low: F64, high: F64) {
     }
 
     // So the group is a pair of far ends, which the search has ruled out.
-    prove are_ends_far(temperatures, start, end)
     count = temperatures.size - (end - start)
     prove has_no_far_ends(temperatures, count, count + 1)
   }

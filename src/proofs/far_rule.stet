@@ -14,10 +14,9 @@ proof fn ranges_nest(temperatures: [F64], a: F64, b: F64, c: F64, d: F64) {
 
   claim (a <= c and d <= b) or (c <= a and b <= d)
 
+  // Each range holds four fifths of the temperatures, so they overlap.
   counts_overlap(temperatures, each => a <= each <= b, each => c <= each <= d)
 
-  // Each range holds four fifths of the temperatures, so they overlap.
-  prove c <= b and a <= d
   no_stagger(a, b, c, d)
   no_stagger(c, d, a, b)
 }

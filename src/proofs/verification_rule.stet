@@ -17,7 +17,7 @@ pub proof fn a_good_scale_never_fails(passes: [Pass], scale: Calibration, standa
 }
 
 // Two passes are at or beyond each end of the inner loads.
-proof fn inner_loads_are_backed(passes: [Pass]) {
+pub proof fn inner_loads_are_backed(passes: [Pass]) {
   require passes.size >= 2
 
   spec inner = inner_loads(passes)
