@@ -1,28 +1,71 @@
 # axlecal
 
-Calibrates a roll-over truck scale for temperature. It drops test passes that break your rules for possible motion and temperature, and fits
+A roll-over scale weighs truck axles, and its readings drift with temperature. axlecal is a command that calibrates such a scale from test passes whose loads you know. It drops the passes that break your rules for what's possible, and fits a formula to the rest in a way that a few wild readings can't spoil. If the passes can't support a fit, it refuses, and says which passes to add.
 
-    load = a + b * reading + c * temperature + d * reading * temperature
+## Calibrating a scale
 
-to the rest by robust regression. If the passes can't support that fit, it refuses, and says which passes to add. It can also verify a saved calibration against fresh passes.
-
-## Running it
+Build the command, and fit the example's passes:
 
     stet build
     cp tmp/main tmp/axlecal
     tmp/axlecal fit example/passes.csv --rules example/rules.txt --out tmp/scale.json
-    tmp/axlecal fit example/passes.csv --rules example/rules.txt --table tmp/table.csv
+
+That saves the calibration in tmp/scale.json, and prints a report. Some of its rows are left out here:
+
+    Checked 18 passes against 5 rules, and excluded 2.
+      line 5: speed is 212, which breaks "top speed: speed <= 130"
+      line 14: abs(acceleration) is 6.5, which breaks "steady: abs(acceleration) <= 3"
+
+    line   load  reading  temperature   fitted    error  weight
+       2   2000     4345         -4.4   1999.2     -0.8    1.00
+       3   5500    11423         -4.3   5513.7     13.7    0.99
+       ...
+       9   9000    65535          8.3  33159.7  24159.7    0.00  wild
+       ...
+
+    Calibrated for loads of 2000 to 11500, at -4.9 to 33.5 °C:
+    load = a + b * reading + c * temperature + d * reading * temperature
+      a = -173.5468843
+      b = 0.500813434
+      c = -3.575476138
+      d = 0.0009967271622
+
+    Remaining errors (fitted minus known load) of the 15 passes with weight:
+      root mean square  25.7
+      mean absolute     19.3
+      largest           66.4 on line 17
+    1 pass got no weight:
+      line 9 is wild: it disagrees with the other passes
+
+A pass is **excluded** if it breaks one of your rules. It's **wild** if it disagrees with the other passes, and **isolated** if it's too far from them to be checked. None of those has any weight in the fit.
+
+Now turn new readings into loads:
+
     tmp/axlecal apply tmp/scale.json example/readings.csv
+
+That prints the same rows, with a warning on any that's outside the calibrated readings or temperatures:
+
+    truck,reading,temperature,estimated_load,warning
+    A17,15230,12.5,7598.900197,
+    B02,21950,28.0,11331.78317,
+    C44,8020,41.0,4024.12616,temperature outside the calibrated range
+
+Later, check with fresh passes that the scale is still within 10%:
+
     tmp/axlecal verify tmp/scale.json example/fresh_passes.csv --rules example/rules.txt --tolerance 10
 
-`fit` lists each excluded pass with the rules that it broke, then the error and weight of each other pass, the coefficients and the remaining errors. `--out` saves the calibration as JSON, and `--table` saves the passes as CSV. `apply` prints the readings as CSV, with an `estimated_load`, and a `warning` on any row outside the calibrated readings or temperatures. `verify` says whether the scale meets a tolerance, and here ends with:
+That report ends with:
 
     Within 10%: 20 of 20 passes, with 19 needed for 95%.
     Verdict: pass
 
-The exit code is 0 for success, 1 for a refusal to fit or to verify, 2 for a mistake in the command or a file, 3 if output couldn't be written, and 4 if the scale failed verification.
+For your own scale, **run at least 18 passes:** three or more loads, each twice at three or more temperatures.
 
-`--out` replaces an existing file, and is saved before the report is printed. If the report is then lost, or the disk fails just after the file was replaced, the exit code is 3 and the message ends with `; the new calibration was saved to FILE`. If a failing disk can't be read to find out, it says `may have been saved`. Closing a pager early gives no message.
+## How far you can trust it
+
+It's proved that a pass is excluded exactly when it breaks a rule, that the report lists it, and that it has no influence on the result. It's also proved that passes with only one load or one temperature are never fitted, that a refusal saves no calibration, and that `verify` gives the verdict that its rules call for. That the passes with weight vary enough, in load and temperature, is checked on every run.
+
+It's only tested, against made-up scales, that good passes get a fit, that the fit is accurate, and that wild readings don't spoil it. Reading your files is only tested too. The full list is under "What's proved, and what's tested", and "Known limits" says where the program can mislead you.
 
 ## Files
 
@@ -40,9 +83,32 @@ A rule compares `speed`, `acceleration`, `abs(speed)`, `abs(acceleration)` or `t
 
 **Give a lower and an upper limit for temperature,** as close as you can to the weather that the passes were run in. None is built in, and without them a stuck thermometer's readings can pass for real ones.
 
+## Planning the passes
+
+The plan above has 18 passes. A fit needs 12 that break no rule and aren't far (see "Far temperatures"). Those that turn out wild, or isolated in another way, count toward the 12.
+
+`fit` also refuses if, after it has set aside far passes, wild ones and those that no others can check:
+
+- fewer than 8 are left
+- the lightest load is within 10% of the heaviest, or the temperatures span less than 5 °C
+- load and temperature move in lockstep (a correlation beyond 0.98). A few passes that are well out of step, such as heavy and cold, are enough to break it
+- a corner of the range, such as heavy and warm, is so far from any pass that noise would be magnified more than 5 times there
+- the readings explain less than 80% of the variance in the loads, or show a lockstep that mistyped loads hide
+- the passes can't show which of several readings are the wild ones
+
+Run about as many heavy passes as light ones. If noise grows with the load, good files with many light passes and only six heavy ones are refused about 1 time in 10, and with four heavy ones up to 1 time in 4.
+
+## Exit codes and saving
+
+The exit code is 0 for success, 1 for a refusal to fit or to verify, 2 for a mistake in the command or a file, 3 if output couldn't be written, and 4 if the scale failed verification.
+
+`--out` saves the calibration as JSON, in place of any existing file, before the report is printed. If the report is then lost, or the disk fails just after the file was replaced, the exit code is 3 and the message ends with `; the new calibration was saved to FILE`. If a failing disk can't be read to find out, it says `may have been saved`. Closing a pager early gives no message.
+
 ## A table for your spreadsheet
 
-`fit --table FILE` saves a row for every pass, in file order, with numbers written as in the report:
+    tmp/axlecal fit example/passes.csv --rules example/rules.txt --table tmp/table.csv
+
+`--table` saves a CSV file with a row for every pass, in file order. Its numbers are written as in the report, under this header:
 
     line,load,reading,temperature,speed,acceleration,fitted,error,weight,status,broken_rules
 
@@ -79,7 +145,7 @@ The scale passes if both of these hold:
 - At least `--require` percent of the judged passes, rounded up, are within the tolerance.
 - None of the four groups has two or more misses that are also at least half its passes. The report names each that does.
 
-The command refuses if fewer than 12 passes are judged, or if the lightest of them isn't at least 10% below the heaviest. If neither is so, it also refuses unless the second lightest is at least 10% below the second heaviest. One temperature, or lockstep, is fine. The tolerance, the midpoints and both 10% limits each allow one part in a billion for rounding. A million passes take about 2 seconds and 600 MB.
+The command refuses if fewer than 12 passes are judged, or if the lightest of them isn't at least 10% below the heaviest. If neither is so, it also refuses unless the second lightest is at least 10% below the second heaviest. The passes may all have one temperature, or be in lockstep. The tolerance, the midpoints and both 10% limits each allow one part in a billion for rounding. A million passes take about 2 seconds and 600 MB.
 
 So one mistyped load can't supply a second load or make up a group. **Two such typos can still mislead it** in both ways, so check the range of loads on the "Judged" line, which covers every judged pass.
 
@@ -96,20 +162,9 @@ Far passes get no weight, however well their readings agree, and are shown as `i
 
 The rule has a limit: more glitches than that, or nearer ones such as a slip into Fahrenheit, are taken as logged unless they break one of your rules. So limit the temperature, and check the range on the report's "Calibrated for" line. In simulations of good plans with 18 to 40 passes and no such limits, one or two nearer glitches spoiled or prevented a fit less than once in 1,000 files, three did about once in 200, and four far ones about once in 16. They can also supply variety that's missing: with two nearer ones, 4 or 5 in 10 files in lockstep were fitted, and with four far ones, 8 in 10 files that were run at a single temperature.
 
-## Planning the passes
+## The method, and how often it goes wrong
 
-Run at least 18 passes: three or more loads, each twice at three or more temperatures. A fit needs 12 that break no rule and aren't far. Those that turn out wild, or isolated in another way, count toward the 12.
-
-`fit` also refuses if, after it has set aside far passes, wild ones and those that no others can check:
-
-- fewer than 8 are left
-- the lightest load is within 10% of the heaviest, or the temperatures span less than 5 °C
-- load and temperature move in lockstep (a correlation beyond 0.98). A few passes that are well out of step, such as heavy and cold, are enough to break it
-- a corner of the range, such as heavy and warm, is so far from any pass that noise would be magnified more than 5 times there
-- the readings explain less than 80% of the variance in the loads, or show a lockstep that mistyped loads hide
-- the passes can't show which of several readings are the wild ones
-
-The method is an MM-estimator. It starts from 1,000 exact fits through four passes each, measures the noise on the majority that agrees best, and refines the fits with Tukey's bisquare weights. 100,000 passes take a few seconds, and a million take about half a minute and 1 GB.
+The method is an MM-estimator. It starts from 1,000 exact fits through four passes each, measures the noise on the majority that agrees best, and refines the fits with Tukey's bisquare weights. Fitting 100,000 passes takes a few seconds. A million take about 47 seconds, depending on the machine, and under 1 GB.
 
 In an uneven plan, such as one truck on a cool day and another on a warm one, noise would bias a plain regression of load on reading. `fit` notices that and minimizes the errors in the readings instead, which takes about twice as long. Random error is still magnified at a corner that's far from any pass.
 
@@ -133,7 +188,17 @@ On a quiet scale, a reading is wild once it's off by about 10 to 25 times the no
 
 Several wild readings can pass for noise, so check the report's remaining errors. And no method can tell drift from a fault that shifts most passes alike where nothing else checks them, as at a corner of a plan with two loads and two temperatures.
 
-Run about as many heavy passes as light ones. If noise grows with the load, good files with many light passes and only six heavy ones are refused about 1 time in 10, and with four heavy ones up to 1 time in 4.
+## Known limits
+
+- `--table` exits with 3 if an input comes from the shell's `<(...)`. It also blames the table for an `--out` path that runs through a file.
+- Empty passes from a display that snaps to 0 can outvote the light loads, so leave those out.
+- A corner whose only pass is isolated still counts as calibrated, and may be well off.
+- Three dropouts can cost a whole load, so check the range on the report's "Calibrated for" line.
+- If the scale's response is curved, every pass at a middle load may be called wild, while the calibrated range still covers that load.
+- Thousands of repeats of one load can get a good, noisy file refused.
+- If a load is mistyped twice, a refusal may ask for more passes at that load.
+- There's no error for a file that's cut inside its last number, for ditto marks (`"`) that swallow the rows between them, or for a rule that's taken for a comment or a name. Check the report's counts of passes and rules, and its last row.
+- In `verify`, a cold or warm group of one pass can't fail, since a group needs two misses.
 
 ## What's proved, and what's tested
 
@@ -175,16 +240,24 @@ The proofs hold for any passes and rules, in any run that finishes. They have th
 - Each round of the regression gives weight to more than half of the passes that it starts with.
 
 **Only tested:**
-- Two calculations that the check above relies on: grouping repeated passes, and how much noise is magnified at a corner. The verdicts on lockstep and corners are compared with a model in exact arithmetic, and plans that no method could fit have to be refused.
-- That a file in lockstep is refused when its thermometer jitters.
-- That good passes are fitted at all, from 12 up, and accurately, against a made-up scale with known coefficients. That includes plans with most passes at one load, many passes of the empty scale, and displays that round.
-- That noise doesn't bias the calibration, in plans near lockstep or with crowds of repeats.
-- That adding a constant to every reading changes neither the wild passes nor the fitted loads, while the readings have at most 14 digits.
-- That mere rounding makes no pass wild, and that a quiet scale's wild readings are found.
-- Resistance to wild readings, and to mistyped loads and stray temperatures that aren't far. The last two are tried with low, high and load-dependent noise, and have the limits given above.
-- Which other passes are wild or isolated, the limits on the gain and the explained variance, and which gaps and passes a refusal names.
-- What's said when the save itself fails partway, and that no message speaks of a save that wasn't made.
-- That `--out` survives a crash, and that `apply` reads a calibration back exactly and gives the loads in the report.
-- The rest of `--table`: its header, quoting, numbers and other statuses, that a fit has a result for every surviving pass, and that a crash leaves the old table or the new one.
-- That `--table` won't replace a calibration that `--out` doesn't name, or share a new file with `--out`.
-- The rest of a verification's report: its table and marks, the groups' rows and means, and which groups and gaps it names. The groups and the verdict are also compared with a model in whole numbers.
+- The check above relies on two calculations: grouping repeated passes, and how much noise is magnified at a corner. The verdicts on lockstep and corners are compared with a model in exact arithmetic, and plans that no method could fit have to be refused.
+- A file in lockstep is refused when its thermometer jitters.
+- Good passes are fitted, from 12 up, and accurately, on a made-up scale with known coefficients. That includes plans with most passes at one load, many passes of the empty scale, and displays that round.
+- Noise doesn't bias the calibration, in plans near lockstep or with crowds of repeats.
+- Adding a constant to every reading changes neither the wild passes nor the fitted loads, while the readings have at most 14 digits.
+- Mere rounding makes no pass wild, and a quiet scale's wild readings are found.
+- The fit resists wild readings, mistyped loads and stray temperatures that aren't far. The last two are tried with low, high and load-dependent noise, and have the limits given above.
+- Only tests cover which other passes are wild or isolated, the limits on the gain and the explained variance, and which gaps and passes a refusal names.
+- If a save fails partway, the message says whether the calibration was replaced. No message speaks of a save that wasn't made.
+- `--out` survives a crash, and `apply` reads a calibration back exactly and gives the loads in the report.
+- The table has the right header, quoting, numbers and other statuses, and a fit has a result for every surviving pass. A crash leaves the old table or the new one.
+- `--table` won't replace a calibration that `--out` doesn't name, or share a new file with `--out`.
+- Only tests cover the rest of a verification's report: its table and marks, the groups' rows and means, and which groups and gaps it names. The groups and the verdict are also compared with a model in whole numbers.
+
+## Finding your way in the code
+
+The commands are in src/main.stet, and src/files.stet guards their files. A fit goes through screening.stet and then fitting.stet, which calls far.stet, shortlist.stet and robust.stet. The last two begin with an outline of what they do.
+
+The `_rule` files restate this page's rules for the claims, and repeat the code on purpose. Lemmas are in src/proofs/. A module's tests are beside it, except that those of the whole command and the whole fit are in src/tests/, by subject. NOTES.md has the finer rules.
+
+To check a change, run `stet prove --thorough` and `stet test --thorough --scripts`.
